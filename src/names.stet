@@ -1,0 +1,17 @@
+// The names and times that every other module uses.
+
+// Names a bulletin, a segment, a feed, a story or a presenter.
+pub type Name = Text where is_name(it), "must be 1 to 40 lower-case letters, digits and hyphens"
+
+fn is_name(text: Str) -> Bool {
+  1 <= text.size <= 40 and text.bytes.all(c => c is 'a'..='z' | '0'..='9' | '-')
+}
+
+// A feed is what one studio puts to air. Each region has one, and so does the national studio.
+pub const national: Name = "national"
+
+// A time, in whole seconds since 1970. The last is the start of the year 3000.
+pub type Second = Int where 0 <= it <= 32_503_680_000
+
+// Drops any fraction of a second.
+pub fn second_of(moment: Moment) -> Second? { Second.of(moment.seconds()) }

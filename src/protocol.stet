@@ -1,0 +1,30 @@
+// Parses a line into a request. Most are a verb, a bulletin's name and a JSON object.
+import json { Json }
+import ./commands { Command }
+import ./names { Name }
+
+pub type Request = list | change(bulletin: Name, command: Command)
+
+pub data Malformed { why: Text }
+
+pub fn parse(line: [u8]) -> Request {
+  text = line.utf8() else fail Malformed { why: "a line must be UTF-8" }
+  if text == "LIST" { return :list }
+
+  (verb, rest) = text.cut(' ')
+  (name, body) = (rest else "").cut(' ')
+  bulletin = Name.of(name) else fail Malformed { why: "expected a verb and a bulletin's name" }
+  :change(bulletin, parse_command(verb, body else "\{}"))
+}
+
+fn parse_command(verb: Str, body: Str) -> Command {
+  match verb {
+    "CREATE" => :create(decode(body))
+    else => fail Malformed { why: "there's no such verb" }
+  }
+}
+
+// Unknown fields are refused, so that a misspelled one isn't silently ignored.
+fn decode<T: Json + Owned>(body: Str) -> T {
+  json.decode_strict<T>(body) catch e { fail Malformed { why: "{e}" } }
+}

@@ -1,0 +1,52 @@
+// The shape of a bulletin: its regions, and the segments that it's divided into. Each segment ends
+// at a fixed time, its join, which is the same for every region.
+import json { Json }
+import server/store
+import ./names { national, Name, Second, second_of }
+import ./refusal { Refusal }
+
+const max_regions = 16
+const max_segments = 24
+pub const max_segment_seconds = 3_600
+
+// In a split segment each region airs its own stories. In any other, all take the national feed.
+pub data Segment { name: Name, is_split: Bool, join: Second }
+
+pub type Schedule {
+  pub readonly regions: List<Name>,
+  pub readonly starts: Second,
+  pub readonly segments: List<Segment>,
+}
+
+pub Schedule is store.Row
+
+pub data NewSegment is Json { name: Name, split: Bool = false, join: Moment }
+
+pub data NewSchedule is Json { regions: List<Name>, starts: Moment, segments: List<NewSegment> }
+  where 1 <= regions.size <= max_regions, "must have 1 to 16 regions",
+    1 <= segments.size <= max_segments, "must have 1 to 24 segments"
+
+pub fn Schedule.new(request: NewSchedule) -> Schedule {
+  if request.regions.has(national) or has_repeats(request.regions) { fail Refusal.bad_regions }
+  if has_repeats(request.segments.map(segment => segment.name)) { fail Refusal.bad_segments }
+
+  starts = second_of(request.starts) else fail Refusal.bad_time
+  var segments = List<Segment>()
+  for segment in request.segments {
+    join = second_of(segment.join) else fail Refusal.bad_time
+    segments.push(Segment { name: segment.name, is_split: segment.split, join })
+  }
+
+  check_joins(starts, segments)
+  Schedule { regions: request.regions, starts, segments }
+}
+
+fn has_repeats(names: [Name]) -> Bool { Set.of(names).size < names.size }
+
+fn check_joins(starts: Second, segments: [Segment]) {
+  var previous = starts
+  for segment in segments {
+    if not (1 <= segment.join - previous <= max_segment_seconds) { fail Refusal.bad_time }
+    previous = segment.join
+  }
+}

@@ -1,0 +1,92 @@
+// Handles one connection. A change gets its reply only once it's on disk.
+import error
+import json
+import net
+import server/auth_throttle
+import server/config
+import server/listener
+import server/rules
+import ./commands
+import ./jobs { Job }
+import ./protocol { Malformed }
+import ./refusal { Refusal }
+import ./state { database }
+
+const max_sign_in_size = 512
+const max_line_size = 128 << 10
+
+pub const options: listener.Options = listener.Options {
+  request_read_timeout: 30s,
+  shutdown_timeout: 4s,
+  files_per_connection: 0,
+  memory_per_connection: 256 << 10,
+}
+
+pub fn handle_connection(edit connection: listener.Connection, tokens: config.Tokens) {
+  job = sign_in(edit connection, tokens) else return
+
+  // A studio may say nothing all day. TCP keepalive drops one that has gone.
+  connection.idle_timeout = forever
+  loop {
+    connection.mark_idle()
+    line = connection.read_line(max_line_size)
+    connection.send("{reply_to(job, line)}\n")
+  }
+}
+
+// Any first line but a valid AUTH ends the connection, since it may be some other protocol's.
+fn sign_in(edit connection: listener.Connection, tokens: config.Tokens) -> Job? {
+  connection.mark_idle()
+  line = connection.read_line(max_sign_in_size).utf8_lossy()
+  token = line.strip_prefix("AUTH ") else {
+    connection.send("ERR sign_in the first line must be AUTH and a token\n")
+    return none
+  }
+
+  match auth_throttle.verify_token_text(connection.socket, token, tokens) {
+    :valid(name) => {
+      connection.send("OK\n")
+      return jobs.job_named(name) else panic("main checked the tokens' names")
+    }
+    :invalid => connection.send("ERR sign_in that token isn't known\n")
+    :try_later => connection.send("ERR busy try again later\n")
+  }
+
+  none
+}
+
+fn reply_to(job: Job, line: [u8]) -> Text {
+  carry_out(job, line) catch e {
+    match e {
+      Malformed(malformed) => "ERR malformed {malformed.why}"
+      Refusal(refusal) => "ERR {refusal.name} {refusal.message}"
+      error.Error(failure) => {
+        Log.line("can't save a change: {failure}")
+        if failure.had_no_effect() { return "ERR not_saved the change wasn't saved" }
+        "ERR unsure the change may or may not have been saved"
+      }
+    }
+  }
+}
+
+fn carry_out(job: Job, line: [u8]) -> Text {
+  match protocol.parse(line) {
+    :list => "OK {json.encode(database.state().bulletin_names())}"
+    :change(bulletin, command) => {
+      database.change(
+        rules.no_caller(),
+        (state, _) => commands.run(edit state, job, bulletin, command),
+      )
+      "OK"
+    }
+  }
+}
+
+pub fn send_goodbye(socket: net.Conn, reason: listener.EndReason) {
+  match reason {
+    :full => _ = Net.write(socket, "BYE full\n")
+    :draining => _ = Net.write(socket, "BYE stopping\n")
+    :too_long => _ = Net.write(socket, "BYE too_long\n")
+    :idle | :stopped(_) | :closed | :aborted => {}
+  }
+}
