@@ -1,5 +1,6 @@
 // These tests run the real main on a simulated network, disk and clock.
 import server/scenarios { checkpoint, power_loss, send_sigterm, start, write_bytes }
+import ./newsroom { seven_schedule }
 
 with scenarios
 
@@ -12,11 +13,6 @@ const job_names: List<Text> = [
   "prompter.nsw",
   "monitor",
 ]
-
-const seven_schedule = `{"regions":["nsw","vic"],"starts":"2030-03-01T19:00:00+11:00","segments":[`
-  + `{"name":"top","join":"2030-03-01T19:02:00+11:00"},`
-  + `{"name":"states","split":true,"join":"2030-03-01T19:05:00+11:00"},`
-  + `{"name":"close","join":"2030-03-01T19:06:00+11:00"}]}`
 
 fn token_of(job: Str) -> Text { "the-test-token-of-{job}" }
 

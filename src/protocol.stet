@@ -20,6 +20,8 @@ pub fn parse(line: [u8]) -> Request {
 fn parse_command(verb: Str, body: Str) -> Command {
   match verb {
     "CREATE" => :create(decode(body))
+    "PRESENTER" => :edit_plan(:presenter(decode(body)))
+    "WRITE" => :edit_plan(:write(decode(body)))
     else => fail Malformed { why: "there's no such verb" }
   }
 }

@@ -2,12 +2,13 @@
 import server/saved_state
 import server/store
 import ./names { Name }
+import ./plan { Plan }
 import ./refusal { Refusal }
 import ./schedule { Schedule }
 
 const max_bulletins = 1_000
 
-pub type State { schedules: store.Table<Name, Schedule> = store.Table(max_rows: max_bulletins) }
+pub type State { plans: store.Table<Name, Plan> = store.Table(max_rows: max_bulletins) }
 
 pub State is store.Tables
 
@@ -19,10 +20,20 @@ pub State is saved_state.Stored {
 
 pub fn State.new() -> State { State {} }
 
-pub fn State.bulletin_names(self) -> List<Name> { @schedules.all().keys() }
+pub fn State.bulletin_names(self) -> List<Name> { @plans.all().keys() }
+
+pub fn State.plan(self, bulletin: Name) -> Plan {
+  @plans.get(bulletin) else fail Refusal.no_bulletin
+}
 
 pub fn State.create(edit self, bulletin: Name, schedule: Schedule) {
-  if @schedules.has(bulletin) { fail Refusal.exists }
-  if @schedules.size() >= max_bulletins { fail Refusal.full }
-  @schedules.insert(bulletin, schedule)
+  if @plans.has(bulletin) { fail Refusal.exists }
+  if @plans.size() >= max_bulletins { fail Refusal.full }
+  @plans.insert(bulletin, Plan(schedule))
+}
+
+pub fn State.edit_plan(edit self, bulletin: Name, change: plan.Edit) {
+  var edited = @plan(bulletin)
+  edited.apply(change)
+  @plans.put(bulletin, edited)
 }

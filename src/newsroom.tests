@@ -1,0 +1,57 @@
+// A newsroom for tests. It takes the protocol's lines, but has no network or disk.
+import json
+import ./commands
+import ./jobs
+import ./plan { Plan }
+import ./protocol
+import ./state { State }
+
+// Two national minutes, three for the states, and a last national minute.
+pub const seven_schedule: Text =
+  `{"regions":["nsw","vic"],"starts":"2030-03-01T19:00:00+11:00","segments":[`
+    + `{"name":"top","join":"2030-03-01T19:02:00+11:00"},`
+    + `{"name":"states","split":true,"join":"2030-03-01T19:05:00+11:00"},`
+    + `{"name":"close","join":"2030-03-01T19:06:00+11:00"}]}`
+
+pub type Newsroom { pub state: State }
+
+// It has one bulletin. Ann reads a word a second, and Bo reads two.
+pub fn Newsroom.new() -> Newsroom {
+  var room = Newsroom { state: State.new() }
+  expect room.produce("CREATE", seven_schedule) == "ok"
+  expect room.produce("PRESENTER", `{"name":"ann","words_per_minute":60}`) == "ok"
+  expect room.produce("PRESENTER", `{"name":"bo","words_per_minute":120}`) == "ok"
+  room
+}
+
+// Returns "ok", or the code of the refusal.
+pub fn Newsroom.send(edit self, job_name: Str, verb: Str, body: Str) -> Text {
+  job = jobs.job_named(job_name) else panic("no such job")
+  request = protocol.parse("{verb} seven {body}") catch _ { return "malformed" }
+  :change(bulletin, command) = request else panic("that isn't a command")
+  var draft = copy @state
+  commands.run(edit draft, job, bulletin, command) catch refusal { return refusal.name }
+  @state = draft
+  "ok"
+}
+
+pub fn Newsroom.produce(edit self, verb: Str, body: Str) -> Text { @send("producer", verb, body) }
+
+pub fn Newsroom.plan(self) -> Plan {
+  @state.plan("seven") catch _ { panic("no bulletin") }
+}
+
+// Writes a story, or replaces its latest revision.
+pub fn Newsroom.write(
+  edit self,
+  story: Str,
+  script: [Text] = [],
+  clip: Int = 0,
+  introduces: Str? = none,
+) -> Text {
+  revision = @plan().stories.get(story)?.revision else 0
+  var body = json.object().put("story", story).put("title", story).put("replaces", revision)
+  body = body.put("script", script).put("clip_seconds", clip)
+  if introduces is some(report) { body = body.put("introduces", report) }
+  @produce("WRITE", body.finish())
+}
