@@ -55,3 +55,30 @@ pub fn Newsroom.write(
   if introduces is some(report) { body = body.put("introduces", report) }
   @produce("WRITE", body.finish())
 }
+
+// Puts a story at the end of a segment.
+pub fn Newsroom.place(
+  edit self,
+  feed: Str,
+  segment: Str,
+  story: Str,
+  role: Str = "required",
+  presenter: Str = "ann",
+) -> Text {
+  body = json.object().put("feed", feed).put("segment", segment).put("story", story)
+  @produce("PLACE", body.put("role", role).put("presenter", presenter).finish())
+}
+
+// Writes and places a story that is just a clip.
+pub fn Newsroom.add_clip(
+  edit self,
+  feed: Str,
+  segment: Str,
+  story: Str,
+  seconds: Int,
+  role: Str = "required",
+  introduces: Str? = none,
+) {
+  expect @write(story, clip: seconds, introduces: introduces) == "ok"
+  expect @place(feed, segment, story, role) == "ok"
+}

@@ -2,26 +2,41 @@
 // it.
 import json { Json }
 import server/store
-import ./names { Name }
+import ./names { Name, share_viewers }
 import ./refusal { Refusal }
-import ./schedule { Schedule }
+import ./schedule { Lane, Schedule }
 import ./story { ClipSeconds, Line, Script, Story, WordsPerMinute }
 
 const max_presenters = 100
 const max_stories = 500
+const max_slots = 1_000
 const max_total_script_size = 1 << 20
+
+// A standby story keeps its place in the order, but isn't timed and doesn't air.
+pub type Role = required | optional | standby
+
+// A story's place in one feed's running order.
+pub data Slot { lane: Lane, story: Name, presenter: Name, role: Role }
 
 pub type Plan {
   pub readonly schedule: Schedule,
   pub readonly presenters: Map<Name, WordsPerMinute> = Map(),
   pub readonly stories: Map<Name, Story> = Map(),
+  pub readonly slots: List<Slot> = [],  // Those of each lane are in the order that they will air.
 }
 
 pub Plan is store.Row
 
 pub fn Plan.new(schedule: Schedule) -> Plan { Plan { schedule } }
 
-pub type Edit = presenter(Presenter) | write(Draft)
+pub type Edit =
+  | presenter(Presenter)
+  | write(Draft)
+  | discard(Discard)
+  | place(Placement)
+  | move(Move)
+  | set(Setting)
+  | remove(Removal)
 
 pub data Presenter is Json { name: Name, words_per_minute: WordsPerMinute }
 
@@ -34,10 +49,32 @@ pub data Draft is Json {
   introduces: Name?,
 }
 
+pub data Discard is Json { story: Name }
+
+pub data Placement is Json {
+  feed: Name,
+  story: Name,
+  segment: Name,
+  before: Name?,  // the story that will follow it, or none for the end of the segment
+  presenter: Name,
+  role: Role = :required,
+}
+
+// A story is in a feed at most once, so these find its slot by those two names.
+pub data Move is Json { feed: Name, story: Name, segment: Name, before: Name? }
+pub data Setting is Json { feed: Name, story: Name, presenter: Name?, role: Role? }
+pub data Removal is Json { feed: Name, story: Name }
+
+// An edit that's refused may be left half done, so discard the Plan.
 pub fn Plan.apply(edit self, change: Edit) {
   match change {
     :presenter(presenter) => @set_presenter(presenter)
     :write(draft) => @write(draft)
+    :discard(discard) => @discard(discard.story)
+    :place(placement) => @place(placement)
+    :move(move) => @move(move)
+    :set(setting) => @set(setting)
+    :remove(removal) => _ = @slots.remove(@find_slot(removal.feed, removal.story))
   }
 }
 
@@ -79,4 +116,56 @@ fn Plan.has_room_for(self, name: Name, rewritten: Story) -> Bool {
   }
 
   count <= max_stories and script_size <= max_total_script_size
+}
+
+fn Plan.discard(edit self, name: Name) {
+  if not @stories.has(name) { fail Refusal.no_story }
+  is_placed = @slots.any(slot => slot.story == name)
+  if is_placed or @stories.any((_, other) => other.introduces == name) { fail Refusal.in_use }
+  @stories.swap_remove(name)
+}
+
+// ## The running order
+
+pub fn Plan.slots_in(self, lane: Lane) -> List<Slot> { @slots.filter(slot => slot.lane == lane) }
+
+fn Plan.find_slot(self, feed: Name, name: Name) -> Size {
+  @slots.find_where(slot => slot.lane.feed == feed and slot.story == name)
+    else fail Refusal.not_placed
+}
+
+fn Plan.place(edit self, placement: Placement) {
+  Placement { feed, story: name, segment, before, presenter, role } = placement
+  lane = @schedule.lane(segment, feed)
+  if not @stories.has(name) { fail Refusal.no_story }
+  if not @presenters.has(presenter) { fail Refusal.no_presenter }
+  if @slots.any(slot => slot.story == name and share_viewers(slot.lane.feed, feed)) {
+    fail Refusal.repeated
+  }
+
+  if @slots.size >= max_slots { fail Refusal.full }
+  @insert(Slot { lane, story: name, presenter, role }, before)
+}
+
+fn Plan.move(edit self, move: Move) {
+  lane = @schedule.lane(move.segment, move.feed)
+  slot = @slots.remove(@find_slot(move.feed, move.story))
+  @insert(Slot { ..slot, lane }, move.before)
+}
+
+fn Plan.insert(edit self, slot: Slot, before: Name?) {
+  next = before else return @slots.push(slot)
+  at = @slots.find_where(other => other.lane == slot.lane and other.story == next)
+    else fail Refusal.not_placed
+  @slots.insert(at, slot)
+}
+
+fn Plan.set(edit self, setting: Setting) {
+  at = @find_slot(setting.feed, setting.story)
+  if setting.presenter is some(presenter) {
+    if not @presenters.has(presenter) { fail Refusal.no_presenter }
+    @slots[at].presenter = presenter
+  }
+
+  if setting.role is some(role) { @slots[at].role = role }
 }

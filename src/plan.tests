@@ -36,3 +36,74 @@ test "a bulletin holds a megabyte of scripts, which can still be rewritten" {
   expect room.write("one-more", longest) == "full"
   expect room.write("story-0", longest) == "ok"
 }
+
+fn order_of(room: Newsroom, segment: Size, feed: Name) -> Text {
+  room.plan().slots_in(Lane { segment, feed }).map(slot => slot.story).join(" ")
+}
+
+test "each region orders its own stories, including those that it shares" {
+  var room = Newsroom()
+  for name in ["storm", "fire"] {
+    room.add_clip("nsw", "states", name, 10)
+    expect room.place("vic", "states", name) == "ok"
+  }
+
+  move = `{"feed":"vic","story":"fire","segment":"states","before":"storm"}`
+  expect room.produce("MOVE", move) == "ok"
+  expect room.write("tram") == "ok"
+  tram = `{"feed":"vic","story":"tram","segment":"states","before":"storm","presenter":"bo"}`
+  expect room.produce("PLACE", tram) == "ok"
+  expect order_of(room, 1, "vic") == "fire tram storm"
+
+  expect room.produce("REMOVE", `{"feed":"vic","story":"storm"}`) == "ok"
+  expect order_of(room, 1, "vic") == "fire tram"
+  expect order_of(room, 1, "nsw") == "storm fire"
+}
+
+test "a story moves to another segment with its role and presenter" {
+  var room = Newsroom()
+  room.add_clip("national", "top", "budget", 10)
+  setting = `{"feed":"national","story":"budget","role":"optional","presenter":"bo"}`
+  expect room.produce("SET", setting) == "ok"
+  expect room.produce("MOVE", `{"feed":"national","story":"budget","segment":"close"}`) == "ok"
+  lane = Lane { segment: 2, feed: "national" }
+  expect room.plan().slots == [Slot { lane, story: "budget", presenter: "bo", role: :optional }]
+}
+
+test "no viewer is given a story twice" {
+  var room = Newsroom()
+  room.add_clip("national", "top", "budget", 10)
+  room.add_clip("nsw", "states", "storm", 10)
+  expect room.place("national", "close", "budget") == "repeated"
+  expect room.place("vic", "states", "budget") == "repeated"
+  expect room.place("national", "close", "storm") == "repeated"
+  expect room.place("nsw", "states", "storm") == "repeated"
+}
+
+test "a place in the order has to name things that exist" {
+  var room = Newsroom()
+  room.add_clip("nsw", "states", "storm", 10)
+  room.add_clip("vic", "states", "tram", 10)
+  expect room.place("wa", "states", "storm") == "no_feed"
+  expect room.place("vic", "sport", "storm") == "no_segment"
+  expect room.place("vic", "top", "storm") == "wrong_feed"
+  expect room.place("national", "states", "storm") == "wrong_feed"
+  expect room.place("vic", "states", "fire") == "no_story"
+  expect room.place("vic", "states", "storm", presenter: "cy") == "no_presenter"
+  expect room.produce("SET", `{"feed":"nsw","story":"storm","presenter":"cy"}`) == "no_presenter"
+  expect room.produce("REMOVE", `{"feed":"vic","story":"storm"}`) == "not_placed"
+  move = `{"feed":"nsw","story":"storm","segment":"states","before":"tram"}`
+  expect room.produce("MOVE", move) == "not_placed"
+}
+
+test "a story can be discarded only when nothing refers to it" {
+  var room = Newsroom()
+  room.add_clip("nsw", "states", "storm", 10)
+  expect room.produce("DISCARD", `{"story":"storm"}`) == "in_use"
+  expect room.produce("REMOVE", `{"feed":"nsw","story":"storm"}`) == "ok"
+  expect room.write("intro", introduces: "storm") == "ok"
+  expect room.produce("DISCARD", `{"story":"storm"}`) == "in_use"
+  expect room.produce("DISCARD", `{"story":"intro"}`) == "ok"
+  expect room.produce("DISCARD", `{"story":"storm"}`) == "ok"
+  expect room.produce("DISCARD", `{"story":"storm"}`) == "no_story"
+}

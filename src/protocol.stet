@@ -22,6 +22,11 @@ fn parse_command(verb: Str, body: Str) -> Command {
     "CREATE" => :create(decode(body))
     "PRESENTER" => :edit_plan(:presenter(decode(body)))
     "WRITE" => :edit_plan(:write(decode(body)))
+    "DISCARD" => :edit_plan(:discard(decode(body)))
+    "PLACE" => :edit_plan(:place(decode(body)))
+    "MOVE" => :edit_plan(:move(decode(body)))
+    "SET" => :edit_plan(:set(decode(body)))
+    "REMOVE" => :edit_plan(:remove(decode(body)))
     else => fail Malformed { why: "there's no such verb" }
   }
 }

@@ -8,5 +8,13 @@ pub table Refusal | message: Str {
   bad_time        | "each segment must last from a second to an hour, between 1970 and 3000"
   no_report       | "a story can only introduce another that exists"
   stale           | "that has changed since you last saw it"
+  no_feed         | "the bulletin has no such feed"
+  no_segment      | "the bulletin has no such segment"
+  no_story        | "the bulletin has no such story"
+  no_presenter    | "the bulletin has no such presenter"
+  wrong_feed      | "regions air the split segments, and national airs the others"
+  not_placed      | "that story isn't waiting to air there"
+  repeated        | "some viewers would see that story twice"
+  in_use          | "that story is in a running order, or has an introduction"
   full            | "there's no room for any more"
 }

@@ -12,6 +12,9 @@ pub const max_segment_seconds = 3_600
 // In a split segment each region airs its own stories. In any other, all take the national feed.
 pub data Segment { name: Name, is_split: Bool, join: Second }
 
+// One feed's part of one segment, which is given by its position in the schedule.
+pub data Lane { segment: Size, feed: Name }
+
 pub type Schedule {
   pub readonly regions: List<Name>,
   pub readonly starts: Second,
@@ -49,4 +52,17 @@ fn check_joins(starts: Second, segments: [Segment]) {
     if not (1 <= segment.join - previous <= max_segment_seconds) { fail Refusal.bad_time }
     previous = segment.join
   }
+}
+
+pub fn Schedule.has_feed(self, feed: Name) -> Bool { feed == national or @regions.has(feed) }
+
+pub fn Schedule.find_segment(self, name: Name) -> Size {
+  @segments.find_where(segment => segment.name == name) else fail Refusal.no_segment
+}
+
+pub fn Schedule.lane(self, segment_name: Name, feed: Name) -> Lane {
+  segment = @find_segment(segment_name)
+  if not @has_feed(feed) { fail Refusal.no_feed }
+  if @segments[segment].is_split == (feed == national) { fail Refusal.wrong_feed }
+  Lane { segment, feed }
 }
