@@ -18,3 +18,7 @@ pub type Second = Int where 0 <= it <= 32_503_680_000
 
 // Drops any fraction of a second.
 pub fn second_of(moment: Moment) -> Second? { Second.of(moment.seconds()) }
+
+pub fn clock_second(now: Moment) -> Second {
+  second_of(now) else panic("the machine's clock is between 1970 and 3000")
+}

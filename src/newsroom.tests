@@ -1,7 +1,9 @@
 // A newsroom for tests. It takes the protocol's lines, but has no network or disk.
 import json
+import ./as_run { AsRun }
 import ./commands
 import ./jobs
+import ./names { Second }
 import ./plan { Plan }
 import ./protocol
 import ./state { State }
@@ -13,7 +15,9 @@ pub const seven_schedule: Text =
     + `{"name":"states","split":true,"join":"2030-03-01T19:05:00+11:00"},`
     + `{"name":"close","join":"2030-03-01T19:06:00+11:00"}]}`
 
-pub type Newsroom { pub state: State }
+pub const seven: Second = 1_898_582_400  // when that bulletin starts
+
+pub type Newsroom { pub state: State, pub now: Second = seven }
 
 // It has one bulletin. Ann reads a word a second, and Bo reads two.
 pub fn Newsroom.new() -> Newsroom {
@@ -30,7 +34,7 @@ pub fn Newsroom.send(edit self, job_name: Str, verb: Str, body: Str) -> Text {
   request = protocol.parse("{verb} seven {body}") catch _ { return "malformed" }
   :change(bulletin, command) = request else panic("that isn't a command")
   var draft = copy @state
-  commands.run(edit draft, job, bulletin, command) catch refusal { return refusal.name }
+  commands.run(edit draft, job, bulletin, command, @now) catch refusal { return refusal.name }
   @state = draft
   "ok"
 }
@@ -40,6 +44,12 @@ pub fn Newsroom.produce(edit self, verb: Str, body: Str) -> Text { @send("produc
 pub fn Newsroom.plan(self) -> Plan {
   @state.plan("seven") catch _ { panic("no bulletin") }
 }
+
+pub fn Newsroom.as_run(self) -> AsRun {
+  @state.as_run("seven") catch _ { panic("no bulletin") }
+}
+
+pub fn Newsroom.wait(edit self, seconds: Int) { @now += seconds }
 
 // Writes a story, or replaces its latest revision.
 pub fn Newsroom.write(
@@ -81,4 +91,19 @@ pub fn Newsroom.add_clip(
 ) {
   expect @write(story, clip: seconds, introduces: introduces) == "ok"
   expect @place(feed, segment, story, role) == "ok"
+}
+
+pub fn Newsroom.begin(edit self, segment: Str) -> Text {
+  @send("director.national", "BEGIN", json.object().put("segment", segment).finish())
+}
+
+pub fn Newsroom.advance(edit self, feed: Str, from: Str?) -> Text {
+  var body = json.object().put("feed", feed)
+  if from is some(story) { body = body.put("from", story) }
+  @send("director.{feed}", "ADVANCE", body.finish())
+}
+
+pub fn Newsroom.scroll(edit self, feed: Str, story: Str, line: Int) -> Text {
+  body = json.object().put("feed", feed).put("story", story).put("line", line)
+  @send("prompter.{feed}", "SCROLL", body.finish())
 }

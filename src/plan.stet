@@ -80,6 +80,10 @@ pub fn Plan.apply(edit self, change: Edit) {
 
 // ## Presenters and stories
 
+pub fn Plan.story(self, name: Name) -> read Story {
+  @stories.get(name) else panic("a story that's placed or has aired is never discarded")
+}
+
 fn Plan.set_presenter(edit self, presenter: Presenter) {
   if not @presenters.has(presenter.name) and @presenters.size >= max_presenters {
     fail Refusal.full
@@ -128,6 +132,11 @@ fn Plan.discard(edit self, name: Name) {
 // ## The running order
 
 pub fn Plan.slots_in(self, lane: Lane) -> List<Slot> { @slots.filter(slot => slot.lane == lane) }
+
+// Removes the lane's next story, so that it can go on air.
+pub fn Plan.remove_next(edit self, lane: Lane) -> Slot? {
+  @slots.remove(try @slots.find_where(slot => slot.lane == lane and slot.role is not :standby))
+}
 
 fn Plan.find_slot(self, feed: Name, name: Name) -> Size {
   @slots.find_where(slot => slot.lane.feed == feed and slot.story == name)

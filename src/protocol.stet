@@ -27,6 +27,10 @@ fn parse_command(verb: Str, body: Str) -> Command {
     "MOVE" => :edit_plan(:move(decode(body)))
     "SET" => :edit_plan(:set(decode(body)))
     "REMOVE" => :edit_plan(:remove(decode(body)))
+    "BEGIN" => :direct(:begin(decode(body)))
+    "ADVANCE" => :direct(:advance(decode(body)))
+    "FINISH" => without_fields(body, :direct(:finish))
+    "SCROLL" => :scroll(decode(body))
     else => fail Malformed { why: "there's no such verb" }
   }
 }
@@ -34,4 +38,11 @@ fn parse_command(verb: Str, body: Str) -> Command {
 // Unknown fields are refused, so that a misspelled one isn't silently ignored.
 fn decode<T: Json + Owned>(body: Str) -> T {
   json.decode_strict<T>(body) catch e { fail Malformed { why: "{e}" } }
+}
+
+data NoFields is Json {}
+
+fn without_fields(body: Str, take command: Command) -> Command {
+  _ = decode<NoFields>(body)
+  command
 }

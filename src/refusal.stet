@@ -16,5 +16,8 @@ pub table Refusal | message: Str {
   not_placed      | "that story isn't waiting to air there"
   repeated        | "some viewers would see that story twice"
   in_use          | "that story is in a running order, or has an introduction"
+  off_air         | "the bulletin isn't on air"
+  not_next        | "that segment isn't the next one"
+  no_line         | "the script has no such line"
   full            | "there's no room for any more"
 }

@@ -56,6 +56,10 @@ fn check_joins(starts: Second, segments: [Segment]) {
 
 pub fn Schedule.has_feed(self, feed: Name) -> Bool { feed == national or @regions.has(feed) }
 
+pub fn Schedule.feeds_in(self, segment: Size) -> List<Name> {
+  if @segments[segment].is_split { @regions } else { [national] }
+}
+
 pub fn Schedule.find_segment(self, name: Name) -> Size {
   @segments.find_where(segment => segment.name == name) else fail Refusal.no_segment
 }

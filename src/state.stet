@@ -1,14 +1,21 @@
 // The stored data.
 import server/saved_state
 import server/store
-import ./names { Name }
+import ./as_run { AsRun }
+import ./names { Name, Second }
 import ./plan { Plan }
 import ./refusal { Refusal }
 import ./schedule { Schedule }
+import ./studio
 
 const max_bulletins = 1_000
 
-pub type State { plans: store.Table<Name, Plan> = store.Table(max_rows: max_bulletins) }
+// A bulletin has a row in each table. They're apart so that a scroll doesn't save every script
+// again.
+pub type State {
+  plans: store.Table<Name, Plan> = store.Table(max_rows: max_bulletins),
+  as_runs: store.Table<Name, AsRun> = store.Table(max_rows: max_bulletins),
+}
 
 pub State is store.Tables
 
@@ -26,14 +33,32 @@ pub fn State.plan(self, bulletin: Name) -> Plan {
   @plans.get(bulletin) else fail Refusal.no_bulletin
 }
 
+pub fn State.as_run(self, bulletin: Name) -> AsRun {
+  @as_runs.get(bulletin) else fail Refusal.no_bulletin
+}
+
 pub fn State.create(edit self, bulletin: Name, schedule: Schedule) {
   if @plans.has(bulletin) { fail Refusal.exists }
   if @plans.size() >= max_bulletins { fail Refusal.full }
   @plans.insert(bulletin, Plan(schedule))
+  @as_runs.insert(bulletin, AsRun())
 }
 
 pub fn State.edit_plan(edit self, bulletin: Name, change: plan.Edit) {
   var edited = @plan(bulletin)
   edited.apply(change)
   @plans.put(bulletin, edited)
+}
+
+pub fn State.direct(edit self, bulletin: Name, cue: studio.Cue, now: Second) {
+  var remaining = @plan(bulletin), record = @as_run(bulletin)
+  studio.direct(edit remaining, edit record, cue, now)
+  @plans.put(bulletin, remaining)
+  @as_runs.put(bulletin, record)
+}
+
+pub fn State.scroll(edit self, bulletin: Name, request: studio.Scroll, now: Second) {
+  var record = @as_run(bulletin)
+  studio.scroll(@plan(bulletin), edit record, request, now)
+  @as_runs.put(bulletin, record)
 }

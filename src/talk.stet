@@ -8,6 +8,7 @@ import server/listener
 import server/rules
 import ./commands
 import ./jobs { Job }
+import ./names { clock_second }
 import ./protocol { Malformed }
 import ./refusal { Refusal }
 import ./state { database }
@@ -75,7 +76,7 @@ fn carry_out(job: Job, line: [u8]) -> Text {
     :change(bulletin, command) => {
       database.change(
         rules.no_caller(),
-        (state, _) => commands.run(edit state, job, bulletin, command),
+        (state, tx) => commands.run(edit state, job, bulletin, command, clock_second(tx.now)),
       )
       "OK"
     }
