@@ -49,6 +49,8 @@ pub fn AsRun.segment(self) -> Size? {
   if @is_finished { none } else { Size.of(@segments_begun - 1) }
 }
 
+pub fn AsRun.is_past(self, segment: Size) -> Bool { @is_finished or segment < @segments_begun - 1 }
+
 pub fn AsRun.on_air(self, feed: Name) -> read Airing? {
   @airings.first_where(airing => airing.is_on_air() and airing.lane.feed == feed)
 }

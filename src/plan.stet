@@ -2,6 +2,8 @@
 // it.
 import json { Json }
 import server/store
+import ./aired
+import ./as_run { Airing, AsRun }
 import ./names { Name, share_viewers }
 import ./refusal { Refusal }
 import ./schedule { Lane, Schedule }
@@ -9,7 +11,7 @@ import ./story { ClipSeconds, Line, Script, Story, WordsPerMinute }
 
 const max_presenters = 100
 const max_stories = 500
-const max_slots = 1_000
+const max_slots = 1_000  // counting those that have aired
 const max_total_script_size = 1 << 20
 
 // A standby story keeps its place in the order, but isn't timed and doesn't air.
@@ -22,7 +24,8 @@ pub type Plan {
   pub readonly schedule: Schedule,
   pub readonly presenters: Map<Name, WordsPerMinute> = Map(),
   pub readonly stories: Map<Name, Story> = Map(),
-  pub readonly slots: List<Slot> = [],  // Those of each lane are in the order that they will air.
+  // Each lane's slots are in order. A slot leaves this list when its story goes on air.
+  pub readonly slots: List<Slot> = [],
 }
 
 pub Plan is store.Row
@@ -66,13 +69,15 @@ pub data Setting is Json { feed: Name, story: Name, presenter: Name?, role: Role
 pub data Removal is Json { feed: Name, story: Name }
 
 // An edit that's refused may be left half done, so discard the Plan.
-pub fn Plan.apply(edit self, change: Edit) {
+pub fn Plan.apply(edit self, change: Edit, as_run: AsRun) {
+  claim aired.is_kept(as_run, old self, self)
+
   match change {
     :presenter(presenter) => @set_presenter(presenter)
-    :write(draft) => @write(draft)
-    :discard(discard) => @discard(discard.story)
-    :place(placement) => @place(placement)
-    :move(move) => @move(move)
+    :write(draft) => @write(draft, as_run)
+    :discard(discard) => @discard(discard.story, as_run)
+    :place(placement) => @place(placement, as_run)
+    :move(move) => @move(move, as_run)
     :set(setting) => @set(setting)
     :remove(removal) => _ = @slots.remove(@find_slot(removal.feed, removal.story))
   }
@@ -92,7 +97,7 @@ fn Plan.set_presenter(edit self, presenter: Presenter) {
   @presenters[presenter.name] = presenter.words_per_minute
 }
 
-fn Plan.write(edit self, draft: Draft) {
+fn Plan.write(edit self, draft: Draft, as_run: AsRun) {
   // Otherwise one producer's rewrite could silently undo another's.
   if draft.replaces != (@stories.get(draft.story)?.revision else 0) { fail Refusal.stale }
   if draft.introduces is some(report) and (report == draft.story or not @stories.has(report)) {
@@ -107,8 +112,22 @@ fn Plan.write(edit self, draft: Draft) {
     revision: draft.replaces + 1,
   }
 
+  for airing in as_run.airings {
+    if airing.story == draft.story and not may_rewrite(airing, @story(draft.story), rewritten) {
+      fail Refusal.aired
+    }
+  }
+
   if not @has_room_for(draft.story, rewritten) { fail Refusal.full }
   @stories[draft.story] = rewritten
+}
+
+// Once a story is on air, only the lines below its prompter can change.
+fn may_rewrite(airing: Airing, current: Story, rewritten: Story) -> Bool {
+  reached = airing.furthest_line + 1
+  airing.is_on_air()
+    and rewritten == Story { ..current, script: rewritten.script, revision: rewritten.revision }
+    and rewritten.script.first_items(reached) == current.script.first_items(reached)
 }
 
 fn Plan.has_room_for(self, name: Name, rewritten: Story) -> Bool {
@@ -122,8 +141,9 @@ fn Plan.has_room_for(self, name: Name, rewritten: Story) -> Bool {
   count <= max_stories and script_size <= max_total_script_size
 }
 
-fn Plan.discard(edit self, name: Name) {
+fn Plan.discard(edit self, name: Name, as_run: AsRun) {
   if not @stories.has(name) { fail Refusal.no_story }
+  if as_run.airings.any(airing => airing.story == name) { fail Refusal.aired }
   is_placed = @slots.any(slot => slot.story == name)
   if is_placed or @stories.any((_, other) => other.introduces == name) { fail Refusal.in_use }
   @stories.swap_remove(name)
@@ -143,26 +163,27 @@ fn Plan.find_slot(self, feed: Name, name: Name) -> Size {
     else fail Refusal.not_placed
 }
 
-fn Plan.place(edit self, placement: Placement) {
+fn Plan.place(edit self, placement: Placement, as_run: AsRun) {
   Placement { feed, story: name, segment, before, presenter, role } = placement
   lane = @schedule.lane(segment, feed)
   if not @stories.has(name) { fail Refusal.no_story }
   if not @presenters.has(presenter) { fail Refusal.no_presenter }
-  if @slots.any(slot => slot.story == name and share_viewers(slot.lane.feed, feed)) {
-    fail Refusal.repeated
-  }
+  is_repeat = @slots.any(slot => slot.story == name and share_viewers(slot.lane.feed, feed))
+    or as_run.airings.any(airing => airing.story == name and share_viewers(airing.lane.feed, feed))
+  if is_repeat { fail Refusal.repeated }
 
-  if @slots.size >= max_slots { fail Refusal.full }
-  @insert(Slot { lane, story: name, presenter, role }, before)
+  if @slots.size + as_run.airings.size >= max_slots { fail Refusal.full }
+  @insert(Slot { lane, story: name, presenter, role }, before, as_run)
 }
 
-fn Plan.move(edit self, move: Move) {
+fn Plan.move(edit self, move: Move, as_run: AsRun) {
   lane = @schedule.lane(move.segment, move.feed)
   slot = @slots.remove(@find_slot(move.feed, move.story))
-  @insert(Slot { ..slot, lane }, move.before)
+  @insert(Slot { ..slot, lane }, move.before, as_run)
 }
 
-fn Plan.insert(edit self, slot: Slot, before: Name?) {
+fn Plan.insert(edit self, slot: Slot, before: Name?, as_run: AsRun) {
+  if as_run.is_past(slot.lane.segment) { fail Refusal.past }
   next = before else return @slots.push(slot)
   at = @slots.find_where(other => other.lane == slot.lane and other.story == next)
     else fail Refusal.not_placed

@@ -19,5 +19,7 @@ pub table Refusal | message: Str {
   off_air         | "the bulletin isn't on air"
   not_next        | "that segment isn't the next one"
   no_line         | "the script has no such line"
+  aired           | "that would change what has aired, or a line that a prompter has reached"
+  past            | "that segment is over"
   full            | "there's no room for any more"
 }

@@ -1,7 +1,8 @@
 // The stored data.
 import server/saved_state
 import server/store
-import ./as_run { AsRun }
+import ./aired
+import ./as_run { AsRun, keeps_history }
 import ./names { Name, Second }
 import ./plan { Plan }
 import ./refusal { Refusal }
@@ -22,7 +23,28 @@ pub State is store.Tables
 pub const database = saved_state.Database<State>.new()
 
 pub State is saved_state.Stored {
-  fn rules(_before: State, _after: State, edit _tx: saved_state.Tx) {}
+  // This runs after every change, and nothing is saved if a rule is broken.
+  fn rules(before: State, after: State, edit tx: saved_state.Tx) {
+    history_is_kept = after.as_runs.all_changes(before.as_runs, (_, was, now) => {
+      was is not some(earlier) or (now is some(later) and keeps_history(earlier, later))
+    })
+
+    kept_history = tx.keeps_rule("the record of what aired only grows", history_is_kept)
+    proved require kept_history
+
+    stories_are_kept = after.plans.all_changes(before.plans, (bulletin, was, now) => {
+      if was is some(earlier)
+          and now is some(later)
+          and before.as_runs.get(bulletin) is some(record) {
+        aired.is_kept(record, earlier, later)
+      } else {
+        true
+      }
+    })
+
+    kept_stories = tx.keeps_rule("no edit changes what has aired", stories_are_kept)
+    proved require kept_stories
+  }
 }
 
 pub fn State.new() -> State { State {} }
@@ -46,7 +68,7 @@ pub fn State.create(edit self, bulletin: Name, schedule: Schedule) {
 
 pub fn State.edit_plan(edit self, bulletin: Name, change: plan.Edit) {
   var edited = @plan(bulletin)
-  edited.apply(change)
+  edited.apply(change, @as_run(bulletin))
   @plans.put(bulletin, edited)
 }
 
