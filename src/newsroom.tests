@@ -3,10 +3,11 @@ import json
 import ./as_run { AsRun }
 import ./commands
 import ./jobs
-import ./names { Second }
+import ./names { Name, Second }
 import ./plan { Plan }
 import ./protocol
 import ./state { State }
+import ./version { Block, Version }
 
 // Two national minutes, three for the states, and a last national minute.
 pub const seven_schedule: Text =
@@ -47,6 +48,15 @@ pub fn Newsroom.plan(self) -> Plan {
 
 pub fn Newsroom.as_run(self) -> AsRun {
   @state.as_run("seven") catch _ { panic("no bulletin") }
+}
+
+pub fn Newsroom.version(self, feed: Name) -> Version {
+  @state.version("seven", feed, @now) catch _ { panic("no such feed") }
+}
+
+pub fn Newsroom.block(self, feed: Name, segment: Str) -> Block {
+  blocks = @version(feed).order.blocks
+  blocks.first_where(block => block.segment == segment) else panic("no such segment")
 }
 
 pub fn Newsroom.wait(edit self, seconds: Int) { @now += seconds }

@@ -89,6 +89,10 @@ pub fn Plan.story(self, name: Name) -> read Story {
   @stories.get(name) else panic("a story that's placed or has aired is never discarded")
 }
 
+pub fn Plan.speed_of(self, presenter: Name) -> WordsPerMinute {
+  @presenters.get(presenter) else panic("a presenter is never removed")
+}
+
 fn Plan.set_presenter(edit self, presenter: Presenter) {
   if not @presenters.has(presenter.name) and @presenters.size >= max_presenters {
     fail Refusal.full

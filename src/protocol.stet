@@ -3,7 +3,10 @@ import json { Json }
 import ./commands { Command }
 import ./names { Name }
 
-pub type Request = list | change(bulletin: Name, command: Command)
+pub type Request = list | show(View) | change(bulletin: Name, command: Command)
+
+pub data View { bulletin: Name, feed: Name }
+data FeedField is Json { feed: Name }
 
 pub data Malformed { why: Text }
 
@@ -12,9 +15,13 @@ pub fn parse(line: [u8]) -> Request {
   if text == "LIST" { return :list }
 
   (verb, rest) = text.cut(' ')
-  (name, body) = (rest else "").cut(' ')
+  (name, fields) = (rest else "").cut(' ')
   bulletin = Name.of(name) else fail Malformed { why: "expected a verb and a bulletin's name" }
-  :change(bulletin, parse_command(verb, body else "\{}"))
+  body = fields else "\{}"
+  match verb {
+    "SHOW" => :show(View { bulletin, feed: decode<FeedField>(body).feed })
+    else => :change(bulletin, parse_command(verb, body))
+  }
 }
 
 fn parse_command(verb: Str, body: Str) -> Command {

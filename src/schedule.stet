@@ -60,6 +60,10 @@ pub fn Schedule.feeds_in(self, segment: Size) -> List<Name> {
   if @segments[segment].is_split { @regions } else { [national] }
 }
 
+pub fn Schedule.start_of(self, segment: Size) -> Second {
+  if segment == 0 { @starts } else { @segments[segment - 1].join }
+}
+
 pub fn Schedule.find_segment(self, name: Name) -> Size {
   @segments.find_where(segment => segment.name == name) else fail Refusal.no_segment
 }

@@ -8,6 +8,7 @@ import ./plan { Plan }
 import ./refusal { Refusal }
 import ./schedule { Schedule }
 import ./studio
+import ./version { Version, version_of }
 
 const max_bulletins = 1_000
 
@@ -57,6 +58,10 @@ pub fn State.plan(self, bulletin: Name) -> Plan {
 
 pub fn State.as_run(self, bulletin: Name) -> AsRun {
   @as_runs.get(bulletin) else fail Refusal.no_bulletin
+}
+
+pub fn State.version(self, bulletin: Name, feed: Name, now: Second) -> Version {
+  version_of(@plan(bulletin), @as_run(bulletin), feed, now)
 }
 
 pub fn State.create(edit self, bulletin: Name, schedule: Schedule) {

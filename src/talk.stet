@@ -73,6 +73,10 @@ fn reply_to(job: Job, line: [u8]) -> Text {
 fn carry_out(job: Job, line: [u8]) -> Text {
   match protocol.parse(line) {
     :list => "OK {json.encode(database.state().bulletin_names())}"
+    :show(view) => {
+      now = clock_second(Clock.now())
+      "OK {json.encode(database.state().version(view.bulletin, view.feed, now))}"
+    }
     :change(bulletin, command) => {
       database.change(
         rules.no_caller(),

@@ -1,0 +1,153 @@
+// One feed's version of a bulletin, as its studio and its prompter are sent it. A region's has the
+// national segments and its own part of each split. The national version has everything.
+import json { Json }
+import ./as_run { AsRun }
+import ./names { Name, Second, national, share_viewers }
+import ./plan { Plan, Role }
+import ./refusal { Refusal }
+import ./schedule { Lane }
+import ./story { Story, WordsPerMinute }
+import ./timing
+
+pub data Version is Json { order: Order, stories: Map<Name, Story> }
+
+pub data Order { starts: Moment, presenters: Map<Name, WordsPerMinute>, blocks: List<Block> }
+
+pub type Stage = past | current | future
+
+// One feed's part of one segment.
+pub data Block {
+  segment: Name,
+  feed: Name,
+  stage: Stage,
+  join: Moment,
+  over: Int?,  // none for a past block in which nothing aired
+  aired: List<Aired>,
+  on_air: OnAir?,
+  waiting: List<Waiting>,
+}
+
+pub data Aired { story: Name, presenter: Name, started: Moment, ended: Moment }
+pub data OnAir { story: Name, presenter: Name, started: Moment, ends: Moment, line: Size }
+
+// A story that won't air, because it's on standby or its block is past, has no times.
+pub data Waiting {
+  story: Name,
+  presenter: Name,
+  role: Role,
+  seconds: Size,
+  starts: Moment? = none,
+  back_time: Moment? = none,
+}
+
+pub fn version_of(plan: Plan, as_run: AsRun, feed: Name, now: Second) -> Version {
+  claim succeeds == plan.schedule.has_feed(feed)
+
+  // Every feed is given the bulletin's one copy of a story, so no two can differ.
+  claim if succeeds {
+    every name, story in result.stories { plan.stories.get(name) == story }
+  }
+
+  // It's given every story that its viewers have seen, or may see.
+  claim if succeeds {
+    every slot in plan.slots {
+      if share_viewers(feed, slot.lane.feed) {
+        result.stories.get(slot.story) == plan.stories.get(slot.story)
+      }
+    }
+  }
+
+  claim if succeeds {
+    every airing in as_run.airings {
+      if share_viewers(feed, airing.lane.feed) {
+        result.stories.get(airing.story) == plan.stories.get(airing.story)
+      }
+    }
+  }
+
+  if not plan.schedule.has_feed(feed) { fail Refusal.no_feed }
+
+  var blocks = List<Block>()
+  for segment in 0..plan.schedule.segments.size {
+    for other in plan.schedule.feeds_in(segment) {
+      if share_viewers(feed, other) {
+        blocks.push(block_of(plan, as_run, Lane { segment, feed: other }, now))
+      }
+    }
+  }
+
+  order = Order { starts: moment(plan.schedule.starts), presenters: plan.presenters, blocks }
+  Version { order, stories: stories_for(plan, as_run, feed) }
+}
+
+fn stories_for(plan: Plan, as_run: AsRun, feed: Name) -> Map<Name, Story> {
+  var stories = copy plan.stories
+  if feed == national { return stories }
+
+  placed = plan.slots.filter(slot => share_viewers(feed, slot.lane.feed)).map(slot => slot.story)
+  shown = as_run.airings
+    .filter(airing => share_viewers(feed, airing.lane.feed))
+    .map(airing => airing.story)
+  carried = Set.of(placed + shown)
+  stories.retain((name, _) => carried.has(name))
+  stories
+}
+
+fn block_of(plan: Plan, as_run: AsRun, lane: Lane, now: Second) -> Block {
+  segment = plan.schedule.segments[lane.segment]
+  var block = Block {
+    segment: segment.name,
+    feed: lane.feed,
+    stage: stage_of(as_run, lane.segment),
+    join: moment(segment.join),
+    over: none,
+    aired: [],
+    on_air: none,
+    waiting: [],
+  }
+
+  for airing in as_run.airings {
+    if airing.lane != lane { continue }
+    story = airing.story
+    presenter = airing.presenter
+    started = moment(airing.started)
+    if airing.ended is some(ended) {
+      block.aired.push(Aired { story, presenter, started, ended: moment(ended) })
+      block.over = ended - segment.join
+    } else {
+      ends = moment(timing.expected_end(plan, airing, now))
+      block.on_air = OnAir { story, presenter, started, ends, line: airing.line }
+    }
+  }
+
+  forecast = timing.time_lane(plan, as_run, lane, now)
+  is_past = block.stage is :past
+  if not is_past { block.over = forecast.over }
+  block.waiting = forecast.slots.map(timed => waiting_row(timed, forecast.over, is_past))
+  block
+}
+
+fn stage_of(as_run: AsRun, segment: Size) -> Stage {
+  if as_run.is_past(segment) {
+    :past
+  } else if as_run.segment() == segment {
+    :current
+  } else {
+    :future
+  }
+}
+
+fn waiting_row(timed: timing.TimedSlot, over: Int, is_past: Bool) -> Waiting {
+  slot = timed.slot
+  row = Waiting {
+    story: slot.story,
+    presenter: slot.presenter,
+    role: slot.role,
+    seconds: timed.seconds,
+  }
+
+  if is_past or slot.role is :standby { return row }
+  Waiting { ..row, starts: moment(timed.back_time + over), back_time: moment(timed.back_time) }
+}
+
+fn moment(second: Int) -> Moment { Moment.from_seconds(second) }

@@ -1,0 +1,92 @@
+import ./newsroom { Newsroom, seven }
+
+// The storm has 60 words, on two lines. Ann reads it in NSW, and Bo in Victoria.
+fn with_stories() -> Newsroom {
+  var room = Newsroom()
+  room.add_clip("national", "top", "budget", 120)
+  expect room.write("storm", ["word ".repeat(20), "word ".repeat(40)], clip: 30) == "ok"
+  expect room.place("nsw", "states", "storm") == "ok"
+  room.add_clip("nsw", "states", "spare", 45, "standby")
+  room.add_clip("nsw", "states", "ferry", 100)
+  room.add_clip("vic", "states", "tram", 110)
+  expect room.place("vic", "states", "storm", presenter: "bo") == "ok"
+  room.add_clip("national", "close", "goodnight", 60)
+  room
+}
+
+fn overs(room: Newsroom, feed: Name) -> List<Int?> {
+  room.version(feed).order.blocks.map(block => block.over)
+}
+
+fn after_seven(seconds: Int) -> Moment? { moment(seven + seconds) }
+
+test "each region is timed backward from the same join" {
+  room = with_stories()
+  expect overs(room, "nsw") == [0, 10, 0]
+  expect overs(room, "vic") == [0, -10, 0]
+  expect overs(room, "national") == [0, 10, -10, 0]
+
+  waiting = room.block("nsw", "states").waiting
+  expect waiting.map(row => row.seconds) == [90, 45, 100]
+  expect waiting.map(row => row.back_time) == [after_seven(110), none, after_seven(200)]
+  expect waiting.map(row => row.starts) == [after_seven(120), none, after_seven(210)]
+}
+
+test "a region is sent its own stories and the national ones, and a shared one is the same" {
+  var room = with_stories()
+  expect room.write("unplaced") == "ok"
+  expect room.write("storm", ["rewritten"]) == "ok"
+  expect room.version("vic").stories.keys() == ["budget", "storm", "tram", "goodnight"]
+  expect room.version("national").stories.size == 7
+  for feed in ["nsw", "vic"] {
+    expect room.version(Name(feed)).stories["storm"].script == ["rewritten"]
+  }
+
+  expect version_of(room.plan(), room.as_run(), "wa", seven) fails :no_feed
+}
+
+test "a presenter's new speed retimes what they read" {
+  var room = with_stories()
+  expect room.produce("PRESENTER", `{"name":"ann","words_per_minute":90}`) == "ok"
+  expect overs(room, "national") == [0, -10, -10, 0]
+}
+
+test "a late start or an overrun counts up, but doesn't move the next join" {
+  var room = with_stories()
+  room.wait(3)
+  expect overs(room, "nsw") == [3, 10, 0]
+  expect room.begin("top") == "ok"
+  room.wait(100)
+  expect overs(room, "nsw") == [3, 10, 0]
+  room.wait(22)
+  expect overs(room, "nsw") == [5, 15, 0]
+}
+
+test "the forecast follows the prompter" {
+  var room = with_stories()
+  expect room.begin("top") == "ok"
+  room.wait(120)
+  expect room.begin("states") == "ok"
+
+  room.wait(14)  // Ann was expected to take 20 seconds over the first line.
+  expect room.scroll("nsw", "storm", 1) == "ok"
+  room.wait(5)
+  expect room.scroll("nsw", "storm", 1) == "ok"
+  expect overs(room, "national") == [0, 4, -10, 0]
+  expect room.block("nsw", "states").on_air?.ends == after_seven(204)
+}
+
+test "a region that has run out counts down to the join, and then shows how it ended" {
+  var room = with_stories()
+  for segment in ["top", "states"] { expect room.begin(segment) == "ok" }
+  room.wait(280)
+  for story in ["tram", "storm"] { expect room.advance("vic", story) == "ok" }
+  room.wait(15)
+  expect room.block("vic", "states").over == -5
+
+  room.wait(5)
+  expect room.begin("close") == "ok"
+  expect overs(room, "national") == [-120, 0, -20, 0]
+  missed = room.block("nsw", "states").waiting[1]
+  expect missed == Waiting { story: "ferry", presenter: "ann", role: :required, seconds: 100 }
+}
