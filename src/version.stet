@@ -1,6 +1,7 @@
 // One feed's version of a bulletin, as its studio and its prompter are sent it. A region's has the
 // national segments and its own part of each split. The national version has everything.
 import json { Json }
+import ./advice { Advice, suggest }
 import ./as_run { AsRun }
 import ./names { Name, Second, national, share_viewers }
 import ./plan { Plan, Role }
@@ -22,6 +23,7 @@ pub data Block {
   stage: Stage,
   join: Moment,
   over: Int?,  // none for a past block in which nothing aired
+  advice: Advice?,
   aired: List<Aired>,
   on_air: OnAir?,
   waiting: List<Waiting>,
@@ -101,6 +103,7 @@ fn block_of(plan: Plan, as_run: AsRun, lane: Lane, now: Second) -> Block {
     stage: stage_of(as_run, lane.segment),
     join: moment(segment.join),
     over: none,
+    advice: none,
     aired: [],
     on_air: none,
     waiting: [],
@@ -122,7 +125,11 @@ fn block_of(plan: Plan, as_run: AsRun, lane: Lane, now: Second) -> Block {
 
   forecast = timing.time_lane(plan, as_run, lane, now)
   is_past = block.stage is :past
-  if not is_past { block.over = forecast.over }
+  if not is_past {
+    block.over = forecast.over
+    block.advice = suggest(plan, as_run, lane, forecast)
+  }
+
   block.waiting = forecast.slots.map(timed => waiting_row(timed, forecast.over, is_past))
   block
 }

@@ -1,0 +1,243 @@
+// Suggests stories to drop and to add, so that a lane meets its join.
+//
+// A report and its introductions make a bundle, which is named after the report. Any other story is
+// a bundle by itself. The search only picks bundles, and `changes_for` decides what may be done
+// with them, so the rules don't depend on the search.
+import json { Json }
+import ./as_run { AsRun }
+import ./fit { Piece, best_fit }
+import ./names { Name, share_viewers }
+import ./plan { Plan, Slot }
+import ./schedule { Lane, max_segment_seconds }
+import ./timing { Timing }
+
+// The search grows with the gap, which is only this long if a segment has begun over an hour early.
+const max_gap = 2 * max_segment_seconds
+
+// `leaves` is how far over the lane would then be.
+pub data Advice is Json { drop: List<Name>, add: List<Name>, leaves: Int }
+
+pub data Changes { drop: List<Name>, add: List<Name> }
+
+// Returns none if no change would help.
+pub fn suggest(plan: Plan, as_run: AsRun, lane: Lane, forecast: Timing) -> Advice? {
+  claim if result is some(advice) { is_safe(plan, as_run, lane, advice.drop, advice.add) }
+
+  Changes { drop, add } =
+    changes_for(plan, as_run, lane, best_bundles(plan, as_run, lane, forecast))
+  if drop.is_empty() and add.is_empty() { return none }
+  leaves = forecast.over - seconds_of(forecast, drop) + seconds_of(forecast, add)
+  Advice { drop, add, leaves }
+}
+
+fn seconds_of(forecast: Timing, stories: [Name]) -> Int {
+  forecast.slots.sum(timed => if stories.has(timed.slot.story) { timed.seconds } else { 0 })
+}
+
+fn best_bundles(plan: Plan, as_run: AsRun, lane: Lane, forecast: Timing) -> Set<Name> {
+  all_bundles = Set.of(forecast.slots.map(timed => bundle_of(plan, timed.slot.story)))
+  allowed = changes_for(plan, as_run, lane, all_bundles)
+  flexible = Set.of(allowed.drop + allowed.add)
+
+  // The gap is the time that there would be to fill, with every flexible story out.
+  var pieces = Map<Name, Piece>(), gap = -forecast.over
+  for timed in forecast.slots {
+    if not flexible.has(timed.slot.story) { continue }
+    is_in = timed.slot.role is :optional
+    bundle = bundle_of(plan, timed.slot.story)
+    pieces.get_or_insert(bundle, Piece { seconds: 0, is_in }).seconds += timed.seconds
+    if is_in { gap += timed.seconds }
+  }
+
+  var bundles = Set<Name>()
+  if gap > max_gap { return bundles }
+  for at, is_in in best_fit(pieces.values(), gap) {
+    if is_in != pieces.value_at(at).is_in { bundles.add(pieces.key_at(at)) }
+  }
+
+  bundles
+}
+
+// ## What may be changed
+
+// Drops or adds each of these bundles, as far as the rules allow.
+pub fn changes_for(plan: Plan, as_run: AsRun, lane: Lane, bundles: Set<Name>) -> Changes {
+  claim is_safe(plan, as_run, lane, result.drop, result.add)
+
+  Changes { drop: cuts(plan, as_run, lane, bundles), add: additions(plan, lane, bundles) }
+}
+
+fn cuts(plan: Plan, as_run: AsRun, lane: Lane, bundles: Set<Name>) -> List<Name> {
+  claim cuts_only_optional(plan, lane, result)
+  claim strands_nothing(plan, as_run, lane, result)
+
+  slots = plan.slots_in(lane)
+  promised = promised_reports(plan, as_run, lane)
+  fixed = slots.filter(
+    slot => slot.role is :required or (slot.role is :optional and promised.has(slot.story))
+  )
+  fixed_bundles = Set.of(fixed.map(slot => bundle_of(plan, slot.story)))
+  dropped = slots.filter(slot => {
+    bundle = bundle_of(plan, slot.story)
+    slot.role is :optional and bundles.has(bundle) and not fixed_bundles.has(bundle)
+  })
+
+  dropped.map(slot => slot.story)
+}
+
+// The reports whose introductions this lane's viewers will have seen, even if the report's own
+// bundle is dropped.
+fn promised_reports(plan: Plan, as_run: AsRun, lane: Lane) -> Set<Name> {
+  claim every airing in as_run.airings {
+    if share_viewers(airing.lane.feed, lane.feed)
+        and report_of(plan, airing.story) is some(report) {
+      result.has(report)
+    }
+  }
+
+  claim every slot in plan.slots {
+    if will_air(as_run, slot)
+        and share_viewers(slot.lane.feed, lane.feed)
+        and report_of(plan, slot.story) is some(report) {
+      result.has(report) or (slot.lane == lane and report_of(plan, report) is none)
+    }
+  }
+
+  aired = as_run.airings.filter(airing => share_viewers(airing.lane.feed, lane.feed))
+  staying = plan.slots.filter(slot => {
+    slot.role is not :standby
+      and not as_run.is_past(slot.lane.segment)
+      and share_viewers(slot.lane.feed, lane.feed)
+      and (slot.lane != lane or is_in_chain(plan, slot.story))
+  })
+
+  Set.of(
+    aired.filter_map(airing => report_of(plan, airing.story))
+      + staying.filter_map(slot => report_of(plan, slot.story))
+  )
+}
+
+// A bundle with an optional story is one to drop, so it's never also one to add.
+fn additions(plan: Plan, lane: Lane, bundles: Set<Name>) -> List<Name> {
+  claim adds_only_standby(plan, lane, result)
+  claim every story in result {
+    if report_of(plan, story) is some(report) { will_be_in(plan, lane, report, result) }
+  }
+
+  claim every story in result {
+    every slot in plan.slots {
+      if slot.lane == lane and slot.role is :optional { report_of(plan, story) != slot.story }
+    }
+  }
+
+  slots = plan.slots_in(lane)
+  here = Set.of(slots.map(slot => slot.story))
+  optional = slots.filter(slot => slot.role is :optional)
+  optional_bundles = Set.of(optional.map(slot => bundle_of(plan, slot.story)))
+  added = slots.filter(slot => {
+    bundle = bundle_of(plan, slot.story)
+    slot.role is :standby
+      and bundles.has(bundle)
+      and not optional_bundles.has(bundle)
+      and here.has(bundle)
+      and not is_in_chain(plan, slot.story)
+  })
+
+  // An added introduction's report is in this lane, and in the same bundle.
+  prove every slot in added {
+    if report_of(plan, slot.story) is some(report) {
+      bundle_of(plan, report) == report
+        and bundles.has(report)
+        and here.has(report)
+        and not optional_bundles.has(report)
+    }
+  }
+
+  prove every slot in slots {
+    if slot.role is :optional { optional_bundles.has(bundle_of(plan, slot.story)) }
+  }
+
+  prove every story in here {
+    any slot in plan.slots { slot.lane == lane and slot.story == story }
+  }
+
+  added.map(slot => slot.story)
+}
+
+fn report_of(plan: Plan, story: Name) -> Name? { plan.stories.get(story)?.introduces }
+
+fn bundle_of(plan: Plan, story: Name) -> Name { report_of(plan, story) else story }
+
+// Whether this story introduces another introduction, which puts the two in different bundles.
+fn is_in_chain(plan: Plan, story: Name) -> Bool {
+  report_of(plan, story) is some(report) and report_of(plan, report) is not none
+}
+
+// ## The rules
+
+pub spec fn is_safe(plan: Plan, as_run: AsRun, lane: Lane, drop: [Name], add: [Name]) -> Bool {
+  cuts_only_optional(plan, lane, drop)
+    and strands_nothing(plan, as_run, lane, drop)
+    and adds_only_standby(plan, lane, add)
+    and adds_no_lone_introduction(plan, lane, drop, add)
+}
+
+spec fn cuts_only_optional(plan: Plan, lane: Lane, drop: [Name]) -> Bool {
+  (every story in drop {
+    any slot in plan.slots {
+      slot.lane == lane and slot.story == story and slot.role is :optional
+    }
+  })
+    and every slot in plan.slots {
+      if slot.lane == lane and slot.role is :required { not drop.has(slot.story) }
+    }
+}
+
+// If any of this lane's viewers has seen an introduction, or will after the cut, its report stays.
+spec fn strands_nothing(plan: Plan, as_run: AsRun, lane: Lane, drop: [Name]) -> Bool {
+  (every airing in as_run.airings {
+    if share_viewers(airing.lane.feed, lane.feed) {
+      not introduces_one_of(plan, airing.story, drop)
+    }
+  })
+    and every slot in plan.slots {
+      if will_air(as_run, slot)
+          and share_viewers(slot.lane.feed, lane.feed)
+          and introduces_one_of(plan, slot.story, drop) {
+        slot.lane == lane and drop.has(slot.story)
+      }
+    }
+}
+
+spec fn will_air(as_run: AsRun, slot: Slot) -> Bool {
+  slot.role is not :standby
+    and not as_run.is_finished
+    and slot.lane.segment + 1 >= as_run.segments_begun
+}
+
+spec fn introduces_one_of(plan: Plan, story: Name, reports: [Name]) -> Bool {
+  plan.stories.get(story)?.introduces is some(report) and reports.has(report)
+}
+
+spec fn adds_only_standby(plan: Plan, lane: Lane, add: [Name]) -> Bool {
+  every story in add {
+    any slot in plan.slots {
+      slot.lane == lane and slot.story == story and slot.role is :standby
+    }
+  }
+}
+
+spec fn adds_no_lone_introduction(plan: Plan, lane: Lane, drop: [Name], add: [Name]) -> Bool {
+  every story in add {
+    if plan.stories.get(story)?.introduces is some(report) {
+      not drop.has(report) and will_be_in(plan, lane, report, add)
+    }
+  }
+}
+
+spec fn will_be_in(plan: Plan, lane: Lane, story: Name, add: [Name]) -> Bool {
+  (any slot in plan.slots { slot.lane == lane and slot.story == story })
+    and every slot in plan.slots {
+      if slot.lane == lane and slot.story == story { slot.role is not :standby or add.has(story) }
+    }
+}

@@ -1,0 +1,136 @@
+import ./newsroom { Newsroom }
+
+// The three-minute split, with a required story of this length in NSW.
+fn with_lead(seconds: Int) -> Newsroom {
+  var room = Newsroom()
+  room.add_clip("nsw", "states", "lead", seconds)
+  room
+}
+
+fn advice_in(room: Newsroom, feed: Name = "nsw", segment: Str = "states") -> Text {
+  advice = room.block(feed, segment).advice else return "none"
+  "drop [{advice.drop.join(" ")}] add [{advice.add.join(" ")}] leaves {advice.leaves}"
+}
+
+test "a lane that's over drops the optional stories that bring it closest" {
+  var room = with_lead(150)
+  room.add_clip("nsw", "states", "ferry", 40, "optional")
+  room.add_clip("nsw", "states", "koala", 29, "optional")
+  expect advice_in(room) == "drop [ferry] add [] leaves -1"
+}
+
+test "a lane that's under adds standby stories, or swaps one in" {
+  var room = with_lead(120)
+  room.add_clip("nsw", "states", "ferry", 20, "optional")
+  room.add_clip("nsw", "states", "koala", 35, "standby")
+  expect advice_in(room) == "drop [] add [koala] leaves -5"
+  room.add_clip("nsw", "states", "surf", 60, "standby")
+  expect advice_in(room) == "drop [ferry] add [surf] leaves 0"
+}
+
+test "nothing is suggested for a lane that's on time, or has only required stories" {
+  var room = with_lead(180)
+  room.add_clip("nsw", "states", "koala", 35, "standby")
+  expect advice_in(room) == "none"
+  room.add_clip("nsw", "states", "storm", 60)
+  expect advice_in(room) == "none"
+}
+
+test "an introduction and its report are dropped or added together" {
+  (lead, role, expected) = each(
+    (170, "optional", "drop [report intro] add [] leaves -10"),
+    (140, "standby", "drop [] add [report intro] leaves 10"),
+  )
+  var room = with_lead(lead)
+  room.add_clip("nsw", "states", "report", 40, role)
+  room.add_clip("nsw", "states", "intro", 10, role, introduces: "report")
+  expect advice_in(room) == expected
+}
+
+test "a report stays if its introduction is required, and so does the reverse" {
+  (report_role, intro_role) = each(("optional", "required"), ("required", "optional"))
+  var room = with_lead(180)
+  room.add_clip("nsw", "states", "report", 40, report_role)
+  room.add_clip("nsw", "states", "intro", 10, intro_role, introduces: "report")
+  expect advice_in(room) == "none"
+}
+
+test "a report stays once its introduction is on air, but only in that region" {
+  var room = Newsroom()
+  room.add_clip("vic", "states", "tram", 180)
+  expect room.write("report", clip: 40) == "ok"
+  expect room.write("intro", clip: 10, introduces: "report") == "ok"
+  for feed in ["nsw", "vic"] {
+    for story in ["intro", "report"] {
+      expect room.place(feed, "states", story, "optional") == "ok"
+    }
+  }
+
+  room.add_clip("nsw", "states", "lead", 180)
+  expect room.begin("top") == "ok"
+  room.wait(120)
+  expect room.begin("states") == "ok"
+  expect advice_in(room, "nsw") == "none"
+  expect advice_in(room, "vic") == "drop [intro report] add [] leaves 0"
+}
+
+test "a report stays for an introduction in an earlier segment, unless that missed its turn" {
+  var room = with_lead(180)
+  room.add_clip("nsw", "states", "report", 40, "optional")
+  room.add_clip("national", "top", "budget", 110)
+  room.add_clip("national", "top", "tease", 10, "optional", introduces: "report")
+  expect advice_in(room) == "none"
+
+  expect room.begin("top") == "ok"
+  room.wait(120)
+  expect room.begin("states") == "ok"
+  expect advice_in(room) == "drop [report] add [] leaves 0"
+}
+
+test "a national report stays if a single region introduces it" {
+  var room = Newsroom()
+  room.add_clip("national", "close", "goodnight", 60)
+  room.add_clip("national", "close", "report", 40, "optional")
+  expect advice_in(room, "national", "close") == "drop [report] add [] leaves 0"
+  room.add_clip("vic", "states", "intro", 10, introduces: "report")
+  expect advice_in(room, "national", "close") == "none"
+}
+
+test "an introduction to an introduction isn't stranded either" {
+  var room = with_lead(175)
+  room.add_clip("nsw", "states", "report", 40, "optional")
+  room.add_clip("nsw", "states", "intro", 10, "optional", introduces: "report")
+  room.add_clip("nsw", "states", "sting", 5, "optional", introduces: "intro")
+  expect advice_in(room) == "drop [sting] add [] leaves 45"
+}
+
+test "a standby introduction isn't added without its report" {
+  var room = with_lead(170)
+  expect room.write("report", clip: 40) == "ok"
+  room.add_clip("nsw", "states", "intro", 10, "standby", introduces: "report")
+  expect advice_in(room) == "none"
+}
+
+test "the advice changes as a story overruns, and stops when the segment is over" {
+  var room = with_lead(150)
+  room.add_clip("nsw", "states", "ferry", 30, "optional")
+  expect room.begin("top") == "ok"
+  room.wait(120)
+  expect room.begin("states") == "ok"
+  room.wait(164)
+  expect advice_in(room) == "none"
+  room.wait(1)
+  expect advice_in(room) == "drop [ferry] add [] leaves -15"
+  expect room.begin("close") == "ok"
+  expect advice_in(room) == "none"
+}
+
+test "a segment that begins days early is timed, but gets no advice" {
+  var room = Newsroom()
+  room.add_clip("national", "top", "budget", 120)
+  room.add_clip("national", "top", "spare", 30, "standby")
+  room.wait(-1_000_000)
+  expect room.begin("top") == "ok"
+  expect room.block("national", "top").over == -1_000_000
+  expect advice_in(room, "national", "top") == "none"
+}
