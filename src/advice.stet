@@ -17,7 +17,7 @@ const max_gap = 2 * max_segment_seconds
 // `leaves` is how far over the lane would then be.
 pub data Advice is Json { drop: List<Name>, add: List<Name>, leaves: Int }
 
-pub data Changes { drop: List<Name>, add: List<Name> }
+data Changes { drop: List<Name>, add: List<Name> }
 
 // Returns none if no change would help.
 pub fn suggest(plan: Plan, as_run: AsRun, lane: Lane, forecast: Timing) -> Advice? {
@@ -60,8 +60,24 @@ fn best_bundles(plan: Plan, as_run: AsRun, lane: Lane, forecast: Timing) -> Set<
 
 // ## What may be changed
 
+// Tests advice that a producer accepts, which may be out of date. The director may have taken an
+// introduction to air since its report was suggested.
+pub fn allows(plan: Plan, as_run: AsRun, lane: Lane, drop: [Name], add: [Name]) -> Bool {
+  claim if result { is_safe(plan, as_run, lane, drop, add) }
+
+  bundles = Set.of((drop + add).map(story => bundle_of(plan, story)))
+  allowed = changes_for(plan, as_run, lane, bundles)
+  have_same_names(allowed.drop, drop) and have_same_names(allowed.add, add)
+}
+
+fn have_same_names(a: [Name], b: [Name]) -> Bool {
+  claim result == ((every name in a { b.has(name) }) and every name in b { a.has(name) })
+
+  a.all(name => b.has(name)) and b.all(name => a.has(name))
+}
+
 // Drops or adds each of these bundles, as far as the rules allow.
-pub fn changes_for(plan: Plan, as_run: AsRun, lane: Lane, bundles: Set<Name>) -> Changes {
+fn changes_for(plan: Plan, as_run: AsRun, lane: Lane, bundles: Set<Name>) -> Changes {
   claim is_safe(plan, as_run, lane, result.drop, result.add)
 
   Changes { drop: cuts(plan, as_run, lane, bundles), add: additions(plan, lane, bundles) }

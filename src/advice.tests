@@ -134,3 +134,43 @@ test "a segment that begins days early is timed, but gets no advice" {
   expect room.block("national", "top").over == -1_000_000
   expect advice_in(room, "national", "top") == "none"
 }
+
+// NSW is 50 seconds over, with an introduction and its report next after the lead.
+fn with_bundle_to_drop() -> Newsroom {
+  var room = with_lead(160)
+  expect room.write("report", clip: 60) == "ok"
+  room.add_clip("nsw", "states", "intro", 10, "optional", introduces: "report")
+  for feed in ["nsw", "vic"] {
+    expect room.place(feed, "states", "report", "optional") == "ok"
+  }
+
+  room.add_clip("nsw", "states", "koala", 20, "standby")
+  room
+}
+
+test "accepting advice brings that one lane to time" {
+  var room = with_bundle_to_drop()
+  expect advice_in(room) == "drop [intro report] add [koala] leaves 0"
+  expect room.accept("nsw", "states", ["report", "intro"], ["koala"]) == "ok"
+
+  block = room.block("nsw", "states")
+  expect block.over == 0 and block.advice is none
+  expect block.waiting.map(row => row.role) == [:required, :standby, :standby, :optional]
+  expect room.block("vic", "states").waiting[0].role == :optional
+}
+
+test "advice is refused if it breaks a rule, or has come to since it was given" {
+  var room = with_bundle_to_drop()
+  for story in ["lead", "report", "koala", "unknown"] {
+    expect room.accept("nsw", "states", [story], []) == "unsafe"
+  }
+
+  expect room.accept("nsw", "states", [], ["lead"]) == "unsafe"
+
+  for segment in ["top", "states"] { expect room.begin(segment) == "ok" }
+  expect room.advance("nsw", "lead") == "ok"
+  expect room.accept("nsw", "states", ["intro", "report"], ["koala"]) == "unsafe"
+  expect room.accept("nsw", "states", ["report"], []) == "unsafe"
+  expect room.begin("close") == "ok"
+  expect room.accept("nsw", "states", [], ["koala"]) == "past"
+}

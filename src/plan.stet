@@ -2,6 +2,7 @@
 // it.
 import json { Json }
 import server/store
+import ./advice
 import ./aired
 import ./as_run { Airing, AsRun }
 import ./names { Name, share_viewers }
@@ -40,6 +41,7 @@ pub type Edit =
   | move(Move)
   | set(Setting)
   | remove(Removal)
+  | accept(Acceptance)
 
 pub data Presenter is Json { name: Name, words_per_minute: WordsPerMinute }
 
@@ -68,6 +70,13 @@ pub data Move is Json { feed: Name, story: Name, segment: Name, before: Name? }
 pub data Setting is Json { feed: Name, story: Name, presenter: Name?, role: Role? }
 pub data Removal is Json { feed: Name, story: Name }
 
+pub data Acceptance is Json {
+  feed: Name,
+  segment: Name,
+  drop: List<Name> = [],
+  add: List<Name> = [],
+}
+
 // An edit that's refused may be left half done, so discard the Plan.
 pub fn Plan.apply(edit self, change: Edit, as_run: AsRun) {
   claim aired.is_kept(as_run, old self, self)
@@ -80,6 +89,7 @@ pub fn Plan.apply(edit self, change: Edit, as_run: AsRun) {
     :move(move) => @move(move, as_run)
     :set(setting) => @set(setting)
     :remove(removal) => _ = @slots.remove(@find_slot(removal.feed, removal.story))
+    :accept(acceptance) => @accept(acceptance, as_run)
   }
 }
 
@@ -202,4 +212,18 @@ fn Plan.set(edit self, setting: Setting) {
   }
 
   if setting.role is some(role) { @slots[at].role = role }
+}
+
+// A dropped story goes on standby and an added one becomes optional, so either can be undone.
+fn Plan.accept(edit self, acceptance: Acceptance, as_run: AsRun) {
+  Acceptance { feed, segment, drop, add } = acceptance
+  lane = @schedule.lane(segment, feed)
+  if as_run.is_past(lane.segment) { fail Refusal.past }
+  if not advice.allows(self, as_run, lane, drop, add) { fail Refusal.unsafe }
+
+  for edit slot in @slots {
+    if slot.lane != lane { continue }
+    if drop.has(slot.story) { slot.role = :standby }
+    if add.has(slot.story) { slot.role = :optional }
+  }
 }

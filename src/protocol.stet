@@ -34,6 +34,7 @@ fn parse_command(verb: Str, body: Str) -> Command {
     "MOVE" => :edit_plan(:move(decode(body)))
     "SET" => :edit_plan(:set(decode(body)))
     "REMOVE" => :edit_plan(:remove(decode(body)))
+    "ACCEPT" => :edit_plan(:accept(decode(body)))
     "BEGIN" => :direct(:begin(decode(body)))
     "ADVANCE" => :direct(:advance(decode(body)))
     "FINISH" => without_fields(body, :direct(:finish))

@@ -21,5 +21,6 @@ pub table Refusal | message: Str {
   no_line         | "the script has no such line"
   aired           | "that would change what has aired, or a line that a prompter has reached"
   past            | "that segment is over"
+  unsafe          | "the rules for suggestions don't allow those changes now"
   full            | "there's no room for any more"
 }
