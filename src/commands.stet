@@ -9,6 +9,7 @@ import ./studio
 
 pub type Command =
   | create(NewSchedule)
+  | delete
   | edit_plan(plan.Edit)
   | direct(studio.Cue)
   | scroll(studio.Scroll)
@@ -16,7 +17,7 @@ pub type Command =
 // The one job that may give this command.
 fn Command.job(self) -> Job {
   match self {
-    :create(_) | :edit_plan(_) => :producer
+    :create(_) | :delete | :edit_plan(_) => :producer
     :direct(:begin(_) | :finish) => :director(national)
     :direct(:advance(request)) => :director(request.feed)
     :scroll(request) => :prompter(request.feed)
@@ -28,6 +29,7 @@ pub fn run(edit state: State, job: Job, bulletin: Name, command: Command, now: S
   if job != command.job() { fail Refusal.forbidden }
   match command {
     :create(request) => state.create(bulletin, Schedule(request))
+    :delete => state.delete(bulletin)
     :edit_plan(change) => state.edit_plan(bulletin, change)
     :direct(cue) => state.direct(bulletin, cue, now)
     :scroll(request) => state.scroll(bulletin, request, now)

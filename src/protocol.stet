@@ -27,6 +27,7 @@ pub fn parse(line: [u8]) -> Request {
 fn parse_command(verb: Str, body: Str) -> Command {
   match verb {
     "CREATE" => :create(decode(body))
+    "DELETE" => without_fields(body, :delete)
     "PRESENTER" => :edit_plan(:presenter(decode(body)))
     "WRITE" => :edit_plan(:write(decode(body)))
     "DISCARD" => :edit_plan(:discard(decode(body)))

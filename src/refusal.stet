@@ -22,5 +22,6 @@ pub table Refusal | message: Str {
   aired           | "that would change what has aired, or a line that a prompter has reached"
   past            | "that segment is over"
   unsafe          | "the rules for suggestions don't allow those changes now"
+  on_air          | "the bulletin is on air"
   full            | "there's no room for any more"
 }

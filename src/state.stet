@@ -27,7 +27,11 @@ pub State is saved_state.Stored {
   // This runs after every change, and nothing is saved if a rule is broken.
   fn rules(before: State, after: State, edit tx: saved_state.Tx) {
     history_is_kept = after.as_runs.all_changes(before.as_runs, (_, was, now) => {
-      was is not some(earlier) or (now is some(later) and keeps_history(earlier, later))
+      match (was, now) {
+        (none, _) => true
+        (some(earlier), some(later)) => keeps_history(earlier, later)
+        (some(deleted), none) => deleted.segments_begun == 0 or deleted.is_finished
+      }
     })
 
     kept_history = tx.keeps_rule("the record of what aired only grows", history_is_kept)
@@ -71,7 +75,16 @@ pub fn State.create(edit self, bulletin: Name, schedule: Schedule) {
   @as_runs.insert(bulletin, AsRun())
 }
 
+pub fn State.delete(edit self, bulletin: Name) {
+  if @as_run(bulletin).segment() is not none { fail Refusal.on_air }
+  @plans.remove(bulletin)
+  @as_runs.remove(bulletin)
+}
+
 pub fn State.edit_plan(edit self, bulletin: Name, change: plan.Edit) {
+  // No edit changes what's on air, or moves a prompter.
+  claim identical(@as_runs, old @as_runs)
+
   var edited = @plan(bulletin)
   edited.apply(change, @as_run(bulletin))
   @plans.put(bulletin, edited)

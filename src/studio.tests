@@ -86,6 +86,7 @@ test "a prompter scrolls both ways, within the story that its feed has on air" {
 test "each command is open to just one job" {
   (owner, verb, body) = each(
     ("producer", "CREATE", newsroom.seven_schedule),
+    ("producer", "DELETE", "\{}"),
     ("producer", "REMOVE", `{"feed":"nsw","story":"ferry"}`),
     ("director.national", "BEGIN", `{"segment":"top"}`),
     ("director.national", "FINISH", "\{}"),
@@ -103,4 +104,19 @@ test "each command is open to just one job" {
   )
   var room = with_stories()
   expect (room.send(job, verb, body) == "forbidden") == (job != owner)
+}
+
+test "a bulletin can be deleted before or after it airs, but not while it does" {
+  var room = with_stories()
+  if each(false, true) {
+    expect room.begin("top") == "ok"
+    expect room.produce("DELETE", "\{}") == "on_air"
+    expect room.send("director.national", "FINISH", "\{}") == "ok"
+  }
+
+  expect room.produce("DELETE", `{"story":"ferry"}`) == "malformed"
+  expect room.produce("DELETE", "\{}") == "ok"
+  expect room.produce("DELETE", "\{}") == "no_bulletin"
+  expect room.produce("CREATE", newsroom.seven_schedule) == "ok"
+  expect room.as_run().airings == []
 }
