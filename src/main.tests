@@ -1,5 +1,7 @@
 // These tests run the real main on a simulated network, disk and clock.
-import server/scenarios { checkpoint, power_loss, send_sigterm, start, write_bytes }
+import json
+import server/scenarios { checkpoint, move_clock, power_loss, send_sigterm, start, write_bytes }
+import ./mirror { Update }
 import ./newsroom { seven_schedule }
 
 with scenarios
@@ -84,5 +86,117 @@ test "a bad schedule is refused, and the connection stays open" {
     }
 
     expect send("desk", "LIST") == "OK []"
+  })
+}
+
+// ## Mirrors
+
+fn must(connection: Str, verb: Str, body: Str) {
+  expect send(connection, "{verb} seven {body}") == "OK"
+}
+
+// Returns the updates that arrive within half a second.
+fn updates(connection: Str) -> List<Update> {
+  parse_updates(write_bytes(connection, "", 500ms).bytes().utf8_lossy())
+}
+
+fn parse_updates(text: Str) -> List<Update> {
+  text.lines()
+    .map(line => json.decode<Update>(line.strip_prefix("MIRROR ") else panic("got {line}")))
+}
+
+// Opens a connection that mirrors a feed, and returns its first update.
+fn watch(connection: Str, feed: Str) -> Update {
+  sign_in(connection, "monitor")
+  reply = send(connection, "WATCH seven \{\"feed\":\"{feed}\"}")
+  parse_updates(reply.strip_prefix("OK\n") else panic("got {reply}"))[0]
+}
+
+// Both states carry the storm. The producer's connection is "desk".
+fn with_storm(scenario: fn()) {
+  with_server(() => {
+    sign_in("desk", "producer")
+    must("desk", "CREATE", seven_schedule)
+    must("desk", "PRESENTER", `{"name":"ann","words_per_minute":60}`)
+    must("desk", "WRITE", `{"story":"storm","title":"Storm","script":["one","two","three"]}`)
+    must("desk", "PLACE", `{"feed":"nsw","segment":"states","story":"storm","presenter":"ann"}`)
+    must("desk", "PLACE", `{"feed":"vic","segment":"states","story":"storm","presenter":"ann"}`)
+    scenario()
+  })
+}
+
+// Sets the clock to the time of the split, and takes the bulletin there.
+fn split_on_time() {
+  move_clock(Moment.from_seconds(newsroom.seven + 120) - Clock.now())
+  sign_in("gallery", "director.national")
+  must("gallery", "BEGIN", `{"segment":"top"}`)
+  must("gallery", "BEGIN", `{"segment":"states"}`)
+}
+
+test "a rewrite reaches every region that carries the story, and no other mirror is disturbed" {
+  with_storm(() => {
+    for feed in ["nsw", "vic"] { expect watch(feed, feed).stories["storm"].script.size == 3 }
+
+    must("desk", "WRITE", `{"story":"storm","replaces":1,"title":"Storm","script":["new"]}`)
+    for feed in ["nsw", "vic"] {
+      [update] = updates(feed) else panic("expected one update")
+      expect update.stories["storm"].script == ["new"] and update.order.blocks[1].over == -179
+    }
+
+    must("desk", "REMOVE", `{"feed":"vic","story":"storm"}`)
+    expect updates("vic").map(update => update.removed) == [["storm"]]
+    expect updates("nsw") == []
+  })
+}
+
+test "a mirror follows the prompter at once, without being sent the script again" {
+  with_storm(() => {
+    split_on_time()
+    _ = watch("studio", "nsw")
+    sign_in("prompter", "prompter.nsw")
+    must("prompter", "SCROLL", `{"feed":"nsw","story":"storm","line":1}`)
+    [update] = parse_updates(write_bytes("studio", "", 1ms).bytes().utf8_lossy())
+      else panic("expected one update")
+    expect update.order.blocks[1].on_air?.line == 1 and update.stories.is_empty()
+  })
+}
+
+test "an overrun ticks each second, even while half of a request has arrived" {
+  with_storm(() => {
+    split_on_time()
+    _ = watch("studio", "nsw")
+    _ = write_bytes("studio", "LI", 1ms)
+    scenarios.wait(7s)
+    expect updates("studio").map(update => update.order.blocks[1].over).first_items(4)
+      == [-176, -175, -174, -173]
+    expect send("studio", "ST").lines().has(`OK ["seven"]`)
+  })
+}
+
+test "a mirror ends when its bulletin is deleted" {
+  with_storm(() => {
+    _ = watch("studio", "nsw")
+    expect send("studio", `WATCH seven {"feed":"wa"}`).starts_with("ERR no_feed ")
+    must("desk", "DELETE", "\{}")
+    expect write_bytes("studio", "", 1s).bytes() == "GONE\n"
+    expect send("studio", `WATCH seven {"feed":"nsw"}`).starts_with("ERR no_bulletin ")
+  })
+}
+
+test "a line that's too long ends the connection, whether or not it's watching" {
+  with_storm(() => {
+    if each(false, true) { _ = watch("studio", "nsw") } else { sign_in("studio", "monitor") }
+    reply = write_bytes("studio", "a".repeat(140_000), 5s)
+    expect reply.bytes() == "BYE too_long\n"
+  })
+}
+
+test "a shutdown tells a mirror, and doesn't wait for it" {
+  with_storm(() => {
+    _ = watch("studio", "nsw")
+    since = checkpoint()
+    send_sigterm()
+    expect since.exit_codes() == [0] and checkpoint().at - since.at < 1_000
+    expect write_bytes("studio", "", 1s).bytes() == "BYE stopping\n"
   })
 }

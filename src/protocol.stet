@@ -3,7 +3,7 @@ import json { Json }
 import ./commands { Command }
 import ./names { Name }
 
-pub type Request = list | show(View) | change(bulletin: Name, command: Command)
+pub type Request = list | show(View) | watch(View) | change(bulletin: Name, command: Command)
 
 pub data View { bulletin: Name, feed: Name }
 data FeedField is Json { feed: Name }
@@ -20,6 +20,7 @@ pub fn parse(line: [u8]) -> Request {
   body = fields else "\{}"
   match verb {
     "SHOW" => :show(View { bulletin, feed: decode<FeedField>(body).feed })
+    "WATCH" => :watch(View { bulletin, feed: decode<FeedField>(body).feed })
     else => :change(bulletin, parse_command(verb, body))
   }
 }

@@ -56,6 +56,11 @@ pub fn State.new() -> State { State {} }
 
 pub fn State.bulletin_names(self) -> List<Name> { @plans.all().keys() }
 
+// Reads both of a bulletin's rows, so that a watch on this is woken by a change to either.
+pub fn State.is_missing(self, bulletin: Name) -> Bool {
+  not (@plans.has(bulletin) and @as_runs.has(bulletin))
+}
+
 pub fn State.plan(self, bulletin: Name) -> Plan {
   @plans.get(bulletin) else fail Refusal.no_bulletin
 }

@@ -8,10 +8,12 @@ import server/listener
 import server/rules
 import ./commands
 import ./jobs { Job }
+import ./mirror
 import ./names { clock_second }
-import ./protocol { Malformed }
+import ./protocol { Malformed, View }
 import ./refusal { Refusal }
 import ./state { database }
+import ./version { Version }
 
 const max_sign_in_size = 512
 const max_line_size = 128 << 10
@@ -23,15 +25,59 @@ pub const options: listener.Options = listener.Options {
   memory_per_connection: 256 << 10,
 }
 
+// What a client is watching, and what it has been sent of it.
+data Mirror { view: View, sent: Version? = none }
+
+data Client { job: Job, mirror: Mirror? = none }
+
 pub fn handle_connection(edit connection: listener.Connection, tokens: config.Tokens) {
   job = sign_in(edit connection, tokens) else return
+  var client = Client { job }
 
   // A studio may say nothing all day. TCP keepalive drops one that has gone.
   connection.idle_timeout = forever
   loop {
+    if edit client.mirror is some(watched) {
+      follow(edit connection, edit watched) catch Refusal(_) {
+        connection.send("GONE\n")
+        client.mirror = none
+      }
+    }
+
     connection.mark_idle()
     line = connection.read_line(max_line_size)
-    connection.send("{reply_to(job, line)}\n")
+    connection.send("{reply_to(edit client, line)}\n")
+  }
+}
+
+// Sends updates until a request has arrived. It fails with a Refusal if the bulletin is deleted.
+// Each update is worked out from the latest state, so a slow client skips ahead and needs no queue.
+fn follow(edit connection: listener.Connection, edit watched: Mirror) {
+  view = watched.view
+  loop {
+    // The watch comes first, so that no change can fall between the read and the wait.
+    news = database.watch(state => state.is_missing(view.bulletin)) catch _ {
+      fail listener.EndReason.aborted
+    }
+
+    now = clock_second(Clock.now())
+    latest = database.state().version(view.bulletin, view.feed, now)
+    if mirror.update_from(watched.sent, latest) is some(update) {
+      connection.send("MIRROR {json.encode(update)}\n")
+      watched.sent = latest
+    }
+
+    // The timings can change with each second, even if nothing else does.
+    next_second = Moment.from_seconds(now + 1)
+    loop {
+      connection.mark_idle()
+      if connection.buffered().has('\n') or connection.buffered_size() > max_line_size { return }
+      if listener.is_draining() { fail listener.EndReason.draining }
+      timeout = min(next_second - Clock.now(), 1s)
+      if connection.wait_for_more_input_or(news.key, timeout, () => news.is_due()) is not :input {
+        break
+      }
+    }
   }
 }
 
@@ -56,8 +102,8 @@ fn sign_in(edit connection: listener.Connection, tokens: config.Tokens) -> Job? 
   none
 }
 
-fn reply_to(job: Job, line: [u8]) -> Text {
-  carry_out(job, line) catch e {
+fn reply_to(edit client: Client, line: [u8]) -> Text {
+  carry_out(edit client, line) catch e {
     match e {
       Malformed(malformed) => "ERR malformed {malformed.why}"
       Refusal(refusal) => "ERR {refusal.name} {refusal.message}"
@@ -70,14 +116,23 @@ fn reply_to(job: Job, line: [u8]) -> Text {
   }
 }
 
-fn carry_out(job: Job, line: [u8]) -> Text {
+fn carry_out(edit client: Client, line: [u8]) -> Text {
   match protocol.parse(line) {
     :list => "OK {json.encode(database.state().bulletin_names())}"
     :show(view) => {
       now = clock_second(Clock.now())
       "OK {json.encode(database.state().version(view.bulletin, view.feed, now))}"
     }
+    :watch(view) => {
+      if not database.state().plan(view.bulletin).schedule.has_feed(view.feed) {
+        fail Refusal.no_feed
+      }
+
+      client.mirror = Mirror { view }
+      "OK"
+    }
     :change(bulletin, command) => {
+      job = client.job
       database.change(
         rules.no_caller(),
         (state, tx) => commands.run(edit state, job, bulletin, command, clock_second(tx.now)),
