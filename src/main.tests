@@ -1,8 +1,10 @@
 // These tests run the real main on a simulated network, disk and clock.
 import json
+import tasks
 import server/scenarios { checkpoint, move_clock, power_loss, send_sigterm, start, write_bytes }
 import ./mirror { Update }
 import ./newsroom { seven_schedule }
+import ./version { Version }
 
 with scenarios
 
@@ -198,5 +200,119 @@ test "a shutdown tells a mirror, and doesn't wait for it" {
     send_sigterm()
     expect since.exit_codes() == [0] and checkpoint().at - since.at < 1_000
     expect write_bytes("studio", "", 1s).bytes() == "BYE stopping\n"
+  })
+}
+
+// ## Races and failures
+
+fn show(connection: Str, feed: Str) -> Version {
+  sign_in(connection, "monitor")
+  reply = send(connection, "SHOW seven \{\"feed\":\"{feed}\"}")
+  json.decode<Version>(reply.strip_prefix("OK ") else panic("got {reply}"))
+}
+
+fn rewrite_line(last_line: Str) -> Text {
+  `WRITE seven {"story":"storm","replaces":1,"title":"Storm","script":["one","two",`
+    + "\"{last_line}\"]}"
+}
+
+test "when two producers rewrite a story at once, one wins, and every mirror gets that one" {
+  with_storm(() => {
+    producers = ["left", "right"]
+    for producer in producers { sign_in(producer, "producer") }
+    for feed in ["nsw", "vic"] { _ = watch(feed, feed) }
+
+    replies = simulate(only: [], () => tasks.map(producers, name => send(name, rewrite_line(name))))
+    winner = replies.find("OK") else panic("neither won")
+    expect replies[1 - winner].starts_with("ERR stale ")
+    for feed in ["nsw", "vic"] {
+      expect updates(feed).map(update => update.stories["storm"].script[2]) == [producers[winner]]
+    }
+  })
+}
+
+test "when a rewrite races the prompter to a line, it lands first or is refused" {
+  with_storm(() => {
+    split_on_time()
+    sign_in("prompter", "prompter.nsw")
+    _ = watch("studio", "nsw")
+    (written, _) = simulate(
+      only: [],
+      () => tasks.all(
+        () => send("desk", rewrite_line("late")),
+        () => must("prompter", "SCROLL", `{"feed":"nsw","story":"storm","line":2}`),
+      ),
+    )
+    expect written == "OK" or written.starts_with("ERR aired ")
+
+    // The studio never has the prompter on the line with any words but the final ones.
+    final_words = if written == "OK" { "late" } else { "three" }
+    var words: Text = "three", line: Size? = 0
+    for update in updates("studio") {
+      if update.stories.get("storm") is some(story) { words = story.script[2] }
+      line = update.order.blocks[1].on_air?.line
+      if line == 2 { expect words == final_words }
+    }
+
+    expect line == 2
+  })
+}
+
+test "when a region advances as the national director makes the join, it isn't left behind" {
+  with_storm(() => {
+    must("desk", "WRITE", `{"story":"ferry","title":"Ferry"}`)
+    must("desk", "PLACE", `{"feed":"nsw","segment":"states","story":"ferry","presenter":"ann"}`)
+    split_on_time()
+    sign_in("sydney", "director.nsw")
+    (advanced, _) = simulate(
+      only: [],
+      () => tasks.all(
+        () => send("sydney", `ADVANCE seven {"feed":"nsw","from":"storm"}`),
+        () => must("gallery", "BEGIN", `{"segment":"close"}`),
+      ),
+    )
+    expect advanced == "OK" or advanced.starts_with("ERR wrong_feed ")
+    block = show("wall", "nsw").order.blocks[1]
+    expect block.on_air is none and block.aired.size == if advanced == "OK" { 2 } else { 1 }
+  })
+}
+
+test "a change that can't be saved isn't mirrored" {
+  with_storm(() => {
+    _ = watch("studio", "nsw")
+    scenarios.set_disk_fault(:full)
+    expect send("desk", rewrite_line("lost")) == "ERR not_saved the change wasn't saved"
+    expect updates("studio") == []
+
+    scenarios.set_disk_fault(:ok)
+    expect send("desk", rewrite_line("kept")) == "OK"
+    expect updates("studio").map(update => update.stories["storm"].script[2]) == ["kept"]
+  })
+}
+
+test "after a power failure, the prompter is on its line and what aired is still fixed" {
+  with_storm(() => {
+    split_on_time()
+    sign_in("prompter", "prompter.nsw")
+    must("prompter", "SCROLL", `{"feed":"nsw","story":"storm","line":2}`)
+    power_loss()
+    start([])
+    expect show("wall", "nsw").order.blocks[1].on_air?.line == 2
+    sign_in("later", "producer")
+    expect send("later", rewrite_line("late")).starts_with("ERR aired ")
+  })
+}
+
+// This runs many times, with a crash, a power failure or a bad disk at each write and sync in turn.
+test "whatever fails, every region splits or none does, and a confirmed split is kept" {
+  with_storm(() => {
+    sign_in("gallery", "director.national")
+    must("gallery", "BEGIN", `{"segment":"top"}`)
+    reply = simulate(() => send("gallery", `BEGIN seven {"segment":"states"}`))
+
+    blocks = show("wall", "national").order.blocks[1..3]
+      .map(block => (block.on_air?.story, block.waiting.size))
+    has_split = blocks == [("storm", 0), ("storm", 0)]
+    expect has_split or (blocks == [(none, 1), (none, 1)] and reply != "OK")
   })
 }

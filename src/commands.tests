@@ -1,0 +1,184 @@
+// Runs random commands on a small bulletin, and checks the rules in NOTES.md after each one. The
+// checks look only at the versions that clients are sent.
+import json
+import ./newsroom { Newsroom }
+import ./plan { Role }
+import ./version { Block, Version }
+
+type Slug = a | b | c | d | e | f
+type Few = Int where 0 <= it <= 3
+
+table Place | feed: Str  | segment: Str {
+  top       | "national" | "top"
+  nsw       | "nsw"      | "states"
+  vic       | "vic"      | "states"
+  close     | "national" | "close"
+}
+
+type ProducerStep =
+  | rewrite(Slug, kept_lines: Few, new_lines: Few)
+  | link(Slug, report: Slug?, clip: Few)
+  | discard(Slug)
+  | place(Place, Slug, Role)
+  | move(Place, Slug, before: Slug?)
+  | set(Place, Slug, Role)
+  | remove(Place, Slug)
+  | accept_advice(Place)
+
+type Step = produce(ProducerStep) | begin | advance(Place) | scroll(Place, Few) | wait(u8) | finish
+
+fn small_bulletin() -> Newsroom {
+  var room = Newsroom()
+  for slug in Slug.all {
+    expect room.write(slug.name, ["one", "two"], clip: 60) == "ok"
+  }
+
+  expect room.write("b", ["one", "two"], introduces: "c") == "ok"
+  expect room.place("national", "top", "a") == "ok"
+  for feed in ["nsw", "vic"] {
+    for (story, role) in [
+      ("d", "required"),
+      ("b", "optional"),
+      ("c", "optional"),
+      ("e", "standby"),
+    ] {
+      expect room.place(feed, "states", story, role) == "ok"
+    }
+  }
+
+  room
+}
+
+fn Newsroom.block_at(self, place: Place) -> Block { @block(Name(place.feed), place.segment) }
+
+fn Newsroom.take_step(edit self, step: Step) {
+  match step {
+    :produce(change) => _ = @make_edit(change)
+    :begin => _ = @begin(["top", "states", "close"].get(@as_run().segments_begun) else "top")
+    :advance(place) => {
+      block = @block_at(place)
+      _ = @advance(place.feed, if block.on_air is some(live) { live.story } else { none })
+    }
+    :scroll(place, line) => _ = @scroll(place.feed, @block_at(place).on_air?.story else "a", line)
+    :wait(seconds) => @wait(seconds)
+    :finish => _ = @send("director.national", "FINISH", "\{}")
+  }
+}
+
+fn fields(place: Place, slug: Slug) -> json.Writer {
+  json.object().put("feed", place.feed).put("story", slug.name)
+}
+
+fn Newsroom.make_edit(edit self, change: ProducerStep) -> Text {
+  match change {
+    :rewrite(slug, kept_lines, new_lines) => {
+      story = @plan().stories.get(slug.name) else return @write(slug.name)
+      var script = List<Text>()
+      for line in story.script.first_items(kept_lines) { script.push(line) }
+      for _ in 0..new_lines { script.push("revision {story.revision}") }
+      report = if story.introduces is some(name) { name[..] } else { none }
+      @write(slug.name, script, story.clip_seconds, report)
+    }
+    :link(slug, report, clip) => @write(slug.name, ["one", "two"], clip * 30, report?.name)
+    :discard(slug) => @produce("DISCARD", json.object().put("story", slug.name).finish())
+    :place(place, slug, role) => @place(place.feed, place.segment, slug.name, role.name)
+    :move(place, slug, before) => {
+      var body = fields(place, slug).put("segment", place.segment)
+      if before is some(next) { body = body.put("before", next.name) }
+      @produce("MOVE", body.finish())
+    }
+    :set(place, slug, role) => @produce("SET", fields(place, slug).put("role", role.name).finish())
+    :remove(place, slug) => @produce("REMOVE", fields(place, slug).finish())
+    :accept_advice(place) => @accept_advice(place)
+  }
+}
+
+fn Newsroom.accept_advice(edit self, place: Place) -> Text {
+  block = @block_at(place)
+  advice = block.advice else return "none"
+  stranded = ["nsw", "vic"].map(feed => stranded_in(@version(Name(feed))))
+  expect block.waiting.all(row => row.role is :optional or not advice.drop.has(row.story))
+
+  expect @accept(
+    place.feed,
+    place.segment,
+    advice.drop.map(name => Text(name)),
+    advice.add.map(name => Text(name)),
+  ) == "ok"
+  expect @block_at(place).over == advice.leaves
+  expect block.over is some(over) and advice.leaves.abs() <= over.abs()
+  for i, feed in ["nsw", "vic"] {
+    expect stranded[i].has_all(stranded_in(@version(Name(feed))))
+  }
+
+  "ok"
+}
+
+fn started_in(block: Block) -> List<Name> {
+  var names = block.aired.map(row => row.story)
+  if block.on_air is some(live) { names.push(live.story) }
+  names
+}
+
+// The introductions that this region's viewers get without their reports.
+fn stranded_in(version: Version) -> Set<Name> {
+  seen = version.order.blocks.flat_map(block => {
+    started_in(block) + block.waiting.filter(row => row.starts is not none).map(row => row.story)
+  })
+
+  Set.of(
+    seen.filter(name => version.stories[name].introduces is some(report) and not seen.has(report))
+  )
+}
+
+fn check_version(version: Version, whole: Version) {
+  names =
+    version.order.blocks.flat_map(block => started_in(block) + block.waiting.map(row => row.story))
+  expect Set.of(names).size == names.size and names.size == version.stories.size
+  for name in names { expect version.stories[name] == whole.stories[name] }
+
+  for block in version.order.blocks {
+    expect whole.order.blocks.has(block)
+    expect block.on_air is none or block.stage is :current
+    var due = block.join
+    for row in block.waiting.reversed() {
+      back_time = row.back_time else continue
+      expect back_time + Duration.from_seconds(row.seconds) == due
+      expect row.starts == back_time + Duration.from_seconds(block.over else panic("it's timed"))
+      due = back_time
+    }
+  }
+}
+
+fn check_edit(before: Version, after: Version) {
+  for i, block in before.order.blocks {
+    later = after.order.blocks[i]
+    expect later.aired == block.aired
+    for row in block.aired { expect after.stories[row.story] == before.stories[row.story] }
+
+    expect later.on_air?.story == block.on_air?.story and later.on_air?.line == block.on_air?.line
+    live = block.on_air else continue
+    expect after.stories[live.story].script.first_items(live.line + 1)
+      == before.stories[live.story].script.first_items(live.line + 1)
+  }
+}
+
+test "the rules hold whatever producers, directors and prompters do" (
+  segments_begun: Few,
+  steps: List<Step>,
+) {
+  var room = small_bulletin()
+  for _ in 0..segments_begun {
+    room.take_step(:begin)
+    room.wait(120)
+  }
+
+  for step in steps {
+    before = room.version("national")
+    room.take_step(step)
+    after = room.version("national")
+    if step is :produce(_) { check_edit(before, after) }
+    check_version(room.version("nsw"), after)
+    check_version(room.version("vic"), after)
+  }
+}
