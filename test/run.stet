@@ -1,0 +1,170 @@
+// Runs the built server with the largest bulletin that it allows, and a mirror for every studio and
+// prompter. PROGRAM is the server's path, and PORT is a free port.
+import exec
+import json
+import net
+import settings
+import time
+import server/listener
+
+const region_count = 16
+const long_story_count = 10
+const short_story_count = 490
+const max_reply_size = 8 << 20
+
+const tokens: Setting = """
+  \{
+    "the-test-token-of-producer": "producer",
+    "the-test-token-of-director.national": "director.national",
+    "the-test-token-of-prompter.region-0": "prompter.region-0",
+    "the-test-token-of-monitor": "monitor"
+  }
+  """
+
+unique type Client { socket: net.Conn, connection: listener.Connection }
+
+fn connect(port: net.Port, job: Str) -> Client {
+  socket = net.connect("127.0.0.1", port)
+  connection = listener.wrap_outgoing(socket.id(), 30s)
+  var client = Client { socket, connection }
+  client.must("AUTH the-test-token-of-{job}")
+  client
+}
+
+fn Client.read_line(edit self) -> Text { @connection.read_line(max_reply_size).utf8_lossy() }
+
+fn Client.ask(edit self, line: Str) -> Text {
+  @connection.send("{line}\n")
+  @read_line()
+}
+
+fn Client.must(edit self, line: Str) {
+  reply = @ask(line)
+  if reply != "OK" { panic("{line.first_bytes(80)} got {reply}") }
+}
+
+// Reads updates until one has this text.
+fn Client.await_update(edit self, text: Str) {
+  for _ in 0..1_000 {
+    if @read_line().contains(text) { return }
+  }
+
+  panic("no update had {text}")
+}
+
+// Every second segment is a split, and each lasts an hour.
+fn largest_schedule() -> Text {
+  starts = Clock.now()
+  regions = List.filled_by(region_count, i => "region-{i}")
+  segments = List.filled_by(24, i => {
+    segment = json.object().put("name", "segment-{i}").put("split", i % 2 == 0)
+    segment.put("join", time.format(starts + 1h * (i + 1))).finish()
+  })
+
+  `{"regions":`
+    + json.encode(regions)
+    + `,"starts":"`
+    + time.format(starts)
+    + `","segments":[`
+    + segments.join(",")
+    + "]}"
+}
+
+fn story_line(story: Str, script: [Text], clip_seconds: Int) -> Text {
+  body = json.object().put("story", story).put("title", story).put("script", script)
+  "WRITE big {body.put("clip_seconds", clip_seconds).finish()}"
+}
+
+fn place_line(region: Int, segment: Int, story: Str, role: Str) -> Text {
+  body = json.object().put("feed", "region-{region}").put("segment", "segment-{segment}")
+  "PLACE big {body.put("story", story).put("role", role).put("presenter", "ann").finish()}"
+}
+
+// Every region opens with the long stories. Two have hundreds of short ones to choose among later.
+fn fill_bulletin(edit desk: Client) {
+  desk.must("CREATE big {largest_schedule()}")
+  desk.must(`PRESENTER big {"name":"ann","words_per_minute":180}`)
+  for i in 0..long_story_count {
+    desk.must(story_line("long-{i}", List.filled(200, "a ".repeat(250)), 0))
+    for region in 0..region_count { desk.must(place_line(region, 0, "long-{i}", "required")) }
+  }
+
+  for i in 0..short_story_count {
+    desk.must(story_line("short-{i}", ["A few words."], 1 + i * 7))
+  }
+
+  for i in 0..1_000 - long_story_count * region_count {
+    role = if i % 3 == 0 { "optional" } else { "standby" }
+    desk.must(place_line(i % 2, 2, "short-{i / 2}", role))
+  }
+
+  for line in [story_line("extra", [], 0), place_line(5, 2, "short-0", "required")] {
+    if not desk.ask(line).starts_with("ERR full ") { panic("the bulletin should be full") }
+  }
+}
+
+fn check_mirrors(port: net.Port) {
+  var mirrors = List<Client>()
+  for i in 0..2 * region_count + 8 {
+    feed = if i < 2 * region_count { "region-{i / 2}" } else { "national" }
+    var client = connect(port, "monitor")
+    client.must("WATCH big {json.object().put("feed", feed).finish()}")
+    client.await_update("long-9")
+    mirrors.push(client)
+  }
+
+  var gallery = connect(port, "director.national")
+  started = Clock.monotonic()
+  gallery.must(`BEGIN big {"segment":"segment-0"}`)
+  for edit client in mirrors { client.await_update(`"on_air"`) }
+
+  Log.line("{mirrors.size} mirrors followed the split in {Clock.monotonic() - started}")
+
+  // If mirrors only noticed a change at each second's tick, these would take 20 seconds.
+  mirrors.truncate(1)
+  var prompter = connect(port, "prompter.region-0")
+  scrolling = Clock.monotonic()
+  for line in 1..=20 {
+    prompter.must(`SCROLL big {"feed":"region-0","story":"long-0","line":` + "{line}}")
+    mirrors[0].await_update("\"line\":{line}}")
+  }
+
+  elapsed = Clock.monotonic() - scrolling
+  Log.line("20 scrolls were mirrored in {elapsed}")
+  if elapsed > 15s { panic("the mirror was too slow") }
+}
+
+fn start_server(port: net.Port) -> exec.Child {
+  program = Env.get("PROGRAM") else panic("PROGRAM isn't set")
+  command = exec.any_program(program, ["--listen", "127.0.0.1:{port}"])
+  options = exec.Start {
+    output: :pipe,
+    error: :inherit,
+    settings: [exec.EnvVar { name: "TOKENS", value: tokens }],
+  }
+
+  :started(server) = exec.start(command, options) else panic("the server didn't start")
+  if Exec.stream(server, :output)?.next() is none { panic("the server didn't start") }
+  server
+}
+
+fn main() {
+  port = settings.port("PORT") else panic("PORT isn't set")
+  first_server = start_server(port)
+  var desk = connect(port, "producer")
+  started = Clock.monotonic()
+  fill_bulletin(edit desk)
+  Log.line("the bulletin was filled in {Clock.monotonic() - started}")
+  check_mirrors(port)
+  _ = exec.stop(first_server, :kill, 10s)
+
+  second_server = start_server(port)
+  var wall = connect(port, "monitor")
+  if not wall.ask(`SHOW big {"feed":"national"}`).contains(`"line":20}`) {
+    panic("the prompter lost its line")
+  }
+
+  if exec.stop(second_server, :term, 10s) is not :exited(0) {
+    panic("the server didn't stop cleanly")
+  }
+}
