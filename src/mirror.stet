@@ -5,7 +5,7 @@ import ./names { Name }
 import ./story { Story }
 import ./version { Order, Version }
 
-pub data Update is Json { order: Order, stories: Map<Name, Story>, removed: List<Name> }
+pub data Update is Json { order: Order, stories: Map<Name, Frozen<Story>>, removed: List<Name> }
 
 // `sent` is what the client has, or none at first. Returns none if that's up to date.
 pub fn update_from(sent: Version?, latest: Version) -> Update? {
@@ -25,7 +25,7 @@ pub fn update_from(sent: Version?, latest: Version) -> Update? {
   Update { order: latest.order, stories, removed }
 }
 
-spec fn story_after(sent: Version?, update: Update, name: Name) -> Story? {
+spec fn story_after(sent: Version?, update: Update, name: Name) -> Frozen<Story>? {
   if update.removed.has(name) { return none }
   if update.stories.has(name) { return update.stories.get(name) }
   (try sent).stories.get(name)

@@ -8,7 +8,7 @@ import ./as_run { Airing, AsRun }
 import ./names { Name, share_viewers }
 import ./refusal { Refusal }
 import ./schedule { Lane, Schedule }
-import ./story { ClipSeconds, Line, Script, Story, WordsPerMinute }
+import ./story { ClipSeconds, Line, Script, Story, WordsPerMinute, count_words }
 
 const max_presenters = 100
 const max_stories = 500
@@ -24,7 +24,7 @@ pub data Slot { lane: Lane, story: Name, presenter: Name, role: Role }
 pub type Plan {
   pub readonly schedule: Schedule,
   pub readonly presenters: Map<Name, WordsPerMinute> = Map(),
-  pub readonly stories: Map<Name, Story> = Map(),
+  pub readonly stories: Map<Name, Frozen<Story>> = Map(),  // shared with the mirrors
   // Each lane's slots are in order. A slot leaves this list when its story goes on air.
   pub readonly slots: List<Slot> = [],
 }
@@ -124,6 +124,7 @@ fn Plan.write(edit self, draft: Draft, as_run: AsRun) {
     clip_seconds: draft.clip_seconds,
     introduces: draft.introduces,
     revision: draft.replaces + 1,
+    words: count_words(draft.script),
   }
 
   for airing in as_run.airings {
@@ -133,14 +134,16 @@ fn Plan.write(edit self, draft: Draft, as_run: AsRun) {
   }
 
   if not @has_room_for(draft.story, rewritten) { fail Refusal.full }
-  @stories[draft.story] = rewritten
+  @stories[draft.story] = Frozen.of(rewritten)
 }
 
 // Once a story is on air, only the lines below its prompter can change.
 fn may_rewrite(airing: Airing, current: Story, rewritten: Story) -> Bool {
   reached = airing.furthest_line + 1
   airing.is_on_air()
-    and rewritten == Story { ..current, script: rewritten.script, revision: rewritten.revision }
+    and rewritten.title == current.title
+    and rewritten.clip_seconds == current.clip_seconds
+    and rewritten.introduces == current.introduces
     and rewritten.script.first_items(reached) == current.script.first_items(reached)
 }
 

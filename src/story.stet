@@ -21,14 +21,16 @@ pub data Story is Json {
   clip_seconds: ClipSeconds,
   introduces: Name?,  // the report that this story leads into
   revision: Size,     // how many times it has been written
+  words: Size,        // in the script, counted once because mirrors need it each second
 }
+
+pub fn count_words(lines: [Line]) -> Size { lines.sum(line => unicode.words(line).size) }
 
 pub fn Story.script_size(self) -> Int { @script.sum(line => line.size) }
 
 // Estimates the time from the start of a line to the end of the story.
 pub fn Story.seconds_from(self, line: Size, speed: WordsPerMinute) -> Size {
-  words = @script[line..].sum(text => unicode.words(text).size)
-  reading_seconds(words, speed) + @clip_seconds
+  reading_seconds(@words - count_words(@script[..line]), speed) + @clip_seconds
 }
 
 fn reading_seconds(words: Size, speed: WordsPerMinute) -> Size {
@@ -39,12 +41,14 @@ fn reading_seconds(words: Size, speed: WordsPerMinute) -> Size {
 }
 
 test "a story's length depends on who reads it" {
+  script: Script = ["A storm  has hit", "", "the\u{a0}coast tonight"]
   story = Story {
     title: "Storm",
-    script: ["A storm  has hit", "", "the\u{a0}coast tonight"],
+    script,
     clip_seconds: 20,
     introduces: none,
     revision: 1,
+    words: count_words(script),
   }
 
   expect story.seconds_from(0, 60) == 27

@@ -10,7 +10,7 @@ import ./schedule { Lane }
 import ./story { Story, WordsPerMinute }
 import ./timing
 
-pub data Version is Json { order: Order, stories: Map<Name, Story> }
+pub data Version is Json { order: Order, stories: Map<Name, Frozen<Story>> }
 
 pub data Order { starts: Moment, presenters: Map<Name, WordsPerMinute>, blocks: List<Block> }
 
@@ -82,7 +82,7 @@ pub fn version_of(plan: Plan, as_run: AsRun, feed: Name, now: Second) -> Version
   Version { order, stories: stories_for(plan, as_run, feed) }
 }
 
-fn stories_for(plan: Plan, as_run: AsRun, feed: Name) -> Map<Name, Story> {
+fn stories_for(plan: Plan, as_run: AsRun, feed: Name) -> Map<Name, Frozen<Story>> {
   var stories = copy plan.stories
   if feed == national { return stories }
 
