@@ -17,3 +17,27 @@
    rejoin at the same second.
 6. Only a feed's own director advances it, only its own prompter scrolls it, and only producers edit.
 7. A change that was answered with `OK` survives a crash, and reaches every mirror.
+
+## Other rules
+- A bulletin's regions, segments and joins can't be changed once it's created. Times lose any
+  fraction of a second.
+- A story's length is its words at its presenter's speed, rounded up to a second, plus its clip.
+  Every run of characters between spaces counts as a word.
+- No viewer gets a story twice, so one that's placed or aired nationally can't also be in a region.
+- Once a story has ended in any region, all of it is fixed, even if it was cut short. While it's on
+  air, only the lines below the furthest that any prompter has reached can change.
+- A story that misses its segment stays there without times, until it's moved or removed. Nothing can
+  be placed in a segment that's over.
+- A standby story keeps its place in the order, but isn't timed, and `ADVANCE` passes over it.
+- The story on air is forecast from when its prompter reached the current line. A later segment is
+  forecast to start at the join before it, or now if that has passed.
+- A feed that has run out of stories has nothing on air, and its `over` counts up to the join.
+- Advice gets as close to the join as it can, on either side. In a tie it runs under, and then makes
+  the fewest changes. There's none while over two hours are left to fill.
+- Advice treats a report and its introductions in the same block as one. It keeps a report whose
+  introduction is in another block that the same viewers see.
+- `ACCEPT` puts dropped stories on standby, and makes added ones optional.
+- A producer's own `SET`, `MOVE` or `REMOVE` may cut a required story, or part an introduction from
+  its report. Only advice is held to rule 4.
+- The national director may `BEGIN` a segment early or late, and may `FINISH` in any segment.
+- A slow mirror skips to the latest version, so it may not see each step between.

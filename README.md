@@ -1,3 +1,105 @@
 # Live Bulletin Running Order
-A TCP server that mirrors a news bulletin's running order, and times each region's version to rejoin
-the national broadcast at the same second.
+A TCP server for a news bulletin that splits into state segments and then rejoins the national
+broadcast. Producers write and reorder stories while directors take them to air. Each studio and
+prompter mirrors its own version, timed backward from the fixed joins, with the seconds over or under
+and the stories to drop or add. Every change is on disk before it's confirmed or mirrored.
+
+## Running it
+```sh
+stet build
+export PRODUCER=$(od -An -N16 -tx1 /dev/urandom | tr -d ' ')
+TOKENS="producer:$PRODUCER" tmp/main --listen 127.0.0.1:7700 --data data &
+```
+`TOKENS` is a list of `job:token` pairs, with commas between. A job is `producer`, `director.FEED`,
+`prompter.FEED` or `monitor`, and may have several tokens. A *feed* is a region's name or `national`.
+There's no TLS, so keep the server on the station's own network.
+
+Once it's listening, this plans a one-minute split, and mirrors New South Wales (in bash):
+```sh
+exec 3<> /dev/tcp/127.0.0.1/7700
+cat >&3 <<END
+AUTH $PRODUCER
+CREATE seven {"regions":["nsw","vic"],"starts":"2035-03-01T19:00:00+11:00","segments":[{"name":"states","split":true,"join":"2035-03-01T19:01:00+11:00"}]}
+PRESENTER seven {"name":"ann","words_per_minute":180}
+WRITE seven {"story":"storm","title":"Storm","script":["A storm has hit the coast."],"clip_seconds":58}
+WRITE seven {"story":"koala","title":"Koala","clip_seconds":20}
+PLACE seven {"feed":"nsw","segment":"states","story":"storm","presenter":"ann"}
+PLACE seven {"feed":"nsw","segment":"states","story":"koala","presenter":"ann","role":"optional"}
+WATCH seven {"feed":"nsw"}
+END
+head -n 9 <&3
+```
+It prints `OK` eight times, and then a `MIRROR` line that has
+`"over":20,"advice":{"drop":["koala"],"add":[],"leaves":0}`.
+
+## The protocol
+The first line is `AUTH token`. `LIST` returns the bulletins' names. Every other request is a line
+with a verb, a bulletin's name and a JSON object, which can be left out if it's empty. Each gets one
+line in reply, in order: `OK`, `OK json` or `ERR code message`.
+
+| Job | Verb | Fields (`?` if optional) | What it does |
+|-|-|-|-|
+| any | `SHOW` | feed | Returns that feed's version, as `order` and `stories` |
+| any | `WATCH` | feed | Mirrors that version, in place of any earlier one |
+| producer | `CREATE` | regions, starts, segments: [name, split?, join] | Makes a bulletin. A segment ends at its `join` |
+| producer | `DELETE` | | Deletes a bulletin that isn't on air |
+| producer | `PRESENTER` | name, words_per_minute | Adds a presenter, or changes their speed |
+| producer | `WRITE` | story, replaces?, title, script?, clip_seconds?, introduces? | Writes the whole story. `script` is a list of prompter lines, and `replaces` is the revision that you started from |
+| producer | `DISCARD` | story | Deletes a story that nothing uses |
+| producer | `PLACE` | feed, story, segment, before?, presenter, role? | Puts a story in a running order, as `required` (the default), `optional` or `standby`. To share it, place it in several regions |
+| producer | `MOVE` | feed, story, segment, before? | Reorders it. Without `before`, it goes last |
+| producer | `SET` | feed, story, presenter?, role? | Changes who reads it, or its role |
+| producer | `REMOVE` | feed, story | Takes it out of that feed's running order |
+| producer | `ACCEPT` | feed, segment, drop?, add? | Applies advice in one step, if it's still safe |
+| director.national | `BEGIN` | segment | Takes every feed into the next segment, and its first story there |
+| director.national | `FINISH` | | Ends the bulletin |
+| director.FEED | `ADVANCE` | feed, from? | Ends the story on air, which `from` has to name, and starts the next |
+| prompter.FEED | `SCROLL` | feed, story, line | Moves the prompter to a line, counting from 0 |
+
+Names are lower-case letters, digits and hyphens. Times are RFC 3339, and are sent back in UTC.
+src/refusal.stet lists the codes for a refused request, which changes nothing. The other codes are
+`sign_in`, `busy`, `malformed`, `not_saved` and `unsure`. After `unsure` or no reply, a change may
+have been saved. It's safe to repeat a `WRITE`, `BEGIN` or `ADVANCE`, which is refused the second
+time. The server may send `BYE reason` as it closes a connection.
+
+### Mirrors
+After `WATCH`, a `MIRROR json` line arrives whenever the version changes, between any replies. To
+apply one, replace your `order`, add or replace the `stories` that it has, and forget those in
+`removed`. The first has every story. `GONE` means that the bulletin was deleted.
+
+A region's version has the national segments and its own part of each split. The national version has
+every region's, and the stories that aren't placed yet. `order.blocks` has one block for each part:
+
+- `segment`, `feed`, `join`, and a `stage` of `past`, `current` or `future`.
+- `over`: the seconds by which it will miss its join, or did. It's negative when it's under.
+- `advice`, if a change would help: the stories to `drop` and `add`, and the `over` that it `leaves`.
+- `aired`: the stories that have ended, and when they `started` and `ended`.
+- `on_air`, if a story is: its prompter's `line`, and when it probably `ends`.
+- `waiting`: the rest, each with its `role`, its `seconds`, when it probably `starts`, and its
+  `back_time`, which is when it must start to make the join.
+
+### Limits
+The server holds 1,000 bulletins. Each can have 16 regions, 24 segments of up to an hour, 100
+presenters, 500 stories with 1 MiB of scripts, and 1,000 places in its running orders. A script can
+have 200 lines of 500 bytes, a clip can last an hour, and a presenter reads 60 to 400 words a minute.
+A request can be 128 KiB.
+
+## What's proved
+- **Shared stories.** Every version has the bulletin's one copy of each story that it carries. An
+  update turns the version that a client was last sent into exactly the latest one.
+- **What has aired.** No command changes a story that has ended in any region, or the record of it,
+  short of deleting a whole bulletin that's off air. An edit to the plan can't change what's on air,
+  where a prompter is, or any line down to the furthest that a prompter has reached.
+- **Advice,** whether suggested or accepted, drops only optional stories and adds only standby ones.
+  It never drops a report whose introduction those viewers have seen or will see, and never adds an
+  introduction without its report.
+- **Timing.** A story that starts at its back time ends at the next one's, and the last ends at the
+  join. After `BEGIN`, all that's on air is in the new segment, and started at the same second.
+
+## What's only tested
+- That fair edits are accepted, and that reordering and `ACCEPT` change the right stories.
+- That advice is the best fit, which is compared with trying every choice.
+- Counting words, forecasting from the prompter and the clock, and putting timings and advice in blocks.
+- That `BEGIN` and `ADVANCE` start the right stories, and who may do what.
+- That updates are written out and delivered, and that confirmed changes survive crashes and races.
+- The largest bulletin, with 40 mirrors, which test/run.stet runs through the built server.
