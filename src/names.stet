@@ -10,8 +10,15 @@ fn is_name(text: Str) -> Bool {
 // A feed is what one studio puts to air. Each region has one, and so does the national studio.
 pub const national: Name = "national"
 
-// Whether any viewer sees both feeds. Every viewer sees the national feed, and one region's.
-pub fn share_viewers(a: Name, b: Name) -> Bool { a == b or a == national or b == national }
+pub fn share_viewers(a: Name, b: Name) -> Bool {
+  claim result == any region: Name { is_seen_in(region, a) and is_seen_in(region, b) }
+
+  prove is_seen_in(a, a) and is_seen_in(b, b)
+
+  a == b or a == national or b == national
+}
+
+spec fn is_seen_in(region: Name, feed: Name) -> Bool { feed == national or feed == region }
 
 // A time, in whole seconds since 1970. The last is the start of the year 3000.
 pub type Second = Int where 0 <= it <= 32_503_680_000

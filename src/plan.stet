@@ -219,6 +219,10 @@ fn Plan.set(edit self, setting: Setting) {
 
 // A dropped story goes on standby and an added one becomes optional, so either can be undone.
 fn Plan.accept(edit self, acceptance: Acceptance, as_run: AsRun) {
+  claim if succeeds {
+    advice.allows(drop: acceptance.drop, add: acceptance.add) returned true
+  }
+
   Acceptance { feed, segment, drop, add } = acceptance
   lane = @schedule.lane(segment, feed)
   if as_run.is_past(lane.segment) { fail Refusal.past }

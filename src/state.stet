@@ -38,13 +38,9 @@ pub State is saved_state.Stored {
     proved require kept_history
 
     stories_are_kept = after.plans.all_changes(before.plans, (bulletin, was, now) => {
-      if was is some(earlier)
-          and now is some(later)
-          and before.as_runs.get(bulletin) is some(record) {
-        aired.is_kept(record, earlier, later)
-      } else {
-        true
-      }
+      earlier = was else return true
+      later = now else return not after.as_runs.has(bulletin)
+      before.as_runs.get(bulletin) is not some(record) or aired.is_kept(record, earlier, later)
     })
 
     kept_stories = tx.keeps_rule("no edit changes what has aired", stories_are_kept)
