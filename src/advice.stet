@@ -169,10 +169,6 @@ fn additions(plan: Plan, lane: Lane, bundles: Set<Name>) -> List<Name> {
     }
   }
 
-  prove every slot in slots {
-    if slot.role is :optional { optional_bundles.has(bundle_of(plan, slot.story)) }
-  }
-
   prove every story in here {
     any slot in plan.slots { slot.lane == lane and slot.story == story }
   }

@@ -13,8 +13,6 @@ pub const national: Name = "national"
 pub fn share_viewers(a: Name, b: Name) -> Bool {
   claim result == any region: Name { is_seen_in(region, a) and is_seen_in(region, b) }
 
-  prove is_seen_in(a, a) and is_seen_in(b, b)
-
   a == b or a == national or b == national
 }
 

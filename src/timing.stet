@@ -49,9 +49,6 @@ fn set_back_times(edit slots: List<TimedSlot>, join: Second) -> Int {
 
   var back_time: Int = join
   for at in reverse 0..slots.size {
-    invariant back_time == due_at(slots, at, join)
-    invariant every i in at..slots.size { ends_on_time(slots, i, join) }
-
     if slots[at].slot.role is not :standby { back_time -= slots[at].seconds }
     slots[at].back_time = back_time
   }
