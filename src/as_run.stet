@@ -26,11 +26,18 @@ pub type AsRun {
 
 pub AsRun is store.Row
 
-// The record only grows, and an airing that has ended never changes.
+// The record only grows, an airing that has ended never changes, and nothing follows the finish.
 pub fn keeps_history(before: AsRun, after: AsRun) -> Bool {
   before.segments_begun <= after.segments_begun
     and before.airings.size <= after.airings.size
+    and (not before.is_finished or stays_finished(before, after))
     and every i, airing in before.airings { continues(airing, after.airings[i]) }
+}
+
+fn stays_finished(before: AsRun, after: AsRun) -> Bool {
+  after.is_finished
+    and after.segments_begun == before.segments_begun
+    and after.airings.size == before.airings.size
 }
 
 fn continues(before: Airing, after: Airing) -> Bool {
@@ -58,6 +65,7 @@ pub fn AsRun.on_air(self, feed: Name) -> read Airing? {
 // ## Changes
 
 pub fn AsRun.begin_next_segment(edit self, now: Second) {
+  proved require not @is_finished
   claim @segments_begun == old @segments_begun + 1
   claim every airing in @airings { not airing.is_on_air() }
 
@@ -75,6 +83,8 @@ fn ended_by(airing: Airing, now: Second) -> Airing {
 }
 
 pub fn AsRun.start_story(edit self, lane: Lane, story: Name, presenter: Name, now: Second) {
+  proved require not @is_finished
+
   @airings.push(Airing {
     lane,
     story,

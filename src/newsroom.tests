@@ -112,6 +112,8 @@ pub fn Newsroom.begin(edit self, segment: Str) -> Text {
   @send("director.national", "BEGIN", json.object().put("segment", segment).finish())
 }
 
+pub fn Newsroom.finish(edit self) -> Text { @send("director.national", "FINISH", "\{}") }
+
 pub fn Newsroom.advance(edit self, feed: Str, from: Str?) -> Text {
   var body = json.object().put("feed", feed)
   if from is some(story) { body = body.put("from", story) }

@@ -45,6 +45,14 @@ pub State is saved_state.Stored {
 
     kept_stories = tx.keeps_rule("no edit changes what has aired", stories_are_kept)
     proved require kept_stories
+
+    schedules_are_kept = after.plans.all_changes(before.plans, (_, was, now) => {
+      earlier = was else return true
+      now is not some(later) or later.schedule == earlier.schedule
+    })
+
+    kept_schedules = tx.keeps_rule("a bulletin's regions and joins are fixed", schedules_are_kept)
+    proved require kept_schedules
   }
 }
 

@@ -59,6 +59,8 @@ fn advance(edit plan: Plan, edit as_run: AsRun, request: Advance, now: Second) {
 }
 
 fn start_next_story(edit plan: Plan, edit as_run: AsRun, lane: Lane, now: Second) {
+  proved require not as_run.is_finished
+
   slot = plan.remove_next(lane) else return
   as_run.start_story(lane, slot.story, slot.presenter, now)
 }
