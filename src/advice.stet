@@ -253,3 +253,24 @@ spec fn will_be_in(plan: Plan, lane: Lane, story: Name, add: [Name]) -> Bool {
       if slot.lane == lane and slot.story == story { slot.role is not :standby or add.has(story) }
     }
 }
+
+// Whether any of this slot's viewers has seen an introduction to its story, or is due to.
+pub spec fn is_introduced(plan: Plan, as_run: AsRun, report: Slot) -> Bool {
+  (any airing in as_run.airings {
+    share_viewers(airing.lane.feed, report.lane.feed)
+      and plan.stories.get(airing.story)?.introduces == report.story
+  })
+    or any slot in plan.slots {
+      will_air(as_run, slot)
+        and share_viewers(slot.lane.feed, report.lane.feed)
+        and plan.stories.get(slot.story)?.introduces == report.story
+    }
+}
+
+// If this slot's story is an introduction, its report is in the same lane, and isn't on standby.
+pub spec fn has_report(plan: Plan, introduction: Slot) -> Bool {
+  report = plan.stories.get(introduction.story)?.introduces else return true
+  any slot in plan.slots {
+    slot.lane == introduction.lane and slot.story == report and slot.role is not :standby
+  }
+}

@@ -223,6 +223,30 @@ fn Plan.accept(edit self, acceptance: Acceptance, as_run: AsRun) {
     advice.allows(drop: acceptance.drop, add: acceptance.add) returned true
   }
 
+  // Only the named stories in that one lane change, and only in their roles.
+  claim identical(self, Plan { ..old self, slots: @slots }) and @slots.size == old @slots.size
+  claim if succeeds {
+    every i, slot in old @slots {
+      @slots[i] == Slot { ..slot, role: role_after(@schedule, acceptance, slot) }
+    }
+  }
+
+  // Every required story, in every lane, is still required.
+  claim every i, slot in old @slots {
+    if slot.role is :required { @slots[i] == slot }
+  }
+
+  // No introduction is left without its report, whether the one was added or the other dropped.
+  claim every i, slot in old @slots {
+    if slot.role is not :standby and @slots[i].role is :standby {
+      not advice.is_introduced(self, as_run, slot)
+    }
+  }
+
+  claim every i, slot in old @slots {
+    if slot.role is :standby and @slots[i].role is not :standby { advice.has_report(self, slot) }
+  }
+
   Acceptance { feed, segment, drop, add } = acceptance
   lane = @schedule.lane(segment, feed)
   if as_run.is_past(lane.segment) { fail Refusal.past }
@@ -230,7 +254,19 @@ fn Plan.accept(edit self, acceptance: Acceptance, as_run: AsRun) {
 
   for edit slot in @slots {
     if slot.lane != lane { continue }
-    if drop.has(slot.story) { slot.role = :standby }
-    if add.has(slot.story) { slot.role = :optional }
+    match slot.role {
+      :optional => if drop.has(slot.story) { slot.role = :standby }
+      :standby => if add.has(slot.story) { slot.role = :optional }
+      :required => {}
+    }
   }
+}
+
+spec fn role_after(schedule: Schedule, acceptance: Acceptance, slot: Slot) -> Role {
+  is_in_lane = slot.lane.feed == acceptance.feed
+    and schedule.segments.find_where(segment => segment.name == acceptance.segment)
+      == slot.lane.segment
+  if is_in_lane and slot.role is :optional and acceptance.drop.has(slot.story) { return :standby }
+  if is_in_lane and slot.role is :standby and acceptance.add.has(slot.story) { return :optional }
+  slot.role
 }
