@@ -20,6 +20,16 @@ pub type Schedule {
   pub readonly starts: Second,
   pub readonly segments: List<Segment>,
 }
+  // Each feed and each segment has a name of its own, so a block's two names say which lane it is.
+  claim not @regions.has(national)
+  // allow(slow-guard): There are at most 16 regions.
+  claim every i in 0..@regions.size {
+    every j in 0..i { @regions[j] != @regions[i] }
+  }
+  // allow(slow-guard): There are at most 24 segments.
+  claim every i in 0..@segments.size {
+    every j in 0..i { @segments[j].name != @segments[i].name }
+  }
 
 pub Schedule is store.Row
 
@@ -30,6 +40,18 @@ pub data NewSchedule is Json { regions: List<Name>, starts: Moment, segments: Li
     1 <= segments.size <= max_segments, "must have 1 to 24 segments"
 
 pub fn Schedule.new(request: NewSchedule) -> Schedule {
+  // The joins are the ones that were asked for.
+  claim if succeeds {
+    result.regions == request.regions
+      and result.starts == request.starts.seconds()
+      and result.segments.size == request.segments.size
+      and every i, asked in request.segments {
+        result.segments[i].name == asked.name
+          and result.segments[i].is_split == asked.split
+          and result.segments[i].join == asked.join.seconds()
+      }
+  }
+
   if request.regions.has(national) or has_repeats(request.regions) { fail Refusal.bad_regions }
   if has_repeats(request.segments.map(segment => segment.name)) { fail Refusal.bad_segments }
 
