@@ -1,9 +1,9 @@
 // What directors and prompter operators do. A cue names what its sender believes is on air or next,
 // so one that's sent twice is refused, and doesn't skip a story.
 import json { Json }
-import ./as_run { AsRun }
+import ./as_run { Airing, AsRun, keeps_history }
 import ./names { Name, Second }
-import ./plan { Plan }
+import ./plan { Plan, Slot }
 import ./refusal { Refusal }
 import ./schedule { Lane }
 
@@ -16,6 +16,13 @@ pub data Advance is Json { feed: Name, from: Name? }
 pub data Scroll is Json { feed: Name, story: Name, line: Size }
 
 pub fn direct(edit plan: Plan, edit as_run: AsRun, cue: Cue, now: Second) {
+  claim keeps_history(old as_run, as_run)
+
+  // A story leaves the running order only by going on air.
+  claim every slot in old plan.slots {
+    plan.slots.has(slot) or any airing in as_run.airings { is_start_of(airing, slot, now) }
+  }
+
   match cue {
     :begin(request) => begin(edit plan, edit as_run, request.segment, now)
     :advance(request) => advance(edit plan, edit as_run, request, now)
@@ -37,19 +44,89 @@ fn begin(edit plan: Plan, edit as_run: AsRun, segment_name: Name, now: Second) {
     }
   }
 
+  spec next = (old as_run).segments_begun
+  claim succeeds
+    == (not old as_run.is_finished and (old plan).schedule.segments.get(next)?.name == segment_name)
+
+  // Whatever was on air ends at that second.
+  claim if succeeds {
+    as_run.segments_begun == next + 1 and every i, airing in old as_run.airings {
+      as_run.airings.get(i)?.ended == (airing.ended else now)
+    }
+  }
+
+  // Each feed that has a story ready starts its first, and nothing else is on air.
+  claim if succeeds {
+    every feed in plan.schedule.feeds_in(next) {
+      if first_ready(old plan, Lane { segment: next, feed }) is some(slot) {
+        any airing in as_run.airings { is_start_of(airing, slot, now) }
+      }
+    }
+  }
+
+  claim if succeeds {
+    every airing in as_run.airings {
+      if airing.ended is none {
+        first_ready(old plan, airing.lane) is some(slot) and is_start_of(airing, slot, now)
+      }
+    }
+  }
+
   segment = plan.schedule.find_segment(segment_name)
   if as_run.is_finished { fail Refusal.off_air }
   if segment != as_run.segments_begun { fail Refusal.not_next }
 
   as_run.begin_next_segment(now)
   feeds = plan.schedule.feeds_in(segment)
-  for feed in feeds {
+  for done, feed in feeds {
+    invariant every lane: Lane {
+      if not feeds[..done].has(lane.feed) { first_ready(plan, lane) == first_ready(old plan, lane) }
+    }
+
+    invariant every i in 0..done {
+      if first_ready(old plan, Lane { segment, feed: feeds[i] }) is some(slot) {
+        any airing in as_run.airings { is_start_of(airing, slot, now) }
+      }
+    }
+
+    invariant every airing in as_run.airings {
+      if airing.ended is none {
+        first_ready(old plan, airing.lane) is some(slot) and is_start_of(airing, slot, now)
+      }
+    }
+
     start_next_story(edit plan, edit as_run, Lane { segment, feed }, now)
   }
 }
 
 // After its last story, a feed waits for the join with nothing on air.
 fn advance(edit plan: Plan, edit as_run: AsRun, request: Advance, now: Second) {
+  // It ends the story that the director named, and leaves the other feeds alone.
+  claim if succeeds and request.from is some(story) {
+    any i, airing in old as_run.airings {
+      airing.lane.feed == request.feed
+        and airing.story == story
+        and airing.ended is none
+        and as_run.airings.get(i)?.ended == now
+    }
+  }
+
+  claim if succeeds {
+    every i, airing in old as_run.airings {
+      if airing.lane.feed != request.feed { as_run.airings.get(i) == airing }
+    }
+  }
+
+  // It starts the feed's next story, if there is one.
+  claim if succeeds {
+    match first_ready(old plan, Lane { segment: as_run.segments_begun - 1, feed: request.feed }) {
+      some(slot) => as_run.airings.size == old as_run.airings.size + 1
+        and as_run.airings.last() is some(airing)
+        and is_start_of(airing, slot, now)
+      none => as_run.airings.size == old as_run.airings.size
+    }
+  }
+
   segment = as_run.segment() else fail Refusal.off_air
   lane = plan.schedule.lane(plan.schedule.segments[segment].name, request.feed)
   if as_run.on_air(lane.feed)?.story != request.from { fail Refusal.stale }
@@ -60,13 +137,45 @@ fn advance(edit plan: Plan, edit as_run: AsRun, request: Advance, now: Second) {
 
 fn start_next_story(edit plan: Plan, edit as_run: AsRun, lane: Lane, now: Second) {
   proved require not as_run.is_finished
+  claim every other: Lane {
+    if other != lane { first_ready(plan, other) == first_ready(old plan, other) }
+  }
+
+  claim match first_ready(old plan, lane) {
+    some(slot) => slot.lane == lane
+      and as_run.airings.last() is some(airing)
+      and is_start_of(airing, slot, now)
+      and as_run.airings == old as_run.airings + [airing]
+    none => as_run.airings == old as_run.airings
+  }
 
   slot = plan.remove_next(lane) else return
   as_run.start_story(lane, slot.story, slot.presenter, now)
 }
 
 pub fn scroll(plan: Plan, edit as_run: AsRun, request: Scroll, now: Second) {
+  claim if succeeds {
+    as_run.on_air(request.feed) is some(airing)
+      and airing.story == request.story
+      and airing.line == request.line
+  }
+
   if as_run.on_air(request.feed)?.story != request.story { fail Refusal.stale }
   if request.line >= plan.story(request.story).script.size { fail Refusal.no_line }
   as_run.scroll(request.feed, request.line, now)
+}
+
+// The lane's first story that isn't on standby.
+spec fn first_ready(plan: Plan, lane: Lane) -> Slot? {
+  plan.slots.filter(slot => slot.lane == lane and slot.role is not :standby).first()
+}
+
+// The slot's story is on air from `now`, with its prompter at the top.
+spec fn is_start_of(airing: Airing, slot: Slot, now: Second) -> Bool {
+  airing.lane == slot.lane
+    and airing.story == slot.story
+    and airing.presenter == slot.presenter
+    and airing.started == now
+    and airing.ended is none
+    and airing.line == 0
 }
