@@ -5,6 +5,7 @@ import server/store
 import ./advice
 import ./aired
 import ./as_run { Airing, AsRun }
+import ./consistency
 import ./names { Name, share_viewers }
 import ./refusal { Refusal }
 import ./schedule { Lane, Schedule }
@@ -80,6 +81,7 @@ pub data Acceptance is Json {
 // An edit that's refused may be left half done, so discard the Plan.
 pub fn Plan.apply(edit self, change: Edit, as_run: AsRun) {
   claim aired.is_kept(as_run, old self, self)
+  claim if succeeds and consistency.holds(old self, as_run) { consistency.holds(self, as_run) }
 
   match change {
     :presenter(presenter) => @set_presenter(presenter)

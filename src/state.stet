@@ -3,6 +3,7 @@ import server/saved_state
 import server/store
 import ./aired
 import ./as_run { AsRun, keeps_history }
+import ./consistency
 import ./names { Name, Second }
 import ./plan { Plan }
 import ./refusal { Refusal }
@@ -53,10 +54,29 @@ pub State is saved_state.Stored {
 
     kept_schedules = tx.keeps_rule("a bulletin's regions and joins are fixed", schedules_are_kept)
     proved require kept_schedules
+
+    // This one is only proved. The tests that break a rule on purpose skip it.
+    if not tx.skips_proof {
+      proved require if before.is_consistent() { after.is_consistent() }
+    }
   }
 }
 
-pub fn State.new() -> State { State {} }
+pub spec fn State.is_consistent(self) -> Bool {
+  every bulletin: Name {
+    match (@plans.row(bulletin), @as_runs.row(bulletin)) {
+      (some(plan), some(record)) => consistency.holds(plan, record)
+      (none, none) => true
+      else => false
+    }
+  }
+}
+
+pub fn State.new() -> State {
+  claim result.is_consistent()
+
+  State {}
+}
 
 pub fn State.bulletin_names(self) -> List<Name> { @plans.all().keys() }
 

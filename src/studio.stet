@@ -2,6 +2,7 @@
 // so one that's sent twice is refused, and doesn't skip a story.
 import json { Json }
 import ./as_run { Airing, AsRun, keeps_history }
+import ./consistency
 import ./names { Name, Second }
 import ./plan { Plan, Slot }
 import ./refusal { Refusal }
@@ -17,6 +18,7 @@ pub data Scroll is Json { feed: Name, story: Name, line: Size }
 
 pub fn direct(edit plan: Plan, edit as_run: AsRun, cue: Cue, now: Second) {
   claim keeps_history(old as_run, as_run)
+  claim if succeeds and consistency.holds(old plan, old as_run) { consistency.holds(plan, as_run) }
 
   // A story leaves the running order only by going on air.
   claim every slot in old plan.slots {
@@ -154,6 +156,7 @@ fn start_next_story(edit plan: Plan, edit as_run: AsRun, lane: Lane, now: Second
 }
 
 pub fn scroll(plan: Plan, edit as_run: AsRun, request: Scroll, now: Second) {
+  claim if consistency.holds(plan, old as_run) { consistency.holds(plan, as_run) }
   claim if succeeds {
     as_run.on_air(request.feed) is some(airing)
       and airing.story == request.story

@@ -1,0 +1,87 @@
+// What the code takes for granted about a bulletin. `State.rules` has every change prove that it
+// keeps all of this true. None of it runs, as it would if it were a claim on a saved type, which is
+// tested each time that a row is read.
+import ./as_run { AsRun }
+import ./names { Name, national, share_viewers }
+import ./plan { Plan }
+import ./schedule { Lane, Schedule }
+import ./story { count_words }
+
+pub spec fn holds(plan: Plan, as_run: AsRun) -> Bool {
+  stories_are_whole(plan)
+    and places_exist(plan, as_run)
+    and has_no_repeats(plan, as_run)
+    and airs_one_at_a_time(plan.schedule, as_run)
+    and prompters_are_in_their_scripts(plan, as_run)
+}
+
+// Each story's `words` is its script's count, and any report that it introduces exists.
+spec fn stories_are_whole(plan: Plan) -> Bool {
+  every name: Name {
+    if plan.stories.get(name) is some(story) {
+      (if count_words(story.script) returns count { story.words == count })
+        and (story.introduces is not some(report) or plan.stories.has(report))
+    }
+  }
+}
+
+// Whatever is placed or has aired has a story, a presenter and a lane.
+spec fn places_exist(plan: Plan, as_run: AsRun) -> Bool {
+  (every slot in plan.slots { can_air(plan, slot.lane, slot.story, slot.presenter) })
+    and every airing in as_run.airings {
+      can_air(plan, airing.lane, airing.story, airing.presenter)
+    }
+}
+
+spec fn can_air(plan: Plan, lane: Lane, story: Name, presenter: Name) -> Bool {
+  has_lane(plan.schedule, lane) and plan.stories.has(story) and plan.presenters.has(presenter)
+}
+
+// Each region has a lane in a split segment, and the national feed has one in any other.
+pub spec fn has_lane(schedule: Schedule, lane: Lane) -> Bool {
+  schedule.segments.get(lane.segment) is some(segment)
+    and if segment.is_split { schedule.regions.has(lane.feed) } else { lane.feed == national }
+}
+
+// No viewer gets a story twice.
+spec fn has_no_repeats(plan: Plan, as_run: AsRun) -> Bool {
+  (every i, a in plan.slots {
+    every j, b in plan.slots {
+      if a.story == b.story and share_viewers(a.lane.feed, b.lane.feed) { i == j }
+    }
+  })
+    and (every i, a in as_run.airings {
+      every j, b in as_run.airings {
+        if a.story == b.story and share_viewers(a.lane.feed, b.lane.feed) { i == j }
+      }
+    })
+    and every slot in plan.slots {
+      every airing in as_run.airings {
+        slot.story != airing.story or not share_viewers(slot.lane.feed, airing.lane.feed)
+      }
+    }
+}
+
+// A feed has at most one story on air, and it's in the segment that's on air.
+spec fn airs_one_at_a_time(schedule: Schedule, as_run: AsRun) -> Bool {
+  as_run.segments_begun <= schedule.segments.size
+    and (every airing in as_run.airings {
+      if airing.ended is none {
+        not as_run.is_finished and airing.lane.segment + 1 == as_run.segments_begun
+      }
+    })
+    and every i, a in as_run.airings {
+      every j, b in as_run.airings {
+        if a.ended is none and b.ended is none and a.lane.feed == b.lane.feed { i == j }
+      }
+    }
+}
+
+// A clip with no script has its prompter at line 0.
+spec fn prompters_are_in_their_scripts(plan: Plan, as_run: AsRun) -> Bool {
+  every airing in as_run.airings {
+    if plan.stories.get(airing.story) is some(story) {
+      airing.furthest_line == 0 or airing.furthest_line < story.script.size
+    }
+  }
+}
