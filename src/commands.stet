@@ -1,4 +1,5 @@
 // The requests that change a bulletin, and who may make each one.
+import ./duties
 import ./jobs { Job }
 import ./names { Name, Second, national }
 import ./plan
@@ -26,6 +27,36 @@ fn Command.job(self) -> Job {
 
 // Edits a draft of the State, which is discarded if the command is refused.
 pub fn run(edit state: State, job: Job, bulletin: Name, command: Command, now: Second) {
+  claim (fails :forbidden) == not is_open_to(job, command)
+
+  // The rest are about what a job can do, by any command. It touches only the bulletin that it
+  // names.
+  claim every other: Name {
+    if other != bulletin {
+      identical(state.plan_row(other), (old state).plan_row(other))
+        and identical(state.as_run_row(other), (old state).as_run_row(other))
+    }
+  }
+
+  // Only a producer creates or deletes a bulletin.
+  claim if job is not :producer {
+    (state.plan_row(bulletin) is none) == ((old state).plan_row(bulletin) is none)
+      and (state.as_run_row(bulletin) is none) == ((old state).as_run_row(bulletin) is none)
+  }
+
+  // No edit changes what's on air, or moves a prompter, and nobody changes another's feed.
+  claim if (old state).plan_row(bulletin) is not none
+      and (old state).as_run_row(bulletin) is some(before)
+      and state.as_run_row(bulletin) is some(after) {
+    duties.may_change_record(job, before, after)
+  }
+
+  // Only producers edit.
+  claim if (old state).plan_row(bulletin) is some(before)
+      and state.plan_row(bulletin) is some(after) {
+    duties.may_change_plan(job, before, after)
+  }
+
   if job != command.job() { fail Refusal.forbidden }
   match command {
     :create(request) => state.create(bulletin, Schedule(request))
@@ -33,5 +64,18 @@ pub fn run(edit state: State, job: Job, bulletin: Name, command: Command, now: S
     :edit_plan(change) => state.edit_plan(bulletin, change)
     :direct(cue) => state.direct(bulletin, cue, now)
     :scroll(request) => state.scroll(bulletin, request, now)
+  }
+}
+
+spec fn is_open_to(job: Job, command: Command) -> Bool {
+  match job {
+    :producer => command is :create(_) | :delete | :edit_plan(_)
+    :director(feed) => match command {
+      :direct(:advance(request)) => request.feed == feed
+      :direct(_) => feed == national
+      else => false
+    }
+    :prompter(feed) => command is :scroll(request) and request.feed == feed
+    :monitor => false
   }
 }

@@ -40,6 +40,8 @@ pub data NewSchedule is Json { regions: List<Name>, starts: Moment, segments: Li
     1 <= segments.size <= max_segments, "must have 1 to 24 segments"
 
 pub fn Schedule.new(request: NewSchedule) -> Schedule {
+  claim never fails :forbidden
+
   // The joins are the ones that were asked for.
   claim if succeeds {
     result.regions == request.regions

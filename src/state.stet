@@ -62,6 +62,9 @@ pub State is saved_state.Stored {
   }
 }
 
+pub spec fn State.plan_row(self, bulletin: Name) -> Plan? { @plans.row(bulletin) }
+pub spec fn State.as_run_row(self, bulletin: Name) -> AsRun? { @as_runs.row(bulletin) }
+
 pub spec fn State.is_consistent(self) -> Bool {
   every bulletin: Name {
     match (@plans.row(bulletin), @as_runs.row(bulletin)) {

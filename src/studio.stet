@@ -3,7 +3,8 @@
 import json { Json }
 import ./as_run { Airing, AsRun, keeps_history }
 import ./consistency
-import ./names { Name, Second }
+import ./duties
+import ./names { Name, Second, national }
 import ./plan { Plan, Slot }
 import ./refusal { Refusal }
 import ./schedule { Lane }
@@ -19,6 +20,11 @@ pub data Scroll is Json { feed: Name, story: Name, line: Size }
 pub fn direct(edit plan: Plan, edit as_run: AsRun, cue: Cue, now: Second) {
   claim keeps_history(old as_run, as_run)
   claim if succeeds and consistency.holds(old plan, old as_run) { consistency.holds(plan, as_run) }
+
+  // It does no more than the director who gives it may do.
+  spec feed = if cue is :advance(request) { request.feed } else { national }
+  claim duties.may_change_record(:director(feed), old as_run, as_run)
+  claim duties.may_change_plan(:director(feed), old plan, plan)
 
   // A story leaves the running order only by going on air.
   claim every slot in old plan.slots {
