@@ -12,6 +12,9 @@ import ./jobs
 import ./state { database }
 import ./talk
 
+// Every change is a command, so the claims on `commands.run` cover them all.
+claim never uses saved_state.Database.change except [talk.run_and_save]
+
 data Options is cli.Cli {
   listen: net.Address,  // where clients connect
   data: cli.File?,      // the folder that holds the bulletins (data by default)

@@ -6,10 +6,11 @@ import server/auth_throttle
 import server/config
 import server/listener
 import server/rules
-import ./commands
+import server/saved_state
+import ./commands { Command }
 import ./jobs { Job }
 import ./mirror
-import ./names { clock_second }
+import ./names { Name, clock_second }
 import ./protocol { Malformed, View }
 import ./refusal { Refusal }
 import ./state { database }
@@ -31,6 +32,9 @@ data Mirror { view: View, sent: Version? = none }
 data Client { job: Job, mirror: Mirror? = none }
 
 pub fn handle_connection(edit connection: listener.Connection, tokens: config.Tokens) {
+  // A command runs as the job that this connection signed in as.
+  claim before run_and_save(job, _, _) { last sign_in returned signed_in and signed_in == job }
+
   job = sign_in(edit connection, tokens) else return
   var client = Client { job }
 
@@ -83,6 +87,12 @@ fn follow(edit connection: listener.Connection, edit watched: Mirror) {
 
 // Any first line but a valid AUTH ends the connection, since it may be some other protocol's.
 fn sign_in(edit connection: listener.Connection, tokens: config.Tokens) -> Job? {
+  claim if succeeds and result is some(job) {
+    any auth_throttle.verify_token_text(_, _, _) returned :valid(name) {
+      jobs.job_named(name) == job
+    }
+  }
+
   connection.mark_idle()
   line = connection.read_line(max_sign_in_size).utf8_lossy()
   token = line.strip_prefix("AUTH ") else {
@@ -117,6 +127,11 @@ fn reply_to(edit client: Client, line: [u8]) -> Text {
 }
 
 fn carry_out(edit client: Client, line: [u8]) -> Text {
+  // A change is confirmed only once the store has saved it.
+  claim if succeeds {
+    after protocol.parse(_) returned :change(_, _) { saved_state.Database.change returned _ }
+  }
+
   match protocol.parse(line) {
     :list => "OK {json.encode(database.state().bulletin_names())}"
     :show(view) => {
@@ -132,14 +147,20 @@ fn carry_out(edit client: Client, line: [u8]) -> Text {
       "OK"
     }
     :change(bulletin, command) => {
-      job = client.job
-      database.change(
-        rules.no_caller(),
-        (state, tx) => commands.run(edit state, job, bulletin, command, clock_second(tx.now)),
-      )
+      run_and_save(client.job, bulletin, command)
       "OK"
     }
   }
+}
+
+// This is the only way to change the store, and it does nothing but run the command.
+pub fn run_and_save(job: Job, bulletin: Name, command: Command) {
+  claim before commands.run(_, run_by, _, _, _) { run_by == job }
+
+  database.change(
+    rules.no_caller(),
+    (state, tx) => commands.run(edit state, job, bulletin, command, clock_second(tx.now)),
+  )
 }
 
 pub fn send_goodbye(socket: net.Conn, reason: listener.EndReason) {
