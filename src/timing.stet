@@ -22,7 +22,7 @@ pub fn time_lane(plan: Plan, as_run: AsRun, lane: Lane, now: Second) -> Timing {
   // Those are all of the lane's stories, in order, each at its own presenter's speed.
   claim result.slots.size == plan.slots_in(lane).size
   claim every i, timed in result.slots {
-    timed.slot == plan.slots_in(lane)[i] and timed.seconds == length_of(plan, timed.slot)
+    timed.slot == plan.slots_in(lane)[i] and is_length_of(plan, timed.slot, timed.seconds)
   }
 
   var slots = plan.slots_in(lane)
@@ -31,9 +31,11 @@ pub fn time_lane(plan: Plan, as_run: AsRun, lane: Lane, now: Second) -> Timing {
   Timing { slots, over: free_at(plan, as_run, lane, now) - latest_start }
 }
 
-spec fn due_at(slots: [TimedSlot], i: Int, join: Int) -> Int { slots.get(i)?.back_time else join }
+pub spec fn due_at(slots: [TimedSlot], i: Int, join: Int) -> Int {
+  slots.get(i)?.back_time else join
+}
 
-spec fn ends_on_time(slots: [TimedSlot], i: Int, join: Int) -> Bool {
+pub spec fn ends_on_time(slots: [TimedSlot], i: Int, join: Int) -> Bool {
   slots.get(i) is some(timed)
     and timed.back_time + (if timed.slot.role is :standby { 0 } else { timed.seconds })
       == due_at(slots, i + 1, join)
@@ -56,13 +58,22 @@ fn set_back_times(edit slots: List<TimedSlot>, join: Second) -> Int {
   back_time
 }
 
-pub fn length_of(plan: Plan, slot: Slot) -> Size {
+// There's time for the clip and for this presenter to read every word, and under a second to spare.
+pub spec fn is_length_of(plan: Plan, slot: Slot, seconds: Int) -> Bool {
+  plan.stories.get(slot.story) is some(story)
+    and plan.presenters.get(slot.presenter) is some(speed)
+    and 0 <= (seconds - story.clip_seconds) * speed - story.words * 60 < speed
+}
+
+fn length_of(plan: Plan, slot: Slot) -> Size {
+  claim is_length_of(plan, slot, result)
+
   plan.story(slot.story).seconds_from(0, plan.speed_of(slot.presenter))
 }
 
 // When the lane's next story can start. A later segment starts at the join before it, however the
 // segment on air is running, since that join is fixed.
-fn free_at(plan: Plan, as_run: AsRun, lane: Lane, now: Second) -> Int {
+pub fn free_at(plan: Plan, as_run: AsRun, lane: Lane, now: Second) -> Int {
   claim result >= now
 
   if as_run.segment() != lane.segment { return max(plan.schedule.start_of(lane.segment), now) }

@@ -3,6 +3,7 @@
 import json { Json }
 import ./advice { Advice, suggest }
 import ./as_run { AsRun }
+import ./block_rules
 import ./names { Name, Second, national, share_viewers }
 import ./plan { Plan, Role }
 import ./refusal { Refusal }
@@ -96,6 +97,19 @@ fn stories_for(plan: Plan, as_run: AsRun, feed: Name) -> Map<Name, Frozen<Story>
 }
 
 fn block_of(plan: Plan, as_run: AsRun, lane: Lane, now: Second) -> Block {
+  claim block_rules.is_for(result, plan, lane)
+  claim block_rules.has_right_stage(result, as_run, lane)
+  claim block_rules.shows_order(result, plan, lane)
+  claim block_rules.shows_broadcast(result, as_run.airings, lane)
+  claim block_rules.is_timed_to_join(result, now)
+  claim block_rules.has_safe_advice(result, plan, as_run, lane)
+  claim if result.stage is not :past {
+    result.over
+      == timing.free_at(plan, as_run, lane, now)
+        + block_rules.air_time(result.waiting)
+        - result.join.seconds()
+  }
+
   segment = plan.schedule.segments[lane.segment]
   var block = Block {
     segment: segment.name,
@@ -131,7 +145,28 @@ fn block_of(plan: Plan, as_run: AsRun, lane: Lane, now: Second) -> Block {
   }
 
   block.waiting = forecast.slots.map(timed => waiting_row(timed, forecast.over, is_past))
+  prove every i in 0..=block.waiting.size {
+    timing.due_at(forecast.slots, i, segment.join) + block_rules.air_time(block.waiting[i..])
+      == segment.join
+  } by {
+    back_times_add_up(forecast.slots, block.waiting, i, segment.join)
+  }
+
   block
+}
+
+proof fn back_times_add_up(slots: [timing.TimedSlot], rows: [Waiting], from: Int, join: Int) {
+  require rows.size == slots.size and 0 <= from <= slots.size
+  require every i, timed in slots {
+    timing.ends_on_time(slots, i, join)
+      and rows[i].role == timed.slot.role
+      and rows[i].seconds == timed.seconds
+  }
+
+  claim timing.due_at(slots, from, join) + block_rules.air_time(rows[from..]) == join
+  decreases slots.size - from
+
+  if from < slots.size { back_times_add_up(slots, rows, from + 1, join) }
 }
 
 fn stage_of(as_run: AsRun, segment: Size) -> Stage {

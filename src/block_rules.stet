@@ -1,0 +1,95 @@
+// What a block has to say about its lane. Every block that a client is sent is proved to keep to
+// this.
+import ./advice
+import ./as_run { Airing, AsRun }
+import ./names { Second }
+import ./plan { Plan }
+import ./schedule { Lane }
+import ./timing
+import ./version { Aired, Block, Waiting }
+
+pub spec fn is_for(block: Block, plan: Plan, lane: Lane) -> Bool {
+  plan.schedule.segments.get(lane.segment) is some(segment)
+    and block.segment == segment.name
+    and block.feed == lane.feed
+    and block.join.seconds() == segment.join
+}
+
+pub spec fn has_right_stage(block: Block, as_run: AsRun, lane: Lane) -> Bool {
+  match block.stage {
+    :past => as_run.is_finished or lane.segment + 1 < as_run.segments_begun
+    :current => not as_run.is_finished and lane.segment + 1 == as_run.segments_begun
+    :future => not as_run.is_finished and lane.segment >= as_run.segments_begun
+  }
+}
+
+// It lists the lane's waiting stories, in order.
+pub spec fn shows_order(block: Block, plan: Plan, lane: Lane) -> Bool {
+  slots = plan.slots.filter(slot => slot.lane == lane)
+  block.waiting.size == slots.size and every i, row in block.waiting {
+    row.story == slots[i].story
+      and row.presenter == slots[i].presenter
+      and row.role == slots[i].role
+      and timing.is_length_of(plan, slots[i], row.seconds)
+  }
+}
+
+// It lists the lane's ended stories in order, and any that's on air with its prompter's line.
+pub spec fn shows_broadcast(block: Block, airings: [Airing], lane: Lane) -> Bool {
+  ended = airings.filter(airing => airing.lane == lane and airing.ended is not none)
+  block.aired.size == ended.size
+    and (every i, row in block.aired { is_record_of(row, ended[i]) })
+    and match block.on_air {
+      some(live) => any airing in airings {
+        airing.lane == lane
+          and airing.ended is none
+          and live.story == airing.story
+          and live.presenter == airing.presenter
+          and live.started.seconds() == airing.started
+          and live.line == airing.line
+      }
+      none => every airing in airings { airing.lane != lane or airing.ended is not none }
+    }
+}
+
+spec fn is_record_of(row: Aired, airing: Airing) -> Bool {
+  row.story == airing.story
+    and row.presenter == airing.presenter
+    and row.started.seconds() == airing.started
+    and airing.ended == row.ended.seconds()
+}
+
+// From any story's back time, it and those after it reach the join on the second. From its forecast
+// start, they miss the join by `over`. The lane is never forecast to go on from before `now`.
+pub spec fn is_timed_to_join(block: Block, now: Second) -> Bool {
+  if block.stage is :past {
+    return every row in block.waiting { has_no_times(row) }
+  }
+
+  over = block.over else return false
+  join = block.join.seconds()
+  join + over - air_time(block.waiting) >= now and every i, row in block.waiting {
+    if row.role is :standby {
+      has_no_times(row)
+    } else {
+      row.back_time is some(back_time)
+        and row.starts is some(starts)
+        and back_time.seconds() + air_time(block.waiting[i..]) == join
+        and starts.seconds() == back_time.seconds() + over
+    }
+  }
+}
+
+pub spec fn air_time(rows: [Waiting]) -> Int {
+  rows.sum(row => if row.role is :standby { 0 } else { row.seconds })
+}
+
+spec fn has_no_times(row: Waiting) -> Bool { row.starts is none and row.back_time is none }
+
+// Besides being safe, it never drops a story that the block itself shows as required.
+pub spec fn has_safe_advice(block: Block, plan: Plan, as_run: AsRun, lane: Lane) -> Bool {
+  given = block.advice else return true
+  block.stage is not :past
+    and advice.is_safe(plan, as_run, lane, given.drop, given.add)
+    and every row in block.waiting { row.role is not :required or not given.drop.has(row.story) }
+}
