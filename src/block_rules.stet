@@ -8,14 +8,23 @@ import ./schedule { Lane }
 import ./timing
 import ./version { Aired, Block, Waiting }
 
-pub spec fn is_for(block: Block, plan: Plan, lane: Lane) -> Bool {
+pub spec fn is_right(block: Block, plan: Plan, as_run: AsRun, lane: Lane, now: Second) -> Bool {
+  is_for(block, plan, lane)
+    and has_right_stage(block, as_run, lane)
+    and shows_order(block, plan, lane)
+    and shows_broadcast(block, as_run.airings, lane)
+    and is_timed_to_join(block, now)
+    and has_safe_advice(block, plan, as_run, lane)
+}
+
+spec fn is_for(block: Block, plan: Plan, lane: Lane) -> Bool {
   plan.schedule.segments.get(lane.segment) is some(segment)
     and block.segment == segment.name
     and block.feed == lane.feed
     and block.join.seconds() == segment.join
 }
 
-pub spec fn has_right_stage(block: Block, as_run: AsRun, lane: Lane) -> Bool {
+spec fn has_right_stage(block: Block, as_run: AsRun, lane: Lane) -> Bool {
   match block.stage {
     :past => as_run.is_finished or lane.segment + 1 < as_run.segments_begun
     :current => not as_run.is_finished and lane.segment + 1 == as_run.segments_begun
@@ -24,7 +33,7 @@ pub spec fn has_right_stage(block: Block, as_run: AsRun, lane: Lane) -> Bool {
 }
 
 // It lists the lane's waiting stories, in order.
-pub spec fn shows_order(block: Block, plan: Plan, lane: Lane) -> Bool {
+spec fn shows_order(block: Block, plan: Plan, lane: Lane) -> Bool {
   slots = plan.slots.filter(slot => slot.lane == lane)
   block.waiting.size == slots.size and every i, row in block.waiting {
     row.story == slots[i].story
@@ -35,7 +44,7 @@ pub spec fn shows_order(block: Block, plan: Plan, lane: Lane) -> Bool {
 }
 
 // It lists the lane's ended stories in order, and any that's on air with its prompter's line.
-pub spec fn shows_broadcast(block: Block, airings: [Airing], lane: Lane) -> Bool {
+spec fn shows_broadcast(block: Block, airings: [Airing], lane: Lane) -> Bool {
   ended = airings.filter(airing => airing.lane == lane and airing.ended is not none)
   block.aired.size == ended.size
     and (every i, row in block.aired { is_record_of(row, ended[i]) })
@@ -61,7 +70,7 @@ spec fn is_record_of(row: Aired, airing: Airing) -> Bool {
 
 // From any story's back time, it and those after it reach the join on the second. From its forecast
 // start, they miss the join by `over`. The lane is never forecast to go on from before `now`.
-pub spec fn is_timed_to_join(block: Block, now: Second) -> Bool {
+spec fn is_timed_to_join(block: Block, now: Second) -> Bool {
   if block.stage is :past {
     return every row in block.waiting { has_no_times(row) }
   }
@@ -87,7 +96,7 @@ pub spec fn air_time(rows: [Waiting]) -> Int {
 spec fn has_no_times(row: Waiting) -> Bool { row.starts is none and row.back_time is none }
 
 // Besides being safe, it never drops a story that the block itself shows as required.
-pub spec fn has_safe_advice(block: Block, plan: Plan, as_run: AsRun, lane: Lane) -> Bool {
+spec fn has_safe_advice(block: Block, plan: Plan, as_run: AsRun, lane: Lane) -> Bool {
   given = block.advice else return true
   block.stage is not :past
     and advice.is_safe(plan, as_run, lane, given.drop, given.add)

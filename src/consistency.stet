@@ -2,7 +2,7 @@
 // keeps all of this true. None of it runs, as it would if it were a claim on a saved type, which is
 // tested each time that a row is read.
 import ./as_run { AsRun }
-import ./names { Name, national, share_viewers }
+import ./names { Name, share_viewers }
 import ./plan { Plan }
 import ./schedule { Lane, Schedule }
 import ./story { count_words }
@@ -34,13 +34,7 @@ spec fn places_exist(plan: Plan, as_run: AsRun) -> Bool {
 }
 
 spec fn can_air(plan: Plan, lane: Lane, story: Name, presenter: Name) -> Bool {
-  has_lane(plan.schedule, lane) and plan.stories.has(story) and plan.presenters.has(presenter)
-}
-
-// Each region has a lane in a split segment, and the national feed has one in any other.
-pub spec fn has_lane(schedule: Schedule, lane: Lane) -> Bool {
-  schedule.segments.get(lane.segment) is some(segment)
-    and if segment.is_split { schedule.regions.has(lane.feed) } else { lane.feed == national }
+  plan.schedule.has_lane(lane) and plan.stories.has(story) and plan.presenters.has(presenter)
 }
 
 // No viewer gets a story twice.

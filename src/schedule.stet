@@ -2,7 +2,7 @@
 // at a fixed time, its join, which is the same for every region.
 import json { Json }
 import server/store
-import ./names { national, Name, Second, second_of }
+import ./names { national, Name, Second, second_of, share_viewers }
 import ./refusal { Refusal }
 
 const max_regions = 16
@@ -82,6 +82,48 @@ pub fn Schedule.has_feed(self, feed: Name) -> Bool { feed == national or @region
 
 pub fn Schedule.feeds_in(self, segment: Size) -> List<Name> {
   if @segments[segment].is_split { @regions } else { [national] }
+}
+
+// Each region has a lane in a split segment, and the national feed has one in any other.
+pub spec fn Schedule.has_lane(self, lane: Lane) -> Bool {
+  @segments.get(lane.segment) is some(segment)
+    and if segment.is_split { @regions.has(lane.feed) } else { lane.feed == national }
+}
+
+pub fn Schedule.lanes_seen_by(self, feed: Name) -> List<Lane> {
+  claim every lane: Lane {
+    result.has(lane) == (@has_lane(lane) and share_viewers(feed, lane.feed))
+  }
+
+  // Each comes once, in the order of the segments.
+  claim every i, lane in result {
+    every j in 0..i { result[j] != lane and result[j].segment <= lane.segment }
+  }
+
+  var lanes = List<Lane>()
+  for segment in 0..@segments.size {
+    invariant every lane: Lane {
+      lanes.has(lane)
+        == (lane.segment < segment and @has_lane(lane) and share_viewers(feed, lane.feed))
+    }
+
+    feeds = @feeds_in(segment)
+    for done, other in feeds {
+      invariant every lane: Lane {
+        lanes.has(lane)
+          == (share_viewers(feed, lane.feed)
+            and if lane.segment == segment {
+              feeds[..done].has(lane.feed)
+            } else {
+              lane.segment < segment and @has_lane(lane)
+            })
+      }
+
+      if share_viewers(feed, other) { lanes.push(Lane { segment, feed: other }) }
+    }
+  }
+
+  lanes
 }
 
 pub fn Schedule.start_of(self, segment: Size) -> Second {

@@ -68,19 +68,31 @@ pub fn version_of(plan: Plan, as_run: AsRun, feed: Name, now: Second) -> Version
     }
   }
 
-  if not plan.schedule.has_feed(feed) { fail Refusal.no_feed }
-
-  var blocks = List<Block>()
-  for segment in 0..plan.schedule.segments.size {
-    for other in plan.schedule.feeds_in(segment) {
-      if share_viewers(feed, other) {
-        blocks.push(block_of(plan, as_run, Lane { segment, feed: other }, now))
-      }
+  // It has the right block for each lane that its viewers see, and no others.
+  spec lanes = plan.schedule.lanes_seen_by(feed)
+  claim if succeeds {
+    result.order.blocks.size == lanes.size and every i, lane in lanes {
+      block_rules.is_right(result.order.blocks[i], plan, as_run, lane, now)
     }
   }
 
+  if not plan.schedule.has_feed(feed) { fail Refusal.no_feed }
+
+  blocks = plan.schedule.lanes_seen_by(feed).map(lane => block_of(plan, as_run, lane, now))
   order = Order { starts: moment(plan.schedule.starts), presenters: plan.presenters, blocks }
   Version { order, stories: stories_for(plan, as_run, feed) }
+}
+
+// At any one second, two feeds that share a block are sent the same one. So every region has the
+// same national blocks, and the national studio sees each region's block just as that region does.
+pub proof fn shared_blocks_are_the_same(plan: Plan, as_run: AsRun, a: Name, b: Name, now: Second) {
+  claim if version_of(plan, as_run, a, now) returns first {
+    if version_of(plan, as_run, b, now) returns second {
+      every block in first.order.blocks {
+        if share_viewers(b, block.feed) { second.order.blocks.has(block) }
+      }
+    }
+  }
 }
 
 fn stories_for(plan: Plan, as_run: AsRun, feed: Name) -> Map<Name, Frozen<Story>> {
@@ -97,12 +109,7 @@ fn stories_for(plan: Plan, as_run: AsRun, feed: Name) -> Map<Name, Frozen<Story>
 }
 
 fn block_of(plan: Plan, as_run: AsRun, lane: Lane, now: Second) -> Block {
-  claim block_rules.is_for(result, plan, lane)
-  claim block_rules.has_right_stage(result, as_run, lane)
-  claim block_rules.shows_order(result, plan, lane)
-  claim block_rules.shows_broadcast(result, as_run.airings, lane)
-  claim block_rules.is_timed_to_join(result, now)
-  claim block_rules.has_safe_advice(result, plan, as_run, lane)
+  claim block_rules.is_right(result, plan, as_run, lane, now)
   claim if result.stage is not :past {
     result.over
       == timing.free_at(plan, as_run, lane, now)
