@@ -4,6 +4,7 @@ import json { Json }
 import ./advice { Advice, suggest }
 import ./as_run { AsRun }
 import ./block_rules
+import ./consistency
 import ./names { Name, Second, national, share_viewers }
 import ./plan { Plan, Role }
 import ./refusal { Refusal }
@@ -74,6 +75,20 @@ pub fn version_of(plan: Plan, as_run: AsRun, feed: Name, now: Second) -> Version
     result.order.blocks.size == lanes.size and every i, lane in lanes {
       block_rules.is_right(result.order.blocks[i], plan, as_run, lane, now)
     }
+  }
+
+  // A consistent bulletin has each story, presenter and line that's looked up.
+  spec is_consistent = consistency.holds(plan, as_run)
+  claim before Plan.story(source, name) {
+    if is_consistent { source.stories.has(name) }
+  }
+
+  claim before Plan.speed_of(source, name) {
+    if is_consistent { source.presenters.has(name) }
+  }
+
+  claim before Story.seconds_from(story, line, _) {
+    if is_consistent { line <= story.script.size }
   }
 
   if not plan.schedule.has_feed(feed) { fail Refusal.no_feed }
