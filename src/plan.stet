@@ -90,7 +90,7 @@ pub fn Plan.apply(edit self, change: Edit, as_run: AsRun) {
     :place(placement) => @place(placement, as_run)
     :move(move) => @move(move, as_run)
     :set(setting) => @set(setting)
-    :remove(removal) => _ = @slots.remove(@find_slot(removal.feed, removal.story))
+    :remove(removal) => @remove(removal)
     :accept(acceptance) => @accept(acceptance, as_run)
   }
 }
@@ -114,6 +114,22 @@ fn Plan.set_presenter(edit self, presenter: Presenter) {
 }
 
 fn Plan.write(edit self, draft: Draft, as_run: AsRun) {
+  // The story is as it was sent, and replaces the revision that the producer saw.
+  claim if succeeds {
+    draft.replaces == ((old @stories).get(draft.story)?.revision else 0)
+      and @stories.get(draft.story) is some(written)
+      and written.revision == draft.replaces + 1
+      and written.title == draft.title
+      and written.script == draft.script
+      and written.clip_seconds == draft.clip_seconds
+      and written.introduces == draft.introduces
+  }
+
+  claim identical(self, Plan { ..old self, stories: @stories })
+  claim every other: Name {
+    other == draft.story or @stories.get(other) == (old @stories).get(other)
+  }
+
   // Otherwise one producer's rewrite could silently undo another's.
   if draft.replaces != (@stories.get(draft.story)?.revision else 0) { fail Refusal.stale }
   if draft.introduces is some(report) and (report == draft.story or not @stories.has(report)) {
@@ -183,6 +199,17 @@ fn Plan.find_slot(self, feed: Name, name: Name) -> Size {
 }
 
 fn Plan.place(edit self, placement: Placement, as_run: AsRun) {
+  // The story goes where it was asked to, and the others keep their order.
+  claim if succeeds {
+    any at, slot in @slots {
+      @slots.without(at) == old @slots
+        and slot.story == placement.story
+        and slot.presenter == placement.presenter
+        and slot.role == placement.role
+        and is_at(self, at, placement.feed, placement.segment, placement.before)
+    }
+  }
+
   Placement { feed, story: name, segment, before, presenter, role } = placement
   lane = @schedule.lane(segment, feed)
   if not @stories.has(name) { fail Refusal.no_story }
@@ -196,9 +223,31 @@ fn Plan.place(edit self, placement: Placement, as_run: AsRun) {
 }
 
 fn Plan.move(edit self, move: Move, as_run: AsRun) {
+  // The story keeps its presenter and role, and the others keep their order.
+  claim if succeeds {
+    any from, slot in old @slots {
+      slot.story == move.story and slot.lane.feed == move.feed and any at, moved in @slots {
+        @slots.without(at) == (old @slots).without(from)
+          and moved == Slot { ..slot, lane: moved.lane }
+          and is_at(self, at, move.feed, move.segment, move.before)
+      }
+    }
+  }
+
   lane = @schedule.lane(move.segment, move.feed)
   slot = @slots.remove(@find_slot(move.feed, move.story))
   @insert(Slot { ..slot, lane }, move.before, as_run)
+}
+
+// The slot at this position is in that lane, and is either just ahead of `before` or last.
+spec fn is_at(plan: Plan, at: Int, feed: Name, segment: Name, before: Name?) -> Bool {
+  slot = plan.slots.get(at) else return false
+  slot.lane.feed == feed
+    and plan.schedule.segments.get(slot.lane.segment)?.name == segment
+    and match plan.slots.get(at + 1) {
+      some(next) => next.lane == slot.lane and before == next.story
+      none => before is none
+    }
 }
 
 fn Plan.insert(edit self, slot: Slot, before: Name?, as_run: AsRun) {
@@ -210,6 +259,18 @@ fn Plan.insert(edit self, slot: Slot, before: Name?, as_run: AsRun) {
 }
 
 fn Plan.set(edit self, setting: Setting) {
+  claim if succeeds {
+    any at, slot in old @slots {
+      slot.story == setting.story
+        and slot.lane.feed == setting.feed
+        and @slots == (old @slots).with_item_at(at, Slot {
+          ..slot,
+          presenter: setting.presenter else slot.presenter,
+          role: setting.role else slot.role,
+        })
+    }
+  }
+
   at = @find_slot(setting.feed, setting.story)
   if setting.presenter is some(presenter) {
     if not @presenters.has(presenter) { fail Refusal.no_presenter }
@@ -217,6 +278,18 @@ fn Plan.set(edit self, setting: Setting) {
   }
 
   if setting.role is some(role) { @slots[at].role = role }
+}
+
+fn Plan.remove(edit self, removal: Removal) {
+  claim if succeeds {
+    any at, slot in old @slots {
+      slot.story == removal.story
+        and slot.lane.feed == removal.feed
+        and @slots == (old @slots).without(at)
+    }
+  }
+
+  _ = @slots.remove(@find_slot(removal.feed, removal.story))
 }
 
 // A dropped story goes on standby and an added one becomes optional, so either can be undone.
