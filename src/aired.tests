@@ -77,3 +77,14 @@ test "the rule itself rejects a change to what has aired" {
   expect is_kept(room.as_run(), room.plan(), other.plan()) == is_allowed
   expect not is_kept(room.as_run(), room.plan(), Newsroom().plan())
 }
+
+test "the rule itself fixes all of a story that has ended, even below its prompter" {
+  var room = with_storm_on_air()
+  var rewritten = copy room
+  expect rewritten.write("storm", ["one", "two", "THREE"]) == "ok"
+  expect is_kept(room.as_run(), room.plan(), rewritten.plan())
+
+  expect room.advance("nsw", "storm") == "ok"
+  expect is_kept(room.as_run(), room.plan(), room.plan())
+  expect not is_kept(room.as_run(), room.plan(), rewritten.plan())
+}

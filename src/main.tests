@@ -81,6 +81,7 @@ test "a bad schedule is refused, and the connection stays open" {
       ("19:06:00", "20:05:01", "bad_time"),
       ("2030", "1969", "bad_time"),
       ("2030", "9999", "bad_time"),
+      ("2030-03-01T19:06", "9999-03-01T19:06", "bad_time"),
       (`"split"`, `"spl\nit"`, "malformed"),
     ] {
       reply = send("desk", "CREATE seven {seven_schedule.replace(good, bad)}")
@@ -88,6 +89,20 @@ test "a bad schedule is refused, and the connection stays open" {
     }
 
     expect send("desk", "LIST") == "OK []"
+  })
+}
+
+test "a line that isn't a request is refused, and the connection stays open" {
+  with_server(() => {
+    sign_in("desk", "producer")
+    expect send("desk", "CREATE seven {seven_schedule}") == "OK"
+    for line in ["", "DELETE", "DELETE Seven", "delete seven", "DELETE seven \{", "SHOW seven"] {
+      expect send("desk", line).starts_with("ERR malformed ")
+    }
+
+    expect write_bytes("desk", [0xff, '\n'], 1s).bytes().starts_with("ERR malformed ")
+    expect send("desk", "LIST") == `OK ["seven"]`
+    expect send("desk", "DELETE seven") == "OK"
   })
 }
 
@@ -274,6 +289,64 @@ test "when a region advances as the national director makes the join, it isn't l
     expect advanced == "OK" or advanced.starts_with("ERR wrong_feed ")
     block = show("wall", "nsw").order.blocks[1]
     expect block.on_air is none and block.aired.size == if advanced == "OK" { 2 } else { 1 }
+  })
+}
+
+// Applies updates as README.md tells a client to.
+fn mirrored(received: [Update]) -> Version {
+  var version = Version { order: received[0].order, stories: Map() }
+  for update in received {
+    version.order = update.order
+    for name, story in update.stories { version.stories[name] = story }
+    version.stories.retain((name, _) => not update.removed.has(name))
+  }
+
+  version
+}
+
+// The clips are long, so that no timing changes while the test compares the versions.
+test "when everyone acts at once, each mirror ends with the version that a restart finds" {
+  with_storm(() => {
+    script = `"script":["one","two","three"],"clip_seconds":600}`
+    must("desk", "WRITE", `{"story":"storm","replaces":1,"title":"Storm",` + script)
+    must("desk", "WRITE", `{"story":"tram","title":"Tram",` + script)
+    must("desk", "PLACE", `{"feed":"vic","segment":"states","story":"tram","presenter":"ann"}`)
+    split_on_time()
+    for job in ["director.vic", "prompter.nsw"] { sign_in(job, job) }
+    feeds: List<Text> = ["nsw", "vic", "national"]
+    firsts = feeds.map(feed => watch(feed, feed))
+
+    _ = simulate(
+      only: [],
+      () => tasks.all(
+        () => {
+          must("desk", "WRITE", `{"story":"ferry","title":"Ferry"}`)
+          must(
+            "desk",
+            "PLACE",
+            `{"feed":"nsw","segment":"states","story":"ferry","presenter":"ann"}`,
+          )
+          must("desk", "PRESENTER", `{"name":"ann","words_per_minute":180}`)
+          must("desk", "REMOVE", `{"feed":"nsw","story":"ferry"}`)
+        },
+        () => must("director.vic", "ADVANCE", `{"feed":"vic","from":"storm"}`),
+        () => {
+          must("prompter.nsw", "SCROLL", `{"feed":"nsw","story":"storm","line":2}`)
+          must("prompter.nsw", "SCROLL", `{"feed":"nsw","story":"storm","line":1}`)
+        },
+      ),
+    )
+
+    copies = List.filled_by(feeds.size, i => mirrored([firsts[i]] + updates(feeds[i])))
+    power_loss()
+    start([])
+    for i, feed in feeds { expect copies[i] == show("wall-{feed}", feed) }
+
+    whole = copies[2]
+    expect whole.order.blocks[1..3].map(block => (block.on_air?.story, block.on_air?.line))
+      == [("storm", 1), ("tram", 0)]
+    expect whole.order.presenters["ann"] == 180 and whole.stories.has("ferry")
+    expect not copies[0].stories.has("ferry")
   })
 }
 

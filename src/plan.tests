@@ -1,3 +1,4 @@
+import json
 import ./newsroom { Newsroom }
 
 test "a rewrite has to start from the latest revision" {
@@ -106,4 +107,14 @@ test "a story can be discarded only when nothing refers to it" {
   expect room.produce("DISCARD", `{"story":"intro"}`) == "ok"
   expect room.produce("DISCARD", `{"story":"storm"}`) == "ok"
   expect room.produce("DISCARD", `{"story":"storm"}`) == "no_story"
+}
+
+test "a bulletin has a hundred presenters, whose speeds can still change" {
+  var room = Newsroom()
+  for i in 2..=100 {
+    body = json.object().put("name", "reader-{i}").put("words_per_minute", 60).finish()
+    expect room.produce("PRESENTER", body) == if i < 100 { "ok" } else { "full" }
+  }
+
+  expect room.produce("PRESENTER", `{"name":"ann","words_per_minute":90}`) == "ok"
 }

@@ -69,3 +69,13 @@ test "a bulletin's joins, start, segments and regions are fixed" {
   expect other.produce("CREATE", newsroom.seven_schedule.replace(was, now)) == "ok"
   expect not is_allowed_in(Newsroom(), state => state.plans.put("seven", other.plan()))
 }
+
+test "the server holds a thousand bulletins" {
+  var state = State()
+  schedule = Newsroom().plan().schedule
+  for i in 0..1_000 { state.create(Name("bulletin-{i}"), schedule) }
+
+  expect state.create("one-more", schedule) fails :full
+  state.delete("bulletin-0")
+  expect state.create("one-more", schedule) succeeds
+}
