@@ -20,6 +20,8 @@ test "only the lines below the prompter can be rewritten" {
   expect room.write("storm", ["one"]) == "aired"
   expect room.write("storm", ["one", "two", "three"], clip: 5) == "aired"
   expect room.write("storm", ["one", "two", "three"], introduces: "tram") == "aired"
+  retitled = `{"story":"storm","replaces":1,"title":"Gale","script":["one","two","three"]}`
+  expect room.produce("WRITE", retitled) == "aired"
   expect room.write("storm", ["one", "two"]) == "ok"
   expect room.write("storm", ["one", "two", "THREE", "four"]) == "ok"
 }

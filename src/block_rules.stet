@@ -13,7 +13,11 @@ pub spec fn is_right(block: Block, plan: Plan, as_run: AsRun, lane: Lane, now: S
     and has_right_stage(block, as_run, lane)
     and shows_order(block, plan, lane)
     and shows_broadcast(block, as_run.airings, lane)
-    and is_timed_to_join(block, now)
+    and (if block.stage is :past {
+      shows_how_it_ended(block) and every row in block.waiting { has_no_times(row) }
+    } else {
+      is_timed_to_join(block, now)
+    })
     and has_safe_advice(block, plan, as_run, lane)
 }
 
@@ -71,10 +75,6 @@ spec fn is_record_of(row: Aired, airing: Airing) -> Bool {
 // From any story's back time, it and those after it reach the join on the second. From its forecast
 // start, they miss the join by `over`. The lane is never forecast to go on from before `now`.
 spec fn is_timed_to_join(block: Block, now: Second) -> Bool {
-  if block.stage is :past {
-    return every row in block.waiting { has_no_times(row) }
-  }
-
   over = block.over else return false
   join = block.join.seconds()
   join + over - air_time(block.waiting) >= now and every i, row in block.waiting {
@@ -87,6 +87,12 @@ spec fn is_timed_to_join(block: Block, now: Second) -> Bool {
         and starts.seconds() == back_time.seconds() + over
     }
   }
+}
+
+// A past block is over by as much as its last story ended after the join.
+pub spec fn shows_how_it_ended(block: Block) -> Bool {
+  last = block.aired.last() else return block.over is none
+  block.over == last.ended.seconds() - block.join.seconds()
 }
 
 pub spec fn air_time(rows: [Waiting]) -> Int {

@@ -190,6 +190,18 @@ test "an overrun ticks each second, even while half of a request has arrived" {
   })
 }
 
+test "a second WATCH replaces the first, and starts again with every story" {
+  with_storm(() => {
+    _ = watch("studio", "nsw")
+    reply = send("studio", `WATCH seven {"feed":"vic"}`)
+    received = parse_updates(reply.strip_prefix("OK\n") else panic("got {reply}"))
+    expect mirrored(received) == show("wall", "vic")
+
+    must("desk", "REMOVE", `{"feed":"nsw","story":"storm"}`)
+    expect updates("studio") == []
+  })
+}
+
 test "a mirror ends when its bulletin is deleted" {
   with_storm(() => {
     _ = watch("studio", "nsw")
@@ -360,6 +372,13 @@ test "a change that can't be saved isn't mirrored" {
     scenarios.set_disk_fault(:ok)
     expect send("desk", rewrite_line("kept")) == "OK"
     expect updates("studio").map(update => update.stories["storm"].script[2]) == ["kept"]
+  })
+}
+
+test "a change whose sync fails isn't confirmed, or said to be unsaved" {
+  with_storm(() => {
+    scenarios.set_disk_fault(:error)
+    expect send("desk", rewrite_line("maybe")).starts_with("ERR unsure ")
   })
 }
 

@@ -106,6 +106,10 @@ pub fn Plan.speed_of(self, presenter: Name) -> WordsPerMinute {
 }
 
 fn Plan.set_presenter(edit self, presenter: Presenter) {
+  claim if succeeds {
+    @presenters.get(presenter.name) == presenter.words_per_minute
+  }
+
   if not @presenters.has(presenter.name) and @presenters.size >= max_presenters {
     fail Refusal.full
   }

@@ -60,6 +60,16 @@ test "a cue that's sent twice or out of turn is refused" {
   expect room.begin("close") == "off_air"
 }
 
+test "an ADVANCE with nothing on air and nothing to start is accepted, and changes nothing" {
+  var room = with_stories()
+  expect room.begin("top") == "ok"
+  expect room.advance("national", "budget") == "ok"
+  record = room.as_run()
+  for _ in 0..2 { expect room.advance("national", none) == "ok" }
+
+  expect room.as_run() == record
+}
+
 test "a region that has run out can air a story that's added later" {
   var room = with_stories()
   for segment in ["top", "states"] { expect room.begin(segment) == "ok" }

@@ -75,6 +75,9 @@ fn length_of(plan: Plan, slot: Slot) -> Size {
 // segment on air is running, since that join is fixed.
 pub fn free_at(plan: Plan, as_run: AsRun, lane: Lane, now: Second) -> Int {
   claim result >= now
+  claim if lane.segment >= as_run.segments_begun {
+    result == max(now, plan.schedule.segments.get(lane.segment - 1)?.join else plan.schedule.starts)
+  }
 
   if as_run.segment() != lane.segment { return max(plan.schedule.start_of(lane.segment), now) }
   airing = as_run.on_air(lane.feed) else return now

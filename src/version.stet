@@ -69,6 +69,11 @@ pub fn version_of(plan: Plan, as_run: AsRun, feed: Name, now: Second) -> Version
     }
   }
 
+  claim if succeeds {
+    result.order.starts.seconds() == plan.schedule.starts
+      and result.order.presenters == plan.presenters
+  }
+
   // It has the right block for each lane that its viewers see, and no others.
   spec lanes = plan.schedule.lanes_seen_by(feed)
   claim if succeeds {
@@ -146,6 +151,9 @@ fn block_of(plan: Plan, as_run: AsRun, lane: Lane, now: Second) -> Block {
   }
 
   for airing in as_run.airings {
+    // The prover can find this by itself, but takes most of a minute.
+    invariant block_rules.shows_how_it_ended(block)
+
     if airing.lane != lane { continue }
     story = airing.story
     presenter = airing.presenter
