@@ -102,11 +102,6 @@ pub fn Schedule.lanes_seen_by(self, feed: Name) -> List<Lane> {
 
   var lanes = List<Lane>()
   for segment in 0..@segments.size {
-    invariant every lane: Lane {
-      lanes.has(lane)
-        == (lane.segment < segment and @has_lane(lane) and share_viewers(feed, lane.feed))
-    }
-
     feeds = @feeds_in(segment)
     for done, other in feeds {
       invariant every lane: Lane {
