@@ -14,6 +14,7 @@ import ./talk
 
 // Every change is a command, so the claims on `commands.run` cover them all.
 claim never uses saved_state.Database.change except [talk.run_and_save]
+claim never uses saved_state.Database.write
 
 data Options is cli.Cli {
   listen: net.Address,  // where clients connect
