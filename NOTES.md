@@ -17,13 +17,15 @@
    rejoin at the same second.
 6. Only a feed's own director advances it, only its own prompter scrolls it, and only producers edit.
 7. A change that was answered with `OK` survives a crash, and reaches every mirror.
+8. A bulletin's regions, segments and joins never change, and once it's finished it stays off air.
+9. No viewer gets a story twice, a feed has at most one story on air, and a prompter stays within its
+   script. A story that's placed or has aired exists, and so does its presenter.
 
 ## Other rules
-- A bulletin's regions, segments and joins can't be changed once it's created. Times lose any
-  fraction of a second.
+- A bulletin's times lose any fraction of a second.
 - A story's length is its words at its presenter's speed, rounded up to a second, plus its clip.
   Every run of characters between spaces counts as a word.
-- No viewer gets a story twice, so one that's placed or aired nationally can't also be in a region.
+- A story that's placed or aired nationally can't also be in a region.
 - Once a story has ended in any region, all of it is fixed, even if it was cut short. While it's on
   air, only the lines below the furthest that any prompter has reached can change.
 - A story that misses its segment stays there without times, until it's moved or removed. Nothing can
@@ -31,7 +33,8 @@
 - A standby story keeps its place in the order, but isn't timed, and `ADVANCE` passes over it.
 - The story on air is forecast from when its prompter reached the current line. A later segment is
   forecast to start at the join before it, or now if that has passed.
-- A feed that has run out of stories has nothing on air, and its `over` counts up to the join.
+- A feed that has run out of stories has nothing on air, and its `over` counts up to the join. An
+  `ADVANCE` there is accepted and changes nothing, so a repeat of it starts any story placed since.
 - Advice gets as close to the join as it can, on either side. In a tie it runs under, and then makes
   the fewest changes. There's none while over two hours are left to fill.
 - Advice treats a report and its introductions in the same block as one. It keeps a report whose

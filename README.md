@@ -60,7 +60,7 @@ Names are lower-case letters, digits and hyphens. Times are RFC 3339, and are se
 src/refusal.stet lists the codes for a refused request, which changes nothing. The other codes are
 `sign_in`, `busy`, `malformed`, `not_saved` and `unsure`. After `unsure` or no reply, a change may
 have been saved. It's safe to repeat a `WRITE`, `BEGIN` or `ADVANCE`, which is refused the second
-time. The server may send `BYE reason` as it closes a connection.
+time if the first changed anything. The server may send `BYE reason` as it closes a connection.
 
 ### Mirrors
 After `WATCH`, a `MIRROR json` line arrives whenever the version changes, between any replies. To
@@ -85,21 +85,51 @@ have 200 lines of 500 bytes, a clip can last an hour, and a presenter reads 60 t
 A request can be 128 KiB.
 
 ## What's proved
-- **Shared stories.** Every version has the bulletin's one copy of each story that it carries. An
-  update turns the version that a client was last sent into exactly the latest one.
+The proofs don't cover parsing a request or writing JSON. They take the store's word for how it keeps
+rows, and say nothing of a call that panics.
+
+- **Shared stories.** Every version has the bulletin's one copy of each story that it carries. At any
+  one second, every region has the same national blocks, and the national version has each region's
+  block just as that region does. An update turns the version that a client was last sent into
+  exactly the latest one.
 - **What has aired.** No command changes a story that has ended in any region, or the record of it,
-  short of deleting a whole bulletin that's off air. An edit to the plan can't change what's on air,
-  where a prompter is, or any line down to the furthest that a prompter has reached.
-- **Advice,** whether suggested or accepted, drops only optional stories and adds only standby ones.
-  It never drops a report whose introduction those viewers have seen or will see, and never adds an
-  introduction without its report.
-- **Timing.** A story that starts at its back time ends at the next one's, and the last ends at the
-  join. After `BEGIN`, all that's on air is in the new segment, and started at the same second.
+  short of deleting a whole bulletin that's off air. No producer's command changes what's on air,
+  where a prompter is, or any line down to the furthest that a prompter has reached. A finished
+  bulletin stays finished, and a bulletin's regions and joins stay as they were asked for.
+- **Advice** in any block drops only optional stories and adds only standby ones. It never drops a
+  report whose introduction those viewers have seen or will see, and never adds an introduction
+  without its report. `ACCEPT` keeps to the same rules. It changes only the roles of the named stories
+  in that one block, and every required story stays required. That advice is given at all, and can be
+  accepted, is only tested.
+- **Blocks and timing.** A version has one block for each part that its viewers see. A block has what
+  aired, what's on air with its prompter's line, and the waiting stories in order, each at its own
+  presenter's speed. From any story's back time, it and those after it reach the join on the second.
+  From its forecast start, they miss the join by `over`.
+- **Cues.** `BEGIN` is accepted for the next segment of an unfinished bulletin, and for no other. It
+  ends all that's on air, and starts each feed's first story that isn't on standby, all at the same
+  second. `ADVANCE` ends the story that it names and starts that feed's next. `SCROLL` puts the
+  prompter on the line that it names.
+- **Edits.** `WRITE` keeps the story as it was sent, and only over the revision that it names. `PLACE`,
+  `MOVE`, `SET` and `REMOVE` change the place that they name, and leave the others in their order.
+- **Who may do what.** Every change is a command, which runs as the job that its connection signed in
+  as. Only producers create, edit or delete. A prompter only scrolls its own feed, and a director only
+  ends and starts its own feed's stories, except that the national director begins each segment and
+  finishes for all. A monitor changes nothing. A change gets `OK` only once the store says it's saved.
+- **Consistency.** Every change keeps these true: a placed or aired story exists, and so do its
+  presenter and any report that it introduces; no viewer gets a story twice; a feed has at most one
+  story on air; a prompter is within its script; and a story's `words` is its script's count. So a
+  mirror finds each story, presenter and line that it looks up. Other panics aren't ruled out, and
+  nothing checks these facts of data that's already on disk.
+
+The rules on what has aired, on staying finished and on fixed joins are also checked at run time, as
+each change is saved.
 
 ## What's only tested
-- That fair edits are accepted, and that reordering and `ACCEPT` change the right stories.
-- That advice is the best fit, which is compared with trying every choice.
-- Counting words, forecasting from the prompter and the clock, and putting timings and advice in blocks.
-- That `BEGIN` and `ADVANCE` start the right stories, and who may do what.
+- Parsing each line, and the job that a token's name gives.
+- That a request reaches the right edit, cue or version with its own bulletin, and that what the edit
+  or cue did is put back in the store.
+- That fair edits, advances and scrolls are accepted, and that each refusal has the right code.
+- That advice is the best fit, which is compared with trying every choice, and what it `leaves`.
+- Splitting a script into words, and forecasting the segment on air from its prompter and the clock.
 - That updates are written out and delivered, and that confirmed changes survive crashes and races.
-- The largest bulletin, with 40 mirrors, which test/run.stet runs through the built server.
+- The limits. test/run.stet runs the largest bulletin, with 40 mirrors, through the built server.
