@@ -111,6 +111,19 @@ test "a standby introduction isn't added without its report" {
   expect advice_in(room) == "none"
 }
 
+test "a standby introduction isn't added once its report has been moved ahead of it" {
+  var room = with_lead(130)
+  expect room.write("report", clip: 40) == "ok"
+  room.add_clip("nsw", "states", "intro", 10, "standby", introduces: "report")
+  expect room.place("nsw", "states", "report") == "ok"
+  expect advice_in(room) == "drop [] add [intro] leaves 0"
+
+  move = `{"feed":"nsw","story":"report","segment":"states","before":"lead"}`
+  expect room.produce("MOVE", move) == "ok"
+  expect advice_in(room) == "none"
+  expect room.accept("nsw", "states", [], ["intro"]) == "unsafe"
+}
+
 test "the advice changes as a story overruns, and stops when the segment is over" {
   var room = with_lead(150)
   room.add_clip("nsw", "states", "ferry", 30, "optional")
