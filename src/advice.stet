@@ -242,8 +242,18 @@ spec fn adds_only_standby(plan: Plan, lane: Lane, add: [Name]) -> Bool {
 spec fn adds_no_lone_introduction(plan: Plan, lane: Lane, drop: [Name], add: [Name]) -> Bool {
   every story in add {
     if plan.stories.get(story)?.introduces is some(report) {
-      not drop.has(report) and will_be_in(plan, lane, report, add)
+      not drop.has(report)
+        and will_be_in(plan, lane, report, add)
+        and is_ahead_of(plan.slots, lane, story, report)
     }
+  }
+}
+
+spec fn is_ahead_of(slots: [Slot], lane: Lane, story: Name, other: Name) -> Bool {
+  any i, slot in slots {
+    slot.lane == lane
+      and slot.story == story
+      and any j, later in slots { i < j and later.lane == lane and later.story == other }
   }
 }
 
@@ -267,10 +277,12 @@ pub spec fn is_introduced(plan: Plan, as_run: AsRun, report: Slot) -> Bool {
     }
 }
 
-// If this slot's story is an introduction, its report is in the same lane, and isn't on standby.
+// If this slot's story is an introduction, its report is later in the same lane, and isn't on
+// standby.
 pub spec fn has_report(plan: Plan, introduction: Slot) -> Bool {
   report = plan.stories.get(introduction.story)?.introduces else return true
-  any slot in plan.slots {
-    slot.lane == introduction.lane and slot.story == report and slot.role is not :standby
-  }
+  is_ahead_of(plan.slots, introduction.lane, introduction.story, report)
+    and any slot in plan.slots {
+      slot.lane == introduction.lane and slot.story == report and slot.role is not :standby
+    }
 }

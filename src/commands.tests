@@ -120,15 +120,19 @@ fn started_in(block: Block) -> List<Name> {
   names
 }
 
-// The introductions that this region's viewers get without their reports.
+// The introductions that this region's viewers get with no report to follow.
 fn stranded_in(version: Version) -> Set<Name> {
   seen = version.order.blocks.flat_map(block => {
     started_in(block) + block.waiting.filter(row => row.starts is not none).map(row => row.story)
   })
 
-  Set.of(
-    seen.filter(name => version.stories[name].introduces is some(report) and not seen.has(report))
-  )
+  var stranded = Set<Name>()
+  for at, name in seen {
+    report = version.stories[name].introduces else continue
+    if not seen[at..].has(report) { stranded.add(name) }
+  }
+
+  stranded
 }
 
 fn check_version(version: Version, whole: Version) {
