@@ -13,6 +13,7 @@
 2. No edit changes what has already aired, in any region.
 3. No edit moves a prompter off its line, or rewrites that line.
 4. A suggested cut never includes a required story, or leaves an introduction without its report.
+   An introduction is only suggested if its report will follow it.
 5. A version whose stories start at their back times reaches the join on the second, and all regions
    rejoin at the same second.
 6. Only a feed's own director advances it, only its own prompter scrolls it, and only producers edit.

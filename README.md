@@ -98,9 +98,9 @@ rows, and say nothing of a call that panics.
   bulletin stays finished, and a bulletin's regions and joins stay as they were asked for.
 - **Advice** in any block drops only optional stories and adds only standby ones. It never drops a
   report whose introduction those viewers have seen or will see, and never adds an introduction
-  without its report. `ACCEPT` keeps to the same rules. It changes only the roles of the named stories
-  in that one block, and every required story stays required. That advice is given at all, and can be
-  accepted, is only tested.
+  unless its report will follow it in that block. `ACCEPT` keeps to the same rules. It changes only the
+  roles of the named stories in that one block, and every required story stays required. That advice
+  is given at all, and can be accepted, is only tested.
 - **Blocks and timing.** A version has one block for each part that its viewers see. A block has what
   aired, what's on air with its prompter's line, and the waiting stories in order, each at its own
   presenter's speed. From any story's back time, it and those after it reach the join on the second.

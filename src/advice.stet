@@ -137,7 +137,9 @@ fn promised_reports(plan: Plan, as_run: AsRun, lane: Lane) -> Set<Name> {
 fn additions(plan: Plan, lane: Lane, bundles: Set<Name>) -> List<Name> {
   claim adds_only_standby(plan, lane, result)
   claim every story in result {
-    if report_of(plan, story) is some(report) { will_be_in(plan, lane, report, result) }
+    if report_of(plan, story) is some(report) {
+      will_be_in(plan, lane, report, result) and is_ahead_of(plan.slots, lane, story, report)
+    }
   }
 
   claim every story in result {
@@ -147,7 +149,7 @@ fn additions(plan: Plan, lane: Lane, bundles: Set<Name>) -> List<Name> {
   }
 
   slots = plan.slots_in(lane)
-  here = Set.of(slots.map(slot => slot.story))
+  misplaced = misplaced_introductions(plan, lane)
   optional = slots.filter(slot => slot.role is :optional)
   optional_bundles = Set.of(optional.map(slot => bundle_of(plan, slot.story)))
   added = slots.filter(slot => {
@@ -155,7 +157,7 @@ fn additions(plan: Plan, lane: Lane, bundles: Set<Name>) -> List<Name> {
     slot.role is :standby
       and bundles.has(bundle)
       and not optional_bundles.has(bundle)
-      and here.has(bundle)
+      and not misplaced.has(slot.story)
       and not is_in_chain(plan, slot.story)
   })
 
@@ -164,16 +166,45 @@ fn additions(plan: Plan, lane: Lane, bundles: Set<Name>) -> List<Name> {
     if report_of(plan, slot.story) is some(report) {
       bundle_of(plan, report) == report
         and bundles.has(report)
-        and here.has(report)
+        and not misplaced.has(report)
+        and is_ahead_of(plan.slots, lane, slot.story, report)
         and not optional_bundles.has(report)
     }
   }
 
-  prove every story in here {
-    any slot in plan.slots { slot.lane == lane and slot.story == story }
+  added.map(slot => slot.story)
+}
+
+// The lane's introductions whose reports aren't later in it.
+fn misplaced_introductions(plan: Plan, lane: Lane) -> Set<Name> {
+  claim every story in result { report_of(plan, story) is not none }
+  claim every slot in plan.slots {
+    if slot.lane == lane and report_of(plan, slot.story) is some(report) {
+      result.has(slot.story) or is_ahead_of(plan.slots, lane, slot.story, report)
+    }
   }
 
-  added.map(slot => slot.story)
+  var misplaced = Set<Name>(), later = Set<Name>()
+  for at, slot in reverse plan.slots {
+    invariant every story in later {
+      any j, other in plan.slots { j >= at and other.lane == lane and other.story == story }
+    }
+
+    invariant every i, other in plan.slots {
+      if i >= at and other.lane == lane and report_of(plan, other.story) is some(report) {
+        misplaced.has(other.story) or is_ahead_of(plan.slots, lane, other.story, report)
+      }
+    }
+
+    if slot.lane != lane { continue }
+    if report_of(plan, slot.story) is some(report) and not later.has(report) {
+      misplaced.add(slot.story)
+    }
+
+    later.add(slot.story)
+  }
+
+  misplaced
 }
 
 fn report_of(plan: Plan, story: Name) -> Name? { plan.stories.get(story)?.introduces }

@@ -38,8 +38,20 @@ test "nothing is suggested for a lane that's on time, or has only required stori
 
 test "an introduction and its report are dropped or added together" {
   (lead, role, expected) = each(
+    (170, "optional", "drop [intro report] add [] leaves -10"),
+    (140, "standby", "drop [] add [intro report] leaves 10"),
+  )
+  var room = with_lead(lead)
+  expect room.write("report", clip: 40) == "ok"
+  room.add_clip("nsw", "states", "intro", 10, role, introduces: "report")
+  expect room.place("nsw", "states", "report", role) == "ok"
+  expect advice_in(room) == expected
+}
+
+test "an introduction that follows its report is dropped with it, but isn't added with it" {
+  (lead, role, expected) = each(
     (170, "optional", "drop [report intro] add [] leaves -10"),
-    (140, "standby", "drop [] add [report intro] leaves 10"),
+    (140, "standby", "drop [] add [report] leaves 0"),
   )
   var room = with_lead(lead)
   room.add_clip("nsw", "states", "report", 40, role)
