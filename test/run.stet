@@ -10,6 +10,7 @@ import server/listener
 const region_count = 16
 const long_story_count = 10
 const short_story_count = 490
+const crowd_size = 120
 const max_reply_size = 8 << 20
 
 const tokens: Setting = """
@@ -134,6 +135,45 @@ fn check_mirrors(port: net.Port) {
   if elapsed > 15s { panic("the mirror was too slow") }
 }
 
+// Connects as the first region's prompter, which mirrors its own feed.
+fn connect_prompter(port: net.Port) -> Client {
+  var prompter = connect(port, "prompter.region-0")
+  prompter.must(`WATCH big {"feed":"region-0"}`)
+  prompter.await_update("long-9")
+  prompter
+}
+
+// Returns once the prompter's own mirror has the line.
+fn Client.scroll_to(edit self, line: Int) {
+  @connection.send(`SCROLL big {"feed":"region-0","story":"long-0","line":` + "{line}}\n")
+  @await_update("\"line\":{line}}")
+}
+
+// Many monitors send these requests at once.
+fn send_from_crowd(port: net.Port, requests: Str) -> List<Client> {
+  var crowd = List<Client>()
+  for _ in 0..crowd_size { crowd.push(connect(port, "monitor")) }
+  for edit client in crowd { client.connection.send(requests) }
+  crowd
+}
+
+// The prompter's wait is compared with the crowd's, so that the machine's speed doesn't matter.
+fn check_prompter_passes_crowd(port: net.Port, verb: Str, line: Int) {
+  var prompter = connect_prompter(port)
+  var crowd = send_from_crowd(port, "{verb} big " + `{"feed":"national"}` + "\n")
+  started = Clock.monotonic()
+  prompter.scroll_to(line)
+  prompter_wait = Clock.monotonic() - started
+  while crowd.pop() is some(last) {
+    var client = last
+    client.await_update("long-9")
+  }
+
+  crowd_wait = Clock.monotonic() - started
+  Log.line("a scroll took {prompter_wait}, and the crowd took {crowd_wait}")
+  if prompter_wait > crowd_wait / 3 { panic("the prompter had to wait for the monitors") }
+}
+
 fn start_server(port: net.Port) -> exec.Child {
   program = Env.get("PROGRAM") else panic("PROGRAM isn't set")
   command = exec.any_program(program, ["--listen", "127.0.0.1:{port}"])
@@ -156,11 +196,13 @@ fn main() {
   fill_bulletin(edit desk)
   Log.line("the bulletin was filled in {Clock.monotonic() - started}")
   check_mirrors(port)
+  check_prompter_passes_crowd(port, "SHOW", 21)
+  check_prompter_passes_crowd(port, "WATCH", 22)
   _ = exec.stop(first_server, :kill, 10s)
 
   second_server = start_server(port)
   var wall = connect(port, "monitor")
-  if not wall.ask(`SHOW big {"feed":"national"}`).contains(`"line":20}`) {
+  if not wall.ask(`SHOW big {"feed":"national"}`).contains(`"line":22}`) {
     panic("the prompter lost its line")
   }
 
