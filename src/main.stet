@@ -8,13 +8,18 @@ import tasks
 import server/config
 import server/listener
 import server/saved_state
+import server/slots
 import ./jobs
 import ./state { database }
 import ./talk
+import ./version
 
 // Every change is a command, so the claims on `commands.run` cover them all.
 claim never uses saved_state.Database.change except [talk.run_and_save]
 claim never uses saved_state.Database.write
+
+// A version is the costliest thing that a client can ask for, so each has to wait its turn.
+claim before version.version_of(_, _, _, _) inside slots.run_when_free { true }
 
 data Options is cli.Cli {
   listen: net.Address,  // where clients connect
