@@ -45,3 +45,5 @@
   its report. Only advice is held to rule 4.
 - The national director may `BEGIN` a segment early or late, and may `FINISH` in any segment.
 - A slow mirror skips to the latest version, so it may not see each step between.
+- The connections that share a job take turns to be sent their versions. So a crowd of monitors slows
+  only the monitors, and a prompter's display should sign in as `prompter.FEED`.

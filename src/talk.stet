@@ -2,11 +2,13 @@
 import error
 import json
 import net
+import tasks
 import server/auth_throttle
 import server/config
 import server/listener
 import server/rules
 import server/saved_state
+import server/slots
 import ./commands { Command }
 import ./jobs { Job }
 import ./mirror
@@ -42,7 +44,7 @@ pub fn handle_connection(edit connection: listener.Connection, tokens: config.To
   connection.idle_timeout = forever
   loop {
     if edit client.mirror is some(watched) {
-      follow(edit connection, edit watched) catch Refusal(_) {
+      follow(edit connection, job, edit watched) catch Refusal(_) {
         connection.send("GONE\n")
         client.mirror = none
       }
@@ -50,13 +52,14 @@ pub fn handle_connection(edit connection: listener.Connection, tokens: config.To
 
     connection.mark_idle()
     line = connection.read_line(max_line_size)
-    connection.send("{reply_to(edit client, line)}\n")
+    reply = reply_to(edit connection, edit client, line)
+    connection.send("{reply}\n")
   }
 }
 
 // Sends updates until a request has arrived. It fails with a Refusal if the bulletin is deleted.
 // Each update is worked out from the latest state, so a slow client skips ahead and needs no queue.
-fn follow(edit connection: listener.Connection, edit watched: Mirror) {
+fn follow(edit connection: listener.Connection, job: Job, edit watched: Mirror) {
   view = watched.view
   loop {
     // The watch comes first, so that no change can fall between the read and the wait.
@@ -64,15 +67,11 @@ fn follow(edit connection: listener.Connection, edit watched: Mirror) {
       fail listener.EndReason.aborted
     }
 
-    now = clock_second(Clock.now())
-    latest = database.state().version(view.bulletin, view.feed, now)
-    if mirror.update_from(watched.sent, latest) is some(update) {
-      connection.send("MIRROR {json.encode(update)}\n")
-      watched.sent = latest
-    }
-
     // The timings can change with each second, even if nothing else does.
-    next_second = Moment.from_seconds(now + 1)
+    next_second = Moment.from_seconds(clock_second(Clock.now()) + 1)
+    update = build_in_turn(edit connection, job, () => watched.catch_up())
+    connection.send(update)
+
     loop {
       connection.mark_idle()
       if connection.buffered().has('\n') or connection.buffered_size() > max_line_size { return }
@@ -83,6 +82,33 @@ fn follow(edit connection: listener.Connection, edit watched: Mirror) {
       }
     }
   }
+}
+
+// Returns the line that brings the client up to date, which is empty if it already is.
+fn Mirror.catch_up(edit self) -> Text {
+  latest = latest_version(@view)
+  update = mirror.update_from(@sent, latest) else return ""
+  @sent = latest
+  "MIRROR {json.encode(update)}\n"
+}
+
+fn latest_version(view: View) -> Version {
+  database.state().version(view.bulletin, view.feed, clock_second(Clock.now()))
+}
+
+// A job's connections build their versions one at a time. So however many it has, another job waits
+// for only a few of them.
+fn build_in_turn(
+  edit connection: listener.Connection,
+  job: Job,
+  build: fn() -> Text fails Refusal,
+) -> Text {
+  connection.flush()
+  slots.run_when_free("{job}", () => 1, forever, () => {
+    // The job's other connections now join the queue, and other jobs get ahead of them.
+    _ = tasks.sleep(0s)
+    build()
+  }) else fail listener.EndReason.draining
 }
 
 // Any first line but a valid AUTH ends the connection, since it may be some other protocol's.
@@ -112,9 +138,10 @@ fn sign_in(edit connection: listener.Connection, tokens: config.Tokens) -> Job? 
   none
 }
 
-fn reply_to(edit client: Client, line: [u8]) -> Text {
-  carry_out(edit client, line) catch e {
+fn reply_to(edit connection: listener.Connection, edit client: Client, line: [u8]) -> Text {
+  carry_out(edit connection, edit client, line) catch e {
     match e {
+      listener.EndReason(reason) => fail reason
       Malformed(malformed) => "ERR malformed {malformed.why}"
       Refusal(refusal) => "ERR {refusal.name} {refusal.message}"
       error.Error(failure) => {
@@ -126,7 +153,7 @@ fn reply_to(edit client: Client, line: [u8]) -> Text {
   }
 }
 
-fn carry_out(edit client: Client, line: [u8]) -> Text {
+fn carry_out(edit connection: listener.Connection, edit client: Client, line: [u8]) -> Text {
   // A change is confirmed only once the store has saved it.
   claim if succeeds {
     after protocol.parse(_) returned :change(_, _) { saved_state.Database.change returned _ }
@@ -135,8 +162,7 @@ fn carry_out(edit client: Client, line: [u8]) -> Text {
   match protocol.parse(line) {
     :list => "OK {json.encode(database.state().bulletin_names())}"
     :show(view) => {
-      now = clock_second(Clock.now())
-      "OK {json.encode(database.state().version(view.bulletin, view.feed, now))}"
+      build_in_turn(edit connection, client.job, () => "OK {json.encode(latest_version(view))}")
     }
     :watch(view) => {
       if not database.state().plan(view.bulletin).schedule.has_feed(view.feed) {
