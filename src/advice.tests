@@ -1,4 +1,5 @@
 import ./newsroom { Newsroom }
+import ./plan { Role }
 
 // The three-minute split, with a required story of this length in NSW.
 fn with_lead(seconds: Int) -> Newsroom {
@@ -198,4 +199,42 @@ test "advice is refused if it breaks a rule, or has come to since it was given" 
   expect room.accept("nsw", "states", ["report"], []) == "unsafe"
   expect room.begin("close") == "ok"
   expect room.accept("nsw", "states", [], ["koala"]) == "past"
+}
+
+type Tens = Int where 0 <= it <= 9
+type FewRows = List<(Tens, Role, Tens)> where it.size <= 5
+
+// Each row is a story's length, its role, and the row that it introduces if there's such another.
+fn with_rows(rows: FewRows) -> Newsroom {
+  var room = with_lead(60)
+  for at in 0..rows.size { expect room.write("story-{at}") == "ok" }
+  for at, (tens, role, report) in rows {
+    report_name = "story-{report}"
+    introduces = if report < rows.size and report != at { report_name[..] } else { none }
+    room.add_clip("nsw", "states", "story-{at}", tens * 10, role.name, introduces)
+  }
+
+  room
+}
+
+test "nothing that ACCEPT would take gets closer to the join than the advice" (rows: FewRows) {
+  room = with_rows(rows)
+  block = room.block("nsw", "states")
+  best = block.advice?.leaves else block.over else panic("it's timed")
+  var is_reached = false
+  for bits in 0..(1 << rows.size) {
+    var drop = List<Text>(), add = List<Text>()
+    for at, (_, role, _) in rows {
+      if ((bits >> at) & 1) == 0 { continue }
+      if role is :standby { add.push("story-{at}") } else { drop.push("story-{at}") }
+    }
+
+    var changed = copy room
+    if changed.accept("nsw", "states", drop, add) != "ok" { continue }
+    over = changed.block("nsw", "states").over else panic("it's timed")
+    expect (best.abs(), best) <= (over.abs(), over)
+    if over == best { is_reached = true }
+  }
+
+  expect is_reached
 }
