@@ -111,10 +111,12 @@ rows, and say nothing of a call that panics.
   prompter on the line that it names.
 - **Edits.** `WRITE` keeps the story as it was sent, and only over the revision that it names. `PLACE`,
   `MOVE`, `SET` and `REMOVE` change the place that they name, and leave the others in their order.
+  `DISCARD` deletes only the story that it names.
 - **Who may do what.** Every change is a command, which runs as the job that its connection signed in
   as. Only producers create, edit or delete. A prompter only scrolls its own feed, and a director only
   ends and starts its own feed's stories, except that the national director begins each segment and
-  finishes for all. A monitor changes nothing. A change gets `OK` only once the store says it's saved.
+  finishes for all. No director reorders the stories that are waiting. A monitor changes nothing. A
+  change gets `OK` only once the store says it's saved.
 - **Consistency.** Every change keeps these true: a placed or aired story exists, and so do its
   presenter and any report that it introduces; no viewer gets a story twice; a feed has at most one
   story on air; a prompter is within its script; and a story's `words` is its script's count. So a

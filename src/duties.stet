@@ -3,7 +3,7 @@
 import ./as_run { Airing, AsRun }
 import ./jobs { Job }
 import ./names { Name, national }
-import ./plan { Plan }
+import ./plan { Plan, Slot }
 import ./schedule { Lane }
 
 // Only the national director changes the segment, and that takes every feed along.
@@ -45,6 +45,7 @@ spec fn is_only_in(feed: Name, before: [Airing], after: [Airing]) -> Bool {
 }
 
 // A director only takes stories out of the running order, and a region's only out of its own.
+// The rest keep their order.
 pub spec fn may_change_plan(job: Job, before: Plan, after: Plan) -> Bool {
   match job {
     :producer => true
@@ -52,8 +53,21 @@ pub spec fn may_change_plan(job: Job, before: Plan, after: Plan) -> Bool {
     :director(feed) => identical(after.stories, before.stories)
       and identical(after.presenters, before.presenters)
       and (every slot in after.slots { before.slots.has(slot) })
+      and keeps_order(before.slots, after.slots)
       and (feed == national
         or every lane: Lane { lane.feed == feed or has_same_order(lane, before, after) })
+  }
+}
+
+spec fn keeps_order(before: [Slot], after: [Slot]) -> Bool {
+  every j, later in after {
+    every i in 0..j { is_ahead_in(before, after[i], later) }
+  }
+}
+
+spec fn is_ahead_in(slots: [Slot], first: Slot, second: Slot) -> Bool {
+  any j, later in slots {
+    later == second and any i in 0..j { slots[i] == first }
   }
 }
 

@@ -181,6 +181,13 @@ fn Plan.has_room_for(self, name: Name, rewritten: Story) -> Bool {
 }
 
 fn Plan.discard(edit self, name: Name, as_run: AsRun) {
+  // It deletes that story, and nothing else.
+  claim if succeeds { not @stories.has(name) }
+  claim identical(self, Plan { ..old self, stories: @stories })
+  claim every other: Name {
+    other == name or @stories.get(other) == (old @stories).get(other)
+  }
+
   if not @stories.has(name) { fail Refusal.no_story }
   if as_run.airings.any(airing => airing.story == name) { fail Refusal.aired }
   is_placed = @slots.any(slot => slot.story == name)
