@@ -1,6 +1,21 @@
 # Notes
 
 ## Open questions
+- **May advice make a block run over?** It does if that's closer. With 100 seconds to fill, it adds a
+  150-second story, even if a required one is then forecast to start after the join. It could instead
+  never add what doesn't fit, and leave more time unfilled.
+- **May advice put a story between an introduction and its report?** It does, since an introduction
+  may be a tease. A standby story that `ADVANCE` passed over is next if it's added, even while an
+  introduction is on air. Advice could instead never part two that are next to each other.
+- **Should a revision be unique for good?** Revisions start again at 1 when a story is discarded and
+  its name is used again, or its bulletin is. So a `WRITE` from a copy of the old story can replace the
+  new one. Preventing that needs revisions that clients can't predict, and a reply that gives them.
+- **How many connections may one job have?** Any number, so one token can take them all, and a
+  director who then reconnects gets `BYE full`. A limit for each job would stop that, but would also
+  refuse screens beyond it.
+- **Should `over` count up while a presenter stays on one line?** It doesn't until the whole story was
+  due to end, or the prompter moves, since a feed may have nobody scrolling. Counting from the end of
+  the line would warn sooner, but only suits a feed whose prompter always follows.
 - **Does a shared story have one presenter?** It's taken to have one title, script and clip. Each
   region chooses who reads it and whether it's required, so its estimated length can differ.
 - **Who makes the join?** The national director does, for every region at once, and it cuts off a
@@ -24,6 +39,7 @@
 
 ## Other rules
 - A bulletin's times lose any fraction of a second.
+- A title or a script's line can't have an ASCII control character. Anything else is kept as it is.
 - A story's length is its words at its presenter's speed, rounded up to a second, plus its clip.
   Every run of characters between spaces counts as a word.
 - A story that's placed or aired nationally can't also be in a region.
@@ -36,10 +52,13 @@
   forecast to start at the join before it, or now if that has passed.
 - A feed that has run out of stories has nothing on air, and its `over` counts up to the join. An
   `ADVANCE` there is accepted and changes nothing, so a repeat of it starts any story placed since.
-- Advice gets as close to the join as it can, on either side. In a tie it runs under, and then makes
-  the fewest changes. There's none while over two hours are left to fill.
+- Advice gets as close to the join as `ACCEPT` could, on either side. In a tie it runs under, and then
+  makes the fewest changes. There's none while over two hours are left to fill.
 - Advice treats a report and its introductions in the same block as one. It keeps a report whose
-  introduction is in another block that the same viewers see.
+  introduction is in another block that the same viewers see. If some are optional and others are on
+  standby, they can only be dropped.
+- An introduction to an introduction is never added. It's dropped by itself, and only then can the
+  other two go, so there's no advice if dropping it alone doesn't help.
 - `ACCEPT` puts dropped stories on standby, and makes added ones optional.
 - A producer's own `SET`, `MOVE` or `REMOVE` may cut a required story, or part an introduction from
   its report. Only advice is held to rule 4.

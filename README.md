@@ -60,7 +60,8 @@ Names are lower-case letters, digits and hyphens. Times are RFC 3339, and are se
 src/refusal.stet lists the codes for a refused request, which changes nothing. The other codes are
 `sign_in`, `busy`, `malformed`, `not_saved` and `unsure`. After `unsure` or no reply, a change may
 have been saved. It's safe to repeat a `WRITE`, `BEGIN` or `ADVANCE`, which is refused the second
-time if the first changed anything. The server may send `BYE reason` as it closes a connection.
+time if the first changed anything, unless the story has since been discarded, or the feed has run out
+of stories again. The server may send `BYE reason` as it closes a connection.
 
 ### Mirrors
 After `WATCH`, a `MIRROR json` line arrives whenever the version changes, between any replies. To
@@ -82,7 +83,7 @@ every region's, and the stories that aren't placed yet. `order.blocks` has one b
 The server holds 1,000 bulletins. Each can have 16 regions, 24 segments of up to an hour, 100
 presenters, 500 stories with 1 MiB of scripts, and 1,000 places in its running orders. A script can
 have 200 lines of 500 bytes, a clip can last an hour, and a presenter reads 60 to 400 words a minute.
-A request can be 128 KiB.
+A request can be 128 KiB, counting its JSON escapes.
 
 ## What's proved
 The proofs don't cover parsing a request or writing JSON. They take the store's word for how it keeps
@@ -131,7 +132,10 @@ each change is saved.
 - That a request reaches the right edit, cue or version with its own bulletin, and that what the edit
   or cue did is put back in the store.
 - That fair edits, advances and scrolls are accepted, and that each refusal has the right code.
-- That advice is the best fit, which is compared with trying every choice, and what it `leaves`.
+- That advice is the best fit, which is compared with all that `ACCEPT` would take, and what it
+  `leaves`.
 - Splitting a script into words, and forecasting the segment on air from its prompter and the clock.
 - That updates are written out and delivered, and that confirmed changes survive crashes and races.
+- That a crowd of monitors doesn't hold up a prompter. It's only proved that no version is built
+  without taking a turn.
 - The limits. test/run.stet runs the largest bulletin, with 40 mirrors, through the built server.
