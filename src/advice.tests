@@ -1,4 +1,5 @@
-import ./newsroom { Newsroom }
+import time
+import ./newsroom { Newsroom, seven, seven_schedule }
 import ./plan { Role }
 
 // The three-minute split, with a required story of this length in NSW.
@@ -200,6 +201,63 @@ test "advice is refused if it breaks a rule, or has come to since it was given" 
   expect room.begin("close") == "ok"
   expect room.accept("nsw", "states", [], ["koala"]) == "past"
 }
+
+// ## Making the join
+
+// NSW's part of the split is this long, and has these clips, each with its seconds and its role.
+// Those named intro and tease introduce flood.
+fn with_block(length: Int, clips: [(Str, Int, Str)]) -> Newsroom {
+  join = time.format(Moment.from_seconds(seven + 120 + length))
+  var room = Newsroom(seven_schedule.replace("2030-03-01T19:05:00+11:00", join))
+  expect room.write("flood") == "ok"
+  for (story, seconds, role) in clips {
+    report: Str? = if story is "intro" | "tease" { "flood" } else { none }
+    room.add_clip("nsw", "states", story, seconds, role, report)
+  }
+
+  room
+}
+
+test "advice doesn't push a required story past the join, though ACCEPT may" {
+  var room = with_block(120, [("koala", 150, "standby"), ("budget", 20, "required")])
+  expect room.block("nsw", "states").over == -100 and advice_in(room) == "none"
+  expect room.accept("nsw", "states", [], ["koala"]) == "ok"
+}
+
+test "advice runs well under, sooner than a second over" {
+  (koala, expected) =
+    each((101, "drop [] add [fete] leaves -30"), (100, "drop [] add [koala] leaves 0"))
+  room = with_block(120, [
+    ("koala", koala, "standby"),
+    ("fete", 70, "standby"),
+    ("budget", 20, "required"),
+  ])
+  expect advice_in(room) == expected
+}
+
+test "a block that's over is cut to make the join, or else to miss it by the least" {
+  (budget, over, leaves) = each((43, 3, -17), (70, 30, 10))
+  room = with_block(60, [("fete", 20, "optional"), ("budget", budget, "required")])
+  expect room.block("nsw", "states").over == over
+  expect advice_in(room) == "drop [fete] add [] leaves {leaves}"
+}
+
+test "a block that's over is cut to make the join, even if it began hours early" {
+  var room = with_block(120, [
+    ("lead", 0, "required"),
+    ("budget", 3_600, "optional"),
+    ("storm", 3_599, "optional"),
+    ("sport", 3_599, "optional"),
+    ("fete", 20, "optional"),
+    ("koala", 3, "standby"),
+  ])
+  room.wait(240 - 10_801)
+  for segment in ["top", "states"] { expect room.begin(segment) == "ok" }
+  expect room.block("nsw", "states").over == 17
+  expect advice_in(room) == "drop [fete] add [koala] leaves 0"
+}
+
+// ## Any block
 
 type Tens = Int where 0 <= it <= 9
 type FewRows = List<(Tens, Role, Tens)> where it.size <= 5

@@ -21,9 +21,9 @@ pub const seven: Second = 1_898_582_400  // when that bulletin starts
 pub type Newsroom { pub state: State, pub now: Second = seven }
 
 // It has one bulletin. Ann reads a word a second, and Bo reads two.
-pub fn Newsroom.new() -> Newsroom {
+pub fn Newsroom.new(schedule: Str = seven_schedule) -> Newsroom {
   var room = Newsroom { state: State.new() }
-  expect room.produce("CREATE", seven_schedule) == "ok"
+  expect room.produce("CREATE", schedule) == "ok"
   expect room.produce("PRESENTER", `{"name":"ann","words_per_minute":60}`) == "ok"
   expect room.produce("PRESENTER", `{"name":"bo","words_per_minute":120}`) == "ok"
   room
