@@ -262,37 +262,57 @@ test "a block that's over is cut to make the join, even if it began hours early"
 type Tens = Int where 0 <= it <= 9
 type FewRows = List<(Tens, Role, Tens)> where it.size <= 5
 
-// Each row is a story's length, its role, and the row that it introduces if there's such another.
-fn with_rows(rows: FewRows) -> Newsroom {
+// Each row is a story's length in units, its role, and the row that it introduces if there's such
+// another. They follow a lead of a minute.
+fn with_rows(rows: FewRows, unit: Int = 10) -> Newsroom {
   var room = with_lead(60)
   for at in 0..rows.size { expect room.write("story-{at}") == "ok" }
-  for at, (tens, role, report) in rows {
+  for at, (units, role, report) in rows {
     report_name = "story-{report}"
     introduces = if report < rows.size and report != at { report_name[..] } else { none }
-    room.add_clip("nsw", "states", "story-{at}", tens * 10, role.name, introduces)
+    room.add_clip("nsw", "states", "story-{at}", units * unit, role.name, introduces)
   }
 
   room
 }
 
-test "nothing that ACCEPT would take gets closer to the join than the advice" (rows: FewRows) {
-  room = with_rows(rows)
-  block = room.block("nsw", "states")
-  best = block.advice?.leaves else block.over else panic("it's timed")
-  var is_reached = false
+fn over_in(room: Newsroom) -> Int { room.block("nsw", "states").over else panic("it's timed") }
+
+fn over_after_advice(room: Newsroom) -> Int {
+  room.block("nsw", "states").advice?.leaves else over_in(room)
+}
+
+// The block after each choice that ACCEPT takes, including no change.
+fn allowed_outcomes(room: Newsroom) -> List<Newsroom> {
+  rows = room.block("nsw", "states").waiting.filter(row => row.role is not :required)
+  var outcomes = List<Newsroom>()
   for bits in 0..(1 << rows.size) {
     var drop = List<Text>(), add = List<Text>()
-    for at, (_, role, _) in rows {
+    for at, row in rows {
       if ((bits >> at) & 1) == 0 { continue }
-      if role is :standby { add.push("story-{at}") } else { drop.push("story-{at}") }
+      if row.role is :standby { add.push(row.story) } else { drop.push(row.story) }
     }
 
     var changed = copy room
-    if changed.accept("nsw", "states", drop, add) != "ok" { continue }
-    over = changed.block("nsw", "states").over else panic("it's timed")
-    expect (best.abs(), best) <= (over.abs(), over)
-    if over == best { is_reached = true }
+    if changed.accept("nsw", "states", drop, add) == "ok" { outcomes.push(changed) }
   }
 
-  expect is_reached
+  outcomes
+}
+
+test "advice is the least under that ACCEPT could be, or else the least over" (rows: FewRows) {
+  room = with_rows(rows)
+  overs = allowed_outcomes(room).map(outcome => over_in(outcome))
+  best = overs.filter(over => over <= 0).max() else overs.min()
+  expect over_after_advice(room) == best
+  expect (room.block("nsw", "states").advice is none) == (over_in(room) == best)
+}
+
+test "advice makes the join if anything could, however early the segment began" (rows: FewRows) {
+  var room = with_rows(rows, unit: 400)
+  room.wait(-each(0, 1, 2, 3) * 3_600)
+  for segment in ["top", "states"] { expect room.begin(segment) == "ok" }
+  if allowed_outcomes(room).any(outcome => over_in(outcome) <= 0) {
+    expect over_after_advice(room) <= 0
+  }
 }

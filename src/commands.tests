@@ -106,7 +106,8 @@ fn Newsroom.accept_advice(edit self, place: Place) -> Text {
     advice.add.map(name => Text(name)),
   ) == "ok"
   expect @block_at(place).over == advice.leaves
-  expect block.over is some(over) and advice.leaves.abs() <= over.abs()
+  over = block.over else panic("it's timed")
+  expect if over > 0 { advice.leaves < over } else { over < advice.leaves <= 0 }
   for i, feed in ["nsw", "vic"] {
     expect stranded[i].has_all(stranded_in(@version(Name(feed))))
   }

@@ -7,6 +7,9 @@ pub data Piece { seconds: Size, is_in: Bool }
 //
 // The work and the memory are about twice `gap` for each piece.
 pub fn best_fit(pieces: [Piece], gap: Int) -> List<Bool> {
+  // What's chosen never overruns. If there's no time to fill, it takes none.
+  claim result.size == pieces.size and seconds_chosen(pieces, result) <= max(gap, 0)
+
   // Any total above this is further off than it would be without one of its pieces.
   longest = pieces.map(piece => piece.seconds).max() else return []
   max_total = min(max(gap, 0) + min(longest, max(gap, 0)), pieces.sum(piece => piece.seconds))
@@ -39,4 +42,9 @@ pub fn best_fit(pieces: [Piece], gap: Int) -> List<Bool> {
   }
 
   chosen
+}
+
+spec fn seconds_chosen(pieces: [Piece], chosen: [Bool]) -> Int {
+  range_list(0, min(pieces.size, chosen.size))
+    .sum(at => if chosen[at] { pieces[at].seconds } else { 0 })
 }

@@ -3,14 +3,14 @@ type SmallGap = Int where -10 <= it <= 150
 type FewPieces = List<(SmallSeconds, Bool)> where it.size <= 8
 
 // A lower score is a better fit.
-fn score(pieces: [Piece], gap: Int, chosen: [Bool]) -> (Int, Int, Int) {
+fn score(pieces: [Piece], gap: Int, chosen: [Bool]) -> (Bool, Int, Int) {
   var total = 0, changes = 0
   for at, piece in pieces {
     if chosen[at] { total += piece.seconds }
     if chosen[at] != piece.is_in { changes += 1 }
   }
 
-  ((total - gap).abs(), total, changes)
+  (total > gap, (total - gap).abs(), changes)
 }
 
 test "no other choice fits better" (few: FewPieces, gap: SmallGap) {
