@@ -1,9 +1,6 @@
 # Notes
 
 ## Open questions
-- **May advice make a block run over?** It does if that's closer. With 100 seconds to fill, it adds a
-  150-second story, even if a required one is then forecast to start after the join. It could instead
-  never add what doesn't fit, and leave more time unfilled.
 - **May advice put a story between an introduction and its report?** It does, since an introduction
   may be a tease. A standby story that `ADVANCE` passed over is next if it's added, even while an
   introduction is on air. Advice could instead never part two that are next to each other.
@@ -36,6 +33,7 @@
 8. A bulletin's regions, segments and joins never change, and once it's finished it stays off air.
 9. No viewer gets a story twice, a feed has at most one story on air, and a prompter stays within its
    script. A story that's placed or has aired exists, and so does its presenter.
+10. Advice never leaves a block over if an allowed choice would make the join.
 
 ## Other rules
 - A bulletin's times lose any fraction of a second.
@@ -52,8 +50,12 @@
   forecast to start at the join before it, or now if that has passed.
 - A feed that has run out of stories has nothing on air, and its `over` counts up to the join. An
   `ADVANCE` there is accepted and changes nothing, so a repeat of it starts any story placed since.
-- Advice gets as close to the join as `ACCEPT` could, on either side. In a tie it runs under, and then
-  makes the fewest changes. There's none while over two hours are left to fill.
+- Of the choices that `ACCEPT` would take, including no change, advice is the one that leaves the
+  block least under. If none makes the join, it's the least over. In a tie it makes the fewest changes.
+  `ACCEPT` itself doesn't look at lengths or the clock.
+- A segment that begins very early can leave over two hours to fill, not counting the stories that
+  could be dropped. Its block then gets advice only if it's over. That makes the join, but if the
+  seconds to fill times the stories to choose from exceed 4 million, it may not be the least under.
 - Advice treats a report and its introductions in the same block as one. It keeps a report whose
   introduction is in another block that the same viewers see. If some are optional and others are on
   standby, they can only be dropped.

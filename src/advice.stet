@@ -12,6 +12,7 @@ import ./schedule { Lane, max_segment_seconds }
 import ./timing { Timing }
 
 // The search grows with the gap, which is only this long if a segment has begun over an hour early.
+// Past it, only a lane that's over is worth searching.
 const max_gap = 2 * max_segment_seconds
 
 // `leaves` is how far over the lane would then be.
@@ -50,7 +51,7 @@ fn best_bundles(plan: Plan, as_run: AsRun, lane: Lane, forecast: Timing) -> Set<
   }
 
   var bundles = Set<Name>()
-  if gap > max_gap { return bundles }
+  if gap > max_gap and forecast.over <= 0 { return bundles }
   for at, is_in in best_fit(pieces.values(), gap) {
     if is_in != pieces.value_at(at).is_in { bundles.add(pieces.key_at(at)) }
   }

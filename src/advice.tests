@@ -14,7 +14,7 @@ fn advice_in(room: Newsroom, feed: Name = "nsw", segment: Str = "states") -> Tex
   "drop [{advice.drop.join(" ")}] add [{advice.add.join(" ")}] leaves {advice.leaves}"
 }
 
-test "a lane that's over drops the optional stories that bring it closest" {
+test "a lane that's over drops the optional stories that leave it least under" {
   var room = with_lead(150)
   room.add_clip("nsw", "states", "ferry", 40, "optional")
   room.add_clip("nsw", "states", "koala", 29, "optional")
@@ -41,7 +41,8 @@ test "nothing is suggested for a lane that's on time, or has only required stori
 test "an introduction and its report are dropped or added together" {
   (lead, role, expected) = each(
     (170, "optional", "drop [intro report] add [] leaves -10"),
-    (140, "standby", "drop [] add [intro report] leaves 10"),
+    (120, "standby", "drop [] add [intro report] leaves -10"),
+    (140, "standby", "none"),
   )
   var room = with_lead(lead)
   expect room.write("report", clip: 40) == "ok"
@@ -144,10 +145,10 @@ test "the advice changes as a story overruns, and stops when the segment is over
   expect room.begin("top") == "ok"
   room.wait(120)
   expect room.begin("states") == "ok"
-  room.wait(164)
+  room.wait(150)
   expect advice_in(room) == "none"
   room.wait(1)
-  expect advice_in(room) == "drop [ferry] add [] leaves -15"
+  expect advice_in(room) == "drop [ferry] add [] leaves -29"
   expect room.begin("close") == "ok"
   expect advice_in(room) == "none"
 }

@@ -24,8 +24,17 @@ test "no other choice fits better" (few: FewPieces, gap: SmallGap) {
 test "a long piece is swapped for a shorter one" {
   pieces = [Piece { seconds: 90, is_in: true }, Piece { seconds: 60, is_in: false }]
   expect best_fit(pieces, 60) == [false, true]
-  expect best_fit(pieces, 75) == [false, true]
-  expect best_fit(pieces, 76) == [true, false]
+  expect best_fit(pieces, 89) == [false, true]
+  expect best_fit(pieces, 90) == [true, false]
   expect best_fit(pieces, 1_000_000_000) == [true, true]
   expect best_fit(pieces, -1_000_000_000) == [false, false]
+}
+
+test "a gap of days is searched in steps, and is nearly filled" {
+  pieces = List.filled_by(500, at => Piece { seconds: 3_600 - at, is_in: true })
+  chosen = best_fit(pieces, 1_000_000)
+  (is_over, missed_by, _) = score(pieces, 1_000_000, chosen)
+
+  // A step is 125 seconds here, and each piece may be rounded up by nearly one.
+  expect not is_over and missed_by < 125 * (chosen.count(is_in => is_in) + 1)
 }
