@@ -258,6 +258,75 @@ test "a block that's over is cut to make the join, even if it began hours early"
   expect advice_in(room) == "drop [fete] add [koala] leaves 0"
 }
 
+// ## Keeping an introduction next to its report
+
+test "advice puts nothing between an introduction and its report, though a producer may" {
+  var room = with_block(60, [
+    ("intro", 10, "required"),
+    ("koala", 10, "standby"),
+    ("flood", 30, "required"),
+    ("fete", 8, "standby"),
+    ("sport", 10, "required"),
+  ])
+  expect advice_in(room) == "drop [] add [fete] leaves -2"
+  expect room.accept("nsw", "states", [], ["koala"]) == "unsafe"
+  expect room.produce("SET", `{"feed":"nsw","story":"koala","role":"optional"}`) == "ok"
+}
+
+test "a story that was passed over isn't added while an introduction is on air" {
+  var room =
+    with_block(80, [("koala", 30, "standby"), ("intro", 10, "required"), ("flood", 40, "required")])
+  expect room.begin("top") == "ok"
+  room.wait(120)
+  expect room.begin("states") == "ok"
+  expect room.block("nsw", "states").on_air?.story == "intro" and advice_in(room) == "none"
+  expect room.accept("nsw", "states", [], ["koala"]) == "unsafe"
+
+  expect room.advance("nsw", "intro") == "ok"
+  expect room.accept("nsw", "states", [], ["koala"]) == "ok"
+}
+
+test "a standby introduction and its report are added without the story between them" {
+  room =
+    with_block(60, [("intro", 10, "standby"), ("koala", 10, "standby"), ("flood", 40, "standby")])
+  expect advice_in(room) == "drop [] add [intro flood] leaves -10"
+}
+
+test "a tease bars nothing" {
+  room = with_block(80, [
+    ("tease", 10, "required"),
+    ("sport", 20, each("required", "optional")),
+    ("koala", 10, "standby"),
+    ("flood", 40, "required"),
+  ])
+  expect advice_in(room) == "drop [] add [koala] leaves 0"
+}
+
+test "another introduction to the same report may go between them" {
+  room = with_block(70, [
+    ("tease", 10, "required"),
+    ("koala", 10, "standby"),
+    ("intro", 10, "standby"),
+    ("flood", 40, "required"),
+  ])
+  expect advice_in(room) == "drop [] add [intro] leaves -10"
+}
+
+test "an introduction isn't added if its report would part another from its own" {
+  var room = with_block(180, [
+    ("lead", 10, "required"),
+    ("tease", 10, "standby"),
+    ("promo", 10, "required"),
+    ("flood", 40, "standby"),
+    ("sport", 10, "required"),
+  ])
+  expect advice_in(room) == "drop [] add [tease flood] leaves -100"
+  expect room.write("promo", clip: 10, introduces: "sport") == "ok"
+  expect advice_in(room) == "none"
+  expect room.accept("nsw", "states", [], ["tease"]) == "unsafe"
+  expect room.accept("nsw", "states", [], ["tease", "flood"]) == "unsafe"
+}
+
 // ## Any block
 
 type Tens = Int where 0 <= it <= 9
