@@ -224,6 +224,7 @@ pub spec fn is_safe(plan: Plan, as_run: AsRun, lane: Lane, drop: [Name], add: [N
     and strands_nothing(plan, as_run, lane, drop)
     and adds_only_standby(plan, lane, add)
     and adds_no_lone_introduction(plan, lane, drop, add)
+    and adds_no_interruption(plan, as_run, lane, add)
 }
 
 spec fn cuts_only_optional(plan: Plan, lane: Lane, drop: [Name]) -> Bool {
@@ -278,6 +279,39 @@ spec fn adds_no_lone_introduction(plan: Plan, lane: Lane, drop: [Name], add: [Na
         and will_be_in(plan, lane, report, add)
         and is_ahead_of(plan.slots, lane, story, report)
     }
+  }
+}
+
+// Only another introduction to a report is added between it and one that leads straight into it.
+spec fn adds_no_interruption(plan: Plan, as_run: AsRun, lane: Lane, add: [Name]) -> Bool {
+  every at, slot in plan.slots {
+    if slot.lane == lane and add.has(slot.story) { not would_interrupt(plan, as_run, lane, at) }
+  }
+}
+
+spec fn would_interrupt(plan: Plan, as_run: AsRun, lane: Lane, at: Int) -> Bool {
+  slot = plan.slots.get(at) else return false
+  any to, report in plan.slots {
+    plan.stories.get(slot.story)?.introduces != report.story
+      and any from in 0..=at { at < to and is_lead_in(plan, as_run, lane, from, to) }
+  }
+}
+
+// Whether the slots `from..to` lie between an introduction and its report in this lane, and those
+// of the lane are all on standby. A story that's on air is ahead of every slot.
+pub spec fn is_lead_in(plan: Plan, as_run: AsRun, lane: Lane, from: Int, to: Int) -> Bool {
+  report = plan.slots.get(to) else return false
+  is_after_introduction = match plan.slots.get(from - 1) {
+    some(slot) => slot.lane == lane and plan.stories.get(slot.story)?.introduces == report.story
+    none => from == 0 and any airing in as_run.airings {
+      airing.lane == lane
+        and airing.ended is none
+        and plan.stories.get(airing.story)?.introduces == report.story
+    }
+  }
+
+  is_after_introduction and report.lane == lane and every at, slot in plan.slots {
+    if from <= at < to and slot.lane == lane { slot.role is :standby }
   }
 }
 

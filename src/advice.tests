@@ -386,3 +386,46 @@ test "advice makes the join if anything could, however early the segment began" 
     expect over_after_advice(room) <= 0
   }
 }
+
+// The standby stories that lie between an introduction and its report with nothing else to air.
+fn barred_in(room: Newsroom) -> List<Name> {
+  block = room.block("nsw", "states")
+  stories = room.plan().stories
+  var order = block.waiting.map(row => (row.story, row.role))
+  if block.on_air is some(live) { order.insert(0, (live.story, :required)) }
+
+  var barred = List<Name>()
+  for from, (introduction, _) in order {
+    for to in from + 1..order.size {
+      report = order[to].0
+      between = order[from + 1..to]
+      if stories[introduction].introduces != report { continue }
+      if between.any(((_, role)) => role is not :standby) { continue }
+      for (story, _) in between {
+        if stories[story].introduces != report { barred.push(story) }
+      }
+    }
+  }
+
+  barred
+}
+
+test "ACCEPT adds nothing that parts an introduction, and any other plain story" (rows: FewRows) {
+  var room = with_rows(rows)
+  for segment in ["top", "states"] { expect room.begin(segment) == "ok" }
+  for _ in 0..each(0, 1, 2) {
+    on_air = room.block("nsw", "states").on_air else break
+    expect room.advance("nsw", on_air.story) == "ok"
+  }
+
+  barred = barred_in(room)
+  stories = room.plan().stories
+  outcomes = allowed_outcomes(room).map(outcome => outcome.block("nsw", "states"))
+  for at, row in room.block("nsw", "states").waiting {
+    if row.role is not :standby { continue }
+    can_be_added = outcomes.any(block => block.waiting[at].role is :optional)
+    is_plain = stories[row.story].introduces is none
+      and not stories.any((_, other) => other.introduces == row.story)
+    if barred.has(row.story) { expect not can_be_added } else if is_plain { expect can_be_added }
+  }
+}

@@ -333,6 +333,19 @@ fn Plan.accept(edit self, acceptance: Acceptance, as_run: AsRun) {
     if slot.role is :standby and @slots[i].role is not :standby { advice.has_report(self, slot) }
   }
 
+  // Where a report was next after its introduction, viewers get nothing unrelated between the two.
+  claim every to, report in old @slots {
+    every from in 0..to {
+      if advice.is_lead_in(old self, as_run, report.lane, from, to) {
+        every at, slot in @slots {
+          if from <= at < to and slot.lane == report.lane and slot.role is not :standby {
+            @stories.get(slot.story)?.introduces == report.story
+          }
+        }
+      }
+    }
+  }
+
   Acceptance { feed, segment, drop, add } = acceptance
   lane = @schedule.lane(segment, feed)
   if as_run.is_past(lane.segment) { fail Refusal.past }
