@@ -1,9 +1,6 @@
 # Notes
 
 ## Open questions
-- **May advice put a story between an introduction and its report?** It does, since an introduction
-  may be a tease. A standby story that `ADVANCE` passed over is next if it's added, even while an
-  introduction is on air. Advice could instead never part two that are next to each other.
 - **Should a revision be unique for good?** Revisions start again at 1 when a story is discarded and
   its name is used again, or its bulletin is. So a `WRITE` from a copy of the old story can replace the
   new one. Preventing that needs revisions that clients can't predict, and a reply that gives them.
@@ -34,6 +31,8 @@
 9. No viewer gets a story twice, a feed has at most one story on air, and a prompter stays within its
    script. A story that's placed or has aired exists, and so does its presenter.
 10. Advice never leaves a block over if an allowed choice would make the join.
+11. Advice never puts an unrelated story between an introduction and the report that was to follow it
+    directly.
 
 ## Other rules
 - A bulletin's times lose any fraction of a second.
@@ -59,11 +58,17 @@
 - Advice treats a report and its introductions in the same block as one. It keeps a report whose
   introduction is in another block that the same viewers see. If some are optional and others are on
   standby, they can only be dropped.
+- If only standby stories lie between an introduction and its report later in the same block, advice
+  adds none of them, except another introduction to that report, and `ACCEPT` refuses them as `unsafe`.
+  That holds whatever their roles, and while the introduction is on air, when the stories that
+  were passed over count as following it. A report that's barred keeps its own introductions out too.
+- If a required or optional story lies between the two, the introduction is a tease and bars nothing,
+  even if the same advice drops that story.
 - An introduction to an introduction is never added. It's dropped by itself, and only then can the
   other two go, so there's no advice if dropping it alone doesn't help.
 - `ACCEPT` puts dropped stories on standby, and makes added ones optional.
 - A producer's own `SET`, `MOVE` or `REMOVE` may cut a required story, or part an introduction from
-  its report. Only advice is held to rule 4.
+  its report. Only advice is held to rules 4 and 11.
 - The national director may `BEGIN` a segment early or late, and may `FINISH` in any segment.
 - A slow mirror skips to the latest version, so it may not see each step between.
 - The connections that share a job take turns to be sent their versions. So a crowd of monitors slows

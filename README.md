@@ -99,9 +99,11 @@ rows, and say nothing of a call that panics.
   bulletin stays finished, and a bulletin's regions and joins stay as they were asked for.
 - **Advice** in any block drops only optional stories and adds only standby ones. It never drops a
   report whose introduction those viewers have seen or will see, and never adds an introduction
-  unless its report will follow it in that block. `ACCEPT` keeps to the same rules. It changes only the
-  roles of the named stories in that one block, and every required story stays required. That advice
-  is given at all, and can be accepted, is only tested.
+  unless its report will follow it in that block. Where only standby stories lie between an
+  introduction, on air or waiting, and its report, it adds none of them but another introduction to
+  that report. `ACCEPT` keeps to the same rules. It changes only the roles of the named stories in that
+  one block, and every required story stays required. That advice is given at all, and can be
+  accepted, is only tested.
 - **Blocks and timing.** A version has one block for each part that its viewers see. A block has what
   aired, what's on air with its prompter's line, and the waiting stories in order, each at its own
   presenter's speed. From any story's back time, it and those after it reach the join on the second.
@@ -132,8 +134,9 @@ each change is saved.
 - That a request reaches the right edit, cue or version with its own bulletin, and that what the edit
   or cue did is put back in the store.
 - That fair edits, advances and scrolls are accepted, and that each refusal has the right code.
-- That advice is the best fit, which is compared with all that `ACCEPT` would take, and what it
-  `leaves`.
+- That advice makes the join if it can and is the best fit, which is compared with all that `ACCEPT`
+  would take, and what it `leaves`. It's only proved that the search never picks more seconds than
+  it's given to fill.
 - Splitting a script into words, and forecasting the segment on air from its prompter and the clock.
 - That updates are written out and delivered, and that confirmed changes survive crashes and races.
 - That a crowd of monitors doesn't hold up a prompter. It's only proved that no version is built

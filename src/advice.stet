@@ -81,7 +81,7 @@ fn have_same_names(a: [Name], b: [Name]) -> Bool {
 fn changes_for(plan: Plan, as_run: AsRun, lane: Lane, bundles: Set<Name>) -> Changes {
   claim is_safe(plan, as_run, lane, result.drop, result.add)
 
-  Changes { drop: cuts(plan, as_run, lane, bundles), add: additions(plan, lane, bundles) }
+  Changes { drop: cuts(plan, as_run, lane, bundles), add: additions(plan, as_run, lane, bundles) }
 }
 
 fn cuts(plan: Plan, as_run: AsRun, lane: Lane, bundles: Set<Name>) -> List<Name> {
@@ -135,8 +135,9 @@ fn promised_reports(plan: Plan, as_run: AsRun, lane: Lane) -> Set<Name> {
 }
 
 // A bundle with an optional story is one to drop, so it's never also one to add.
-fn additions(plan: Plan, lane: Lane, bundles: Set<Name>) -> List<Name> {
+fn additions(plan: Plan, as_run: AsRun, lane: Lane, bundles: Set<Name>) -> List<Name> {
   claim adds_only_standby(plan, lane, result)
+  claim adds_no_interruption(plan, as_run, lane, result)
   claim every story in result {
     if report_of(plan, story) is some(report) {
       will_be_in(plan, lane, report, result) and is_ahead_of(plan.slots, lane, story, report)
@@ -151,6 +152,7 @@ fn additions(plan: Plan, lane: Lane, bundles: Set<Name>) -> List<Name> {
 
   slots = plan.slots_in(lane)
   misplaced = misplaced_introductions(plan, lane)
+  barred = interruptions(plan, as_run, lane)
   optional = slots.filter(slot => slot.role is :optional)
   optional_bundles = Set.of(optional.map(slot => bundle_of(plan, slot.story)))
   added = slots.filter(slot => {
@@ -159,6 +161,8 @@ fn additions(plan: Plan, lane: Lane, bundles: Set<Name>) -> List<Name> {
       and bundles.has(bundle)
       and not optional_bundles.has(bundle)
       and not misplaced.has(slot.story)
+      and not barred.has(slot.story)
+      and not barred.has(bundle)  // An introduction has to wait for its report.
       and not is_in_chain(plan, slot.story)
   })
 
@@ -168,6 +172,7 @@ fn additions(plan: Plan, lane: Lane, bundles: Set<Name>) -> List<Name> {
       bundle_of(plan, report) == report
         and bundles.has(report)
         and not misplaced.has(report)
+        and not barred.has(report)
         and is_ahead_of(plan.slots, lane, slot.story, report)
         and not optional_bundles.has(report)
     }
@@ -206,6 +211,89 @@ fn misplaced_introductions(plan: Plan, lane: Lane) -> Set<Name> {
   }
 
   misplaced
+}
+
+// The standby stories that would come between an introduction and a report that's next after it.
+fn interruptions(plan: Plan, as_run: AsRun, lane: Lane) -> Set<Name> {
+  claim every at, slot in plan.slots {
+    if slot.lane == lane and would_interrupt(plan, as_run, lane, at) { result.has(slot.story) }
+  }
+
+  var found = Set<Name>()
+  for done, airing in as_run.airings {
+    invariant every i, other in as_run.airings {
+      if i < done and other.lane == lane and other.ended is none {
+        has_interruptions(found, plan, lane, other.story, 0)
+      }
+    }
+
+    if airing.lane == lane and airing.is_on_air() {
+      add_interruptions(edit found, plan, lane, airing.story, 0)
+    }
+  }
+
+  spec after_airings = found
+  for at, slot in plan.slots {
+    invariant found.has_all(after_airings)
+    invariant every i, other in plan.slots {
+      if i < at and other.lane == lane { has_interruptions(found, plan, lane, other.story, i + 1) }
+    }
+
+    if slot.lane == lane {
+      add_interruptions(edit found, plan, lane, slot.story, at + 1)
+    }
+  }
+
+  found
+}
+
+// Adds those for one story, which is followed by the slots from `from` on.
+fn add_interruptions(edit found: Set<Name>, plan: Plan, lane: Lane, story: Name, from: Size) {
+  claim found.has_all(old found) and has_interruptions(found, plan, lane, story, from)
+
+  report = report_of(plan, story) else return
+  var report_at = from
+  for at in from..plan.slots.size {
+    invariant every i, other in plan.slots {
+      if from <= i < at and other.lane == lane and other.story == report { i <= report_at }
+    }
+
+    slot = plan.slots[at]
+    if slot.lane != lane { continue }
+    if slot.story == report { report_at = at }
+    if slot.role is not :standby { break }
+  }
+
+  for at in from..report_at {
+    invariant every i, other in plan.slots {
+      if from <= i < at and other.lane == lane and report_of(plan, other.story) != report {
+        found.has(other.story)
+      }
+    }
+
+    slot = plan.slots[at]
+    if slot.lane == lane and report_of(plan, slot.story) != report { found.add(slot.story) }
+  }
+}
+
+spec fn has_interruptions(
+  found: Set<Name>,
+  plan: Plan,
+  lane: Lane,
+  story: Name,
+  from: Int,
+) -> Bool {
+  every to, report in plan.slots {
+    if report.lane == lane
+        and report_of(plan, story) == report.story
+        and are_on_standby(plan, lane, from, to) {
+      every at, slot in plan.slots {
+        if from <= at < to and slot.lane == lane and report_of(plan, slot.story) != report.story {
+          found.has(slot.story)
+        }
+      }
+    }
+  }
 }
 
 fn report_of(plan: Plan, story: Name) -> Name? { plan.stories.get(story)?.introduces }
@@ -310,7 +398,11 @@ pub spec fn is_lead_in(plan: Plan, as_run: AsRun, lane: Lane, from: Int, to: Int
     }
   }
 
-  is_after_introduction and report.lane == lane and every at, slot in plan.slots {
+  is_after_introduction and report.lane == lane and are_on_standby(plan, lane, from, to)
+}
+
+spec fn are_on_standby(plan: Plan, lane: Lane, from: Int, to: Int) -> Bool {
+  every at, slot in plan.slots {
     if from <= at < to and slot.lane == lane { slot.role is :standby }
   }
 }
