@@ -13,6 +13,10 @@ const short_story_count = 490
 const crowd_size = 120
 const max_reply_size = 8 << 20
 
+// A server with this much memory has room for this many connections.
+const small_memory: Setting = "256M"
+const small_room = 512
+
 const tokens: Setting = """
   \{
     "the-test-token-of-producer": "producer",
@@ -24,10 +28,14 @@ const tokens: Setting = """
 
 unique type Client { socket: net.Conn, connection: listener.Connection }
 
-fn connect(port: net.Port, job: Str) -> Client {
+fn dial(port: net.Port) -> Client {
   socket = net.connect("127.0.0.1", port)
   connection = listener.wrap_outgoing(socket.id(), 30s)
-  var client = Client { socket, connection }
+  Client { socket, connection }
+}
+
+fn connect(port: net.Port, job: Str) -> Client {
+  var client = dial(port)
   client.must("AUTH the-test-token-of-{job}")
   client
 }
@@ -37,6 +45,11 @@ fn Client.read_line(edit self) -> Text { @connection.read_line(max_reply_size).u
 fn Client.ask(edit self, line: Str) -> Text {
   @connection.send("{line}\n")
   @read_line()
+}
+
+fn Client.is_closed(edit self) -> Bool {
+  _ = @read_line() catch reason { return reason is :closed }
+  false
 }
 
 fn Client.must(edit self, line: Str) {
@@ -174,13 +187,35 @@ fn check_prompter_passes_crowd(port: net.Port, verb: Str, line: Int) {
   if prompter_wait > crowd_wait / 3 { panic("the prompter had to wait for the monitors") }
 }
 
-fn start_server(port: net.Port) -> exec.Child {
+// As many monitors as the server has room for try to sign in, and none of them hangs up.
+fn check_director_passes_crowd(port: net.Port) {
+  var crowd = List<Client>(), replies = List<Text>()
+  for _ in 0..small_room {
+    var client = dial(port)
+    replies.push(client.ask("AUTH the-test-token-of-monitor"))
+    crowd.push(client)
+  }
+
+  _ = connect(port, "director.national")
+  for at, reply in replies {
+    is_right = if at < small_room / 2 { reply == "OK" } else { reply.starts_with("ERR busy ") }
+    if not is_right { panic("monitor {at} got {reply}") }
+    if reply != "OK" and not crowd[at].is_closed() { panic("monitor {at} wasn't closed") }
+  }
+
+  // Once the server has closed its side, it has noticed that this one left.
+  _ = Net.shutdown(crowd[0].socket)
+  if not crowd[0].is_closed() { panic("the monitor wasn't closed") }
+  _ = connect(port, "monitor")
+}
+
+fn start_server(port: net.Port, more_settings: [exec.EnvVar] = []) -> exec.Child {
   program = Env.get("PROGRAM") else panic("PROGRAM isn't set")
   command = exec.any_program(program, ["--listen", "127.0.0.1:{port}"])
   options = exec.Start {
     output: :pipe,
     error: :inherit,
-    settings: [exec.EnvVar { name: "TOKENS", value: tokens }],
+    settings: [exec.EnvVar { name: "TOKENS", value: tokens }] + more_settings,
   }
 
   :started(server) = exec.start(command, options) else panic("the server didn't start")
@@ -209,4 +244,8 @@ fn main() {
   if exec.stop(second_server, :term, 10s) is not :exited(0) {
     panic("the server didn't stop cleanly")
   }
+
+  small_server = start_server(port, [exec.EnvVar { name: "STET_MEMORY", value: small_memory }])
+  check_director_passes_crowd(port)
+  _ = exec.stop(small_server, :kill, 10s)
 }
