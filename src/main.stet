@@ -10,6 +10,7 @@ import server/listener
 import server/saved_state
 import server/slots
 import ./jobs
+import ./protocol
 import ./state { database }
 import ./talk
 import ./version
@@ -20,6 +21,9 @@ claim never uses saved_state.Database.write
 
 // A version is the costliest thing that a client can ask for, so each has to wait its turn.
 claim before version.version_of(_, _, _, _) inside slots.run_when_free { true }
+
+// No request is served unless its connection holds one of a limited number of places.
+claim before protocol.parse(_) inside slots.try_run { true }
 
 data Options is cli.Cli {
   listen: net.Address,  // where clients connect
@@ -38,11 +42,11 @@ fn read_tokens() -> config.Tokens {
   tokens
 }
 
-fn serve(address: net.Address, tokens: config.Tokens) {
+fn serve(address: net.Address, tokens: config.Tokens, limits: listener.Options) {
   has_listened = listener.serve(
     address.host,
     address.port,
-    talk.options,
+    limits,
     port => Console.line("listening on {address.line_with_port(port)}"),
     connection => talk.handle_connection(edit connection, tokens),
     talk.send_goodbye,
@@ -52,12 +56,14 @@ fn serve(address: net.Address, tokens: config.Tokens) {
 
 // The exit code is 2 for a bad setting, 3 if the data is in use, 4 if it's damaged, and 1 for any
 // other failure.
-fn main() {
+fn main() { run(talk.options) }
+
+fn run(limits: listener.Options) {
   system.private_file_modes()  // so that this machine's other users can't read the scripts
   options = cli.read<Options>("running-order")
   tokens = read_tokens()
   data: Path = options.data?.path() else "data"
   with saved_state.Store = database.open_in(data, saved_state.Options {}) {
-    database.upkeep().run(() => serve(options.listen, tokens))
+    database.upkeep().run(() => serve(options.listen, tokens, limits))
   }
 }

@@ -1,6 +1,7 @@
 // These tests run the real main on a simulated network, disk and clock.
 import json
 import tasks
+import server/listener
 import server/scenarios { checkpoint, move_clock, power_loss, send_sigterm, start, write_bytes }
 import ./mirror { Update }
 import ./newsroom { seven_schedule }
@@ -20,9 +21,14 @@ const job_names: List<Text> = [
 
 fn token_of(job: Str) -> Text { "the-test-token-of-{job}" }
 
+// Each job has two tokens.
+fn tokens_setting() -> Text {
+  pairs = job_names.map(job => "{job}:{token_of(job)},{job}:{token_of(job)}-2")
+  "TOKENS={pairs.join(",")}"
+}
+
 fn with_server(scenario: fn()) {
-  tokens = job_names.map(job => "{job}:{token_of(job)}").join(",")
-  scenarios.run(main, settings: ["--listen", "127.0.0.1:8090", "TOKENS={tokens}"], scenario)
+  scenarios.run(main, settings: ["--listen", "127.0.0.1:8090", tokens_setting()], scenario)
 }
 
 // Sends a line on the named connection, which stays open. Returns whatever comes back.
@@ -227,6 +233,88 @@ test "a shutdown tells a mirror, and doesn't wait for it" {
     send_sigterm()
     expect since.exit_codes() == [0] and checkpoint().at - since.at < 1_000
     expect write_bytes("studio", "", 1s).bytes() == "BYE stopping\n"
+  })
+}
+
+// ## Sharing the connections
+
+fn with_room_for(connections: Int, scenario: fn()) {
+  limits = listener.Options { ..talk.options, max_connections: connections }
+  scenarios.run(
+    () => {
+      run(limits) catch e { panic("the server didn't start") }
+      0
+    },
+    settings: ["--listen", "127.0.0.1:8090", tokens_setting()],
+    scenario,
+  )
+}
+
+type SmallRoom = Int where 2 <= it <= 7
+type JobIndex = Int where 0 <= it <= 3
+type Exit = hangs_up | hangs_up_watching | hangs_up_partway | sends_too_much | stalls_partway
+type Visit = arrive(JobIndex, has_second_token: Bool) | leave(JobIndex, Exit)
+type FewVisits = List<Visit> where it.size <= 16
+
+fn leave(connection: Str, exit: Exit) {
+  match exit {
+    :hangs_up => {}
+    :hangs_up_watching => {
+      expect send(connection, `WATCH seven {"feed":"nsw"}`).starts_with("OK\nMIRROR ")
+    }
+    :hangs_up_partway => _ = write_bytes(connection, "LI", 1ms)
+    :sends_too_much => expect write_bytes(connection, "a".repeat(140_000), 5s).is_closed()
+    :stalls_partway => expect write_bytes(connection, "LI", 40s).is_closed()
+  }
+
+  if exit is :hangs_up | :hangs_up_watching | :hangs_up_partway { scenarios.close(connection) }
+  scenarios.wait(10ms)
+}
+
+test "a job can sign in until it holds half of the connections, however they come and go" (
+  room: SmallRoom,
+  visits: FewVisits,
+) {
+  with_room_for(room, () => {
+    sign_in("desk", "producer")
+    must("desk", "CREATE", seven_schedule)
+    leave("desk", :hangs_up)
+
+    var held = List.filled(4, List<Text>())
+    for number, visit in visits {
+      match visit {
+        :arrive(job, has_second_token) => {
+          // Several jobs together can fill the server, which the listener then has to deal with.
+          if held.sum(connections => connections.size) == room { continue }
+          connection = "client-{number}"
+          token = token_of(job_names[job]) + if has_second_token { "-2" } else { "" }
+          reply = write_bytes(connection, "AUTH {token}\n", 10s)
+          if held[job].size < room / 2 {
+            expect reply.bytes() == "OK\n"
+            held[job].push(connection)
+          } else {
+            expect reply.bytes().starts_with("ERR busy ") and reply.is_closed()
+          }
+        }
+        :leave(job, exit) => if held[job].pop() is some(connection) { leave(connection, exit) }
+      }
+    }
+
+    for connection in held.flat_map(connections => connections) {
+      expect send(connection, "LIST") == `OK ["seven"]`
+    }
+  })
+}
+
+test "when monitors race for their last places, the director still gets in" {
+  with_room_for(7, () => {
+    jobs: List<Text> = ["monitor", "monitor", "monitor", "monitor", "monitor", "director.national"]
+    replies = simulate(
+      only: [],
+      () => tasks.map_index(jobs.size, at => send("client-{at}", "AUTH {token_of(jobs[at])}")),
+    )
+    expect replies.last() == "OK" and replies.count(reply => reply == "OK") == 4
+    expect replies.count(reply => reply.starts_with("ERR busy ")) == 2
   })
 }
 
