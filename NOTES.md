@@ -4,9 +4,6 @@
 - **Should a revision be unique for good?** Revisions start again at 1 when a story is discarded and
   its name is used again, or its bulletin is. So a `WRITE` from a copy of the old story can replace the
   new one. Preventing that needs revisions that clients can't predict, and a reply that gives them.
-- **How many connections may one job have?** Any number, so one token can take them all, and a
-  director who then reconnects gets `BYE full`. A limit for each job would stop that, but would also
-  refuse screens beyond it.
 - **Should `over` count up while a presenter stays on one line?** It doesn't until the whole story was
   due to end, or the prompter moves, since a feed may have nobody scrolling. Counting from the end of
   the line would warn sooner, but only suits a feed whose prompter always follows.
@@ -33,6 +30,7 @@
 10. Advice never leaves a block over if an allowed choice would make the join.
 11. Advice never puts an unrelated story between an introduction and the report that was to follow it
     directly.
+12. One job's connections can't keep another job from signing in.
 
 ## Other rules
 - A bulletin's times lose any fraction of a second.

@@ -85,6 +85,13 @@ presenters, 500 stories with 1 MiB of scripts, and 1,000 places in its running o
 have 200 lines of 500 bytes, a clip can last an hour, and a presenter reads 60 to 400 words a minute.
 A request can be 128 KiB, counting its JSON escapes.
 
+A job, with all of its tokens together, may hold half of the connections that the server has room
+for, rounded down. Each feed's director is a job of its own, and so is its prompter. A further `AUTH`
+gets `ERR busy`, and its connection is closed. Nobody who has signed in is put off, and a place is
+free again once its connection ends. The server has room for two connections for each MiB of memory,
+if `ulimit -Hn` allows, so `STET_MEMORY=256M` gives 512. Several jobs together can still fill it, and
+so can a flood of clients that haven't signed in and keep sending. A new client then gets `BYE full`.
+
 ## What's proved
 The proofs don't cover parsing a request or writing JSON. They take the store's word for how it keeps
 rows, and say nothing of a call that panics.
@@ -141,4 +148,7 @@ each change is saved.
 - That updates are written out and delivered, and that confirmed changes survive crashes and races.
 - That a crowd of monitors doesn't hold up a prompter. It's only proved that no version is built
   without taking a turn.
-- The limits. test/run.stet runs the largest bulletin, with 40 mirrors, through the built server.
+- That a job gets exactly half of the connections, and gets each place back. It's only proved that no
+  request is served without holding a place.
+- The other limits. test/run.stet runs the largest bulletin, with 40 mirrors, through the built
+  server.

@@ -43,12 +43,13 @@ fn read_tokens() -> config.Tokens {
 }
 
 fn serve(address: net.Address, tokens: config.Tokens, limits: listener.Options) {
+  room = limits.effective_max_connections()
   has_listened = listener.serve(
     address.host,
     address.port,
     limits,
     port => Console.line("listening on {address.line_with_port(port)}"),
-    connection => talk.handle_connection(edit connection, tokens),
+    connection => talk.handle_connection(edit connection, tokens, room),
     talk.send_goodbye,
   )
   if not has_listened { tasks.quit(1) }

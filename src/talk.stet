@@ -33,11 +33,22 @@ data Mirror { view: View, sent: Version? = none }
 
 data Client { job: Job, mirror: Mirror? = none }
 
-pub fn handle_connection(edit connection: listener.Connection, tokens: config.Tokens) {
+// `room` is how many connections the server can hold.
+pub fn handle_connection(edit connection: listener.Connection, tokens: config.Tokens, room: Int) {
   // A command runs as the job that this connection signed in as.
   claim before run_and_save(job, _, _) { last sign_in returned signed_in and signed_in == job }
 
   job = sign_in(edit connection, tokens) else return
+
+  // No job can take the room that the others need to sign in.
+  share = slots.Limit { name: "connections", max_per_key: room / 2 }
+  if slots.try_run(share, "{job}", () => serve_job(edit connection, job)) is none {
+    connection.send("ERR busy your job has all the connections that it may\n")
+  }
+}
+
+fn serve_job(edit connection: listener.Connection, job: Job) {
+  connection.send("OK\n")
   var client = Client { job }
 
   // A studio may say nothing all day. TCP keepalive drops one that has gone.
@@ -127,10 +138,7 @@ fn sign_in(edit connection: listener.Connection, tokens: config.Tokens) -> Job? 
   }
 
   match auth_throttle.verify_token_text(connection.socket, token, tokens) {
-    :valid(name) => {
-      connection.send("OK\n")
-      return jobs.job_named(name) else panic("main checked the tokens' names")
-    }
+    :valid(name) => return jobs.job_named(name) else panic("main checked the tokens' names")
     :invalid => connection.send("ERR sign_in that token isn't known\n")
     :try_later => connection.send("ERR busy try again later\n")
   }
