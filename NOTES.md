@@ -1,19 +1,5 @@
 # Notes
 
-## Open questions
-- **Should a revision be unique for good?** Revisions start again at 1 when a story is discarded and
-  its name is used again, or its bulletin is. So a `WRITE` from a copy of the old story can replace the
-  new one. Preventing that needs revisions that clients can't predict, and a reply that gives them.
-- **Should `over` count up while a presenter stays on one line?** It doesn't until the whole story was
-  due to end, or the prompter moves, since a feed may have nobody scrolling. Counting from the end of
-  the line would warn sooner, but only suits a feed whose prompter always follows.
-- **Does a shared story have one presenter?** It's taken to have one title, script and clip. Each
-  region chooses who reads it and whether it's required, so its estimated length can differ.
-- **Who makes the join?** The national director does, for every region at once, and it cuts off a
-  region that's still on air. The server times each region to the join, but never acts by the clock.
-- **May a finished bulletin be deleted?** Yes, as a whole and with its record of what aired, since
-  the server would otherwise fill up. That isn't counted as an edit.
-
 ## Rules that must always hold
 1. A shared story is the same, word for word, in every region that carries it.
 2. No edit changes what has already aired, in any region.
@@ -37,6 +23,8 @@
 - A title or a script's line can't have an ASCII control character. Anything else is kept as it is.
 - A story's length is its words at its presenter's speed, rounded up to a second, plus its clip.
   Every run of characters between spaces counts as a word.
+- A shared story has one title, script and clip. Each region picks its presenter and role, so its
+  estimated length can differ.
 - A story that's placed or aired nationally can't also be in a region.
 - Once a story has ended in any region, all of it is fixed, even if it was cut short. While it's on
   air, only the lines below the furthest that any prompter has reached can change.
@@ -45,6 +33,7 @@
 - A standby story keeps its place in the order, but isn't timed, and `ADVANCE` passes over it.
 - The story on air is forecast from when its prompter reached the current line. A later segment is
   forecast to start at the join before it, or now if that has passed.
+- `over` doesn't count up while a presenter stays on one line, until the story was due to end.
 - A feed that has run out of stories has nothing on air, and its `over` counts up to the join. An
   `ADVANCE` there is accepted and changes nothing, so a repeat of it starts any story placed since.
 - Of the choices that `ACCEPT` would take, including no change, advice is the one that leaves the
@@ -67,7 +56,12 @@
 - `ACCEPT` puts dropped stories on standby, and makes added ones optional.
 - A producer's own `SET`, `MOVE` or `REMOVE` may cut a required story, or part an introduction from
   its report. Only advice is held to rules 4 and 11.
-- The national director may `BEGIN` a segment early or late, and may `FINISH` in any segment.
+- The national director makes the join, for every region at once, and it cuts off a region that's
+  still on air. The server never acts by the clock. That director may `BEGIN` a segment early or late,
+  and may `FINISH` in any segment.
+- A finished bulletin may be deleted whole, with its record of what aired. That isn't an edit.
+- Revisions start again at 1 when the name of a discarded story, or of a deleted bulletin, is reused.
+- The server speaks plain TCP, which is acceptable on the station's network.
 - A slow mirror skips to the latest version, so it may not see each step between.
 - The connections that share a job take turns to be sent their versions. So a crowd of monitors slows
   only the monitors, and a prompter's display should sign in as `prompter.FEED`.

@@ -63,6 +63,14 @@ have been saved. It's safe to repeat a `WRITE`, `BEGIN` or `ADVANCE`, which is r
 time if the first changed anything, unless the story has since been discarded, or the feed has run out
 of stories again. The server may send `BYE reason` as it closes a connection.
 
+**Take care when you reuse a name.** A story's revisions start again at 1 once it's discarded, or its
+bulletin is deleted. A `WRITE` from an old copy can then replace the new story, if their revisions
+happen to match.
+
+**Have a tease name the report itself** in `introduces`, and not the report's introduction. Advice
+then drops all three together, if they're optional and in one block. A tease that names the
+introduction is dropped only by itself, and is never added.
+
 ### Mirrors
 After `WATCH`, a `MIRROR json` line arrives whenever the version changes, between any replies. To
 apply one, replace your `order`, add or replace the `stories` that it has, and forget those in

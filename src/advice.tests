@@ -119,6 +119,16 @@ test "an introduction to an introduction isn't stranded either" {
   expect advice_in(room) == "drop [sting] add [] leaves 45"
 }
 
+test "a tease that names the report is dropped with it and its introduction" {
+  room = with_block(60, [
+    ("tease", 5, "optional"),
+    ("budget", 55, "required"),
+    ("intro", 10, "optional"),
+    ("flood", 40, "optional"),
+  ])
+  expect advice_in(room) == "drop [tease intro flood] add [] leaves -5"
+}
+
 test "a standby introduction isn't added without its report" {
   var room = with_lead(170)
   expect room.write("report", clip: 40) == "ok"
