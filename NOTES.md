@@ -17,6 +17,10 @@
 11. Advice never puts an unrelated story between an introduction and the report that was to follow it
     directly.
 12. One job's connections can't keep another job from signing in.
+13. Advice never drops a story above priority 1 if an allowed choice would make the join by dropping
+    only less important ones, or none.
+14. A block that makes its join, and is within its slack, gets no advice.
+15. Priority and slack never change a join, a back time or `over`.
 
 ## Other rules
 - A bulletin's times lose any fraction of a second.
@@ -36,15 +40,28 @@
 - `over` doesn't count up while a presenter stays on one line, until the story was due to end.
 - A feed that has run out of stories has nothing on air, and its `over` counts up to the join. An
   `ADVANCE` there is accepted and changes nothing, so a repeat of it starts any story placed since.
-- Of the choices that `ACCEPT` would take, including no change, advice is the one that leaves the
-  block least under. If none makes the join, it's the least over. In a tie it makes the fewest changes.
-  `ACCEPT` itself doesn't look at lengths or the clock.
+- A place has a priority from 1 (the default) to 5, which only `PLACE` and `SET` give it. Each region
+  gives a shared story its own.
+- A block has a slack from 0 (the default) to 600 seconds, which is how far under it may be. It starts
+  as its segment's. A producer's `SLACK` changes it for that one block, until the segment is over.
+- Any other priority or slack is `malformed`, even `null`. A bulletin that was saved without them
+  opens with the defaults.
+- Advice chooses among the changes that `ACCEPT` would take, including no change. Each of these steps
+  only settles the ties that the earlier ones leave:
+  1. It makes the join, or else is the least over.
+  2. It drops the fewest stories of priority 5, then of 4, then of 3, then of 2.
+  3. It's the least under, where anything within the slack, or exactly on it, counts as on time.
+  4. It makes the fewest changes.
+  5. It adds the most stories of priority 5, then of 4, then of 3, then of 2.
+  6. It's the least under, in true seconds.
+- `ACCEPT` itself doesn't look at lengths, the clock, priorities or slack.
 - A segment that begins very early can leave over two hours to fill, not counting the stories that
-  could be dropped. Its block then gets advice only if it's over. That makes the join, but if the
-  seconds to fill times the stories to choose from exceed 4 million, it may not be the least under.
-- Advice treats a report and its introductions in the same block as one. It keeps a report whose
-  introduction is in another block that the same viewers see. If some are optional and others are on
-  standby, they can only be dropped.
+  could be dropped. Its block then gets advice only if it's over. If the seconds to fill times the
+  stories to choose from exceed 4 million, that advice keeps to steps 1 and 2, but may be a looser fit.
+- Advice treats a report and its introductions in the same block as one, whose priority is the highest
+  among those of them that would be dropped or added. It keeps a report whose introduction is in
+  another block that the same viewers see. If some are optional and others are on standby, they can
+  only be dropped.
 - If only standby stories lie between an introduction and its report later in the same block, advice
   adds none of them, except another introduction to that report, and `ACCEPT` refuses them as `unsafe`.
   That holds whatever their roles, and while the introduction is on air, when the stories that
