@@ -46,9 +46,9 @@ line in reply, in order: `OK`, `OK json` or `ERR code message`.
 | producer | `PRESENTER` | name, words_per_minute | Adds a presenter, or changes their speed |
 | producer | `WRITE` | story, replaces?, title, script?, clip_seconds?, introduces? | Writes the whole story. `script` is a list of prompter lines, and `replaces` is the revision that you started from |
 | producer | `DISCARD` | story | Deletes a story that nothing uses |
-| producer | `PLACE` | feed, story, segment, before?, presenter, role? | Puts a story in a running order, as `required` (the default), `optional` or `standby`. To share it, place it in several regions |
+| producer | `PLACE` | feed, story, segment, before?, presenter, role?, priority? | Puts a story in a running order, as `required` (the default), `optional` or `standby`. To share it, place it in several regions |
 | producer | `MOVE` | feed, story, segment, before? | Reorders it. Without `before`, it goes last |
-| producer | `SET` | feed, story, presenter?, role? | Changes who reads it, or its role |
+| producer | `SET` | feed, story, presenter?, role?, priority? | Changes who reads it, its role or its priority |
 | producer | `REMOVE` | feed, story | Takes it out of that feed's running order |
 | producer | `ACCEPT` | feed, segment, drop?, add? | Applies advice in one step, if it's still safe |
 | director.national | `BEGIN` | segment | Takes every feed into the next segment, and its first story there |
@@ -84,8 +84,8 @@ every region's, and the stories that aren't placed yet. `order.blocks` has one b
 - `advice`, if a change would help: the stories to `drop` and `add`, and the `over` that it `leaves`.
 - `aired`: the stories that have ended, and when they `started` and `ended`.
 - `on_air`, if a story is: its prompter's `line`, and when it probably `ends`.
-- `waiting`: the rest, each with its `role`, its `seconds`, when it probably `starts`, and its
-  `back_time`, which is when it must start to make the join.
+- `waiting`: the rest, each with its `role`, its `priority`, its `seconds`, when it probably `starts`,
+  and its `back_time`, which is when it must start to make the join.
 
 ### Limits
 The server holds 1,000 bulletins. Each can have 16 regions, 24 segments of up to an hour, 100

@@ -43,6 +43,7 @@ spec fn shows_order(block: Block, plan: Plan, lane: Lane) -> Bool {
     row.story == slots[i].story
       and row.presenter == slots[i].presenter
       and row.role == slots[i].role
+      and row.priority == slots[i].priority
       and timing.is_length_of(plan, slots[i], row.seconds)
   }
 }

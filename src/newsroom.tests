@@ -103,6 +103,11 @@ pub fn Newsroom.add_clip(
   expect @place(feed, segment, story, role) == "ok"
 }
 
+pub fn Newsroom.set_priority(edit self, feed: Str, story: Str, priority: Int) -> Text {
+  body = json.object().put("feed", feed).put("story", story).put("priority", priority)
+  @produce("SET", body.finish())
+}
+
 pub fn Newsroom.accept(edit self, feed: Str, segment: Str, drop: [Text], add: [Text]) -> Text {
   body = json.object().put("feed", feed).put("segment", segment)
   @produce("ACCEPT", body.put("drop", drop).put("add", add).finish())

@@ -19,8 +19,11 @@ const max_total_script_size = 1 << 20
 // A standby story keeps its place in the order, but isn't timed and doesn't air.
 pub type Role = required | optional | standby
 
+// How much a story matters to advice. 5 matters most.
+pub type Priority = Int where 1 <= it <= 5
+
 // A story's place in one feed's running order.
-pub data Slot { lane: Lane, story: Name, presenter: Name, role: Role }
+pub data Slot { lane: Lane, story: Name, presenter: Name, role: Role, priority: Priority = 1 }
 
 pub type Plan {
   pub readonly schedule: Schedule,
@@ -64,12 +67,20 @@ pub data Placement is Json {
   before: Name?,  // the story that will follow it, or none for the end of the segment
   presenter: Name,
   role: Role = :required,
+  priority: Priority = 1,
 }
 
 // A story is in a feed at most once, so these find its slot by those two names.
 pub data Move is Json { feed: Name, story: Name, segment: Name, before: Name? }
-pub data Setting is Json { feed: Name, story: Name, presenter: Name?, role: Role? }
 pub data Removal is Json { feed: Name, story: Name }
+
+pub data Setting is Json {
+  feed: Name,
+  story: Name,
+  presenter: Name?,
+  role: Role?,
+  priority: Priority??,  // A plain optional would take a null as if it had been left out.
+} where priority is not some(none), "priority must be 1 to 5"
 
 pub data Acceptance is Json {
   feed: Name,
@@ -217,11 +228,12 @@ fn Plan.place(edit self, placement: Placement, as_run: AsRun) {
         and slot.story == placement.story
         and slot.presenter == placement.presenter
         and slot.role == placement.role
+        and slot.priority == placement.priority
         and is_at(self, at, placement.feed, placement.segment, placement.before)
     }
   }
 
-  Placement { feed, story: name, segment, before, presenter, role } = placement
+  Placement { feed, story: name, segment, before, presenter, role, priority } = placement
   lane = @schedule.lane(segment, feed)
   if not @stories.has(name) { fail Refusal.no_story }
   if not @presenters.has(presenter) { fail Refusal.no_presenter }
@@ -230,11 +242,11 @@ fn Plan.place(edit self, placement: Placement, as_run: AsRun) {
   if is_repeat { fail Refusal.repeated }
 
   if @slots.size + as_run.airings.size >= max_slots { fail Refusal.full }
-  @insert(Slot { lane, story: name, presenter, role }, before, as_run)
+  @insert(Slot { lane, story: name, presenter, role, priority }, before, as_run)
 }
 
 fn Plan.move(edit self, move: Move, as_run: AsRun) {
-  // The story keeps its presenter and role, and the others keep their order.
+  // The story keeps its presenter, role and priority, and the others keep their order.
   claim if succeeds {
     any from, slot in old @slots {
       slot.story == move.story and slot.lane.feed == move.feed and any at, moved in @slots {
@@ -278,6 +290,7 @@ fn Plan.set(edit self, setting: Setting) {
           ..slot,
           presenter: setting.presenter else slot.presenter,
           role: setting.role else slot.role,
+          priority: if setting.priority is some(some(given)) { given } else { slot.priority },
         })
     }
   }
@@ -289,6 +302,7 @@ fn Plan.set(edit self, setting: Setting) {
   }
 
   if setting.role is some(role) { @slots[at].role = role }
+  if setting.priority is some(some(priority)) { @slots[at].priority = priority }
 }
 
 fn Plan.remove(edit self, removal: Removal) {

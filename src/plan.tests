@@ -118,3 +118,53 @@ test "a bulletin has a hundred presenters, whose speeds can still change" {
 
   expect room.produce("PRESENTER", `{"name":"ann","words_per_minute":90}`) == "ok"
 }
+
+// ## Priorities
+
+fn priorities_in(room: Newsroom, feed: Name, segment: Str) -> List<Priority> {
+  room.block(feed, segment).waiting.map(row => row.priority)
+}
+
+test "each region gives a shared story its own priority, which is 1 by default" {
+  var room = Newsroom()
+  room.add_clip("nsw", "states", "storm", 10)
+  placement = `{"feed":"vic","segment":"states","story":"storm","presenter":"ann","priority":5}`
+  expect room.produce("PLACE", placement) == "ok"
+  expect priorities_in(room, "nsw", "states") == [1]
+  expect room.set_priority("nsw", "storm", 2) == "ok"
+  expect priorities_in(room, "nsw", "states") == [2] and priorities_in(room, "vic", "states") == [5]
+}
+
+test "a priority is kept through other edits, until the story is removed" {
+  var room = Newsroom()
+  room.add_clip("national", "top", "budget", 10)
+  expect room.set_priority("national", "budget", 4) == "ok"
+  for (verb, body) in [
+    ("MOVE", `{"feed":"national","story":"budget","segment":"close"}`),
+    ("WRITE", `{"story":"budget","replaces":1,"title":"Budget"}`),
+    ("SET", `{"feed":"national","story":"budget","role":"optional","presenter":"bo"}`),
+    ("ACCEPT", `{"feed":"national","segment":"close","drop":["budget"]}`),
+    ("ACCEPT", `{"feed":"national","segment":"close","add":["budget"]}`),
+  ] {
+    expect room.produce(verb, body) == "ok"
+    expect priorities_in(room, "national", "close") == [4]
+  }
+
+  expect room.produce("REMOVE", `{"feed":"national","story":"budget"}`) == "ok"
+  expect room.place("national", "close", "budget") == "ok"
+  expect priorities_in(room, "national", "close") == [1]
+}
+
+test "a priority is a whole number from 1 to 5" {
+  var room = Newsroom()
+  room.add_clip("nsw", "states", "storm", 10)
+  (verb, fields) = each(
+    ("PLACE", `"feed":"vic","segment":"states","story":"storm","presenter":"ann"`),
+    ("SET", `"feed":"nsw","story":"storm"`),
+  )
+  for priority in ["0", "6", "2.5", `"3"`, "null"] {
+    expect room.produce(verb, "\{{fields},\"priority\":{priority}}") == "malformed"
+  }
+
+  expect room.produce(verb, "\{{fields},\"priority\":{each(1, 5)}}") == "ok"
+}

@@ -6,7 +6,7 @@ import ./as_run { AsRun }
 import ./block_rules
 import ./consistency
 import ./names { Name, Second, national, share_viewers }
-import ./plan { Plan, Role }
+import ./plan { Plan, Priority, Role }
 import ./refusal { Refusal }
 import ./schedule { Lane }
 import ./story { Story, WordsPerMinute }
@@ -39,6 +39,7 @@ pub data Waiting {
   story: Name,
   presenter: Name,
   role: Role,
+  priority: Priority,
   seconds: Size,
   starts: Moment? = none,
   back_time: Moment? = none,
@@ -215,6 +216,7 @@ fn waiting_row(timed: timing.TimedSlot, over: Int, is_past: Bool) -> Waiting {
     story: slot.story,
     presenter: slot.presenter,
     role: slot.role,
+    priority: slot.priority,
     seconds: timed.seconds,
   }
 

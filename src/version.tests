@@ -88,5 +88,6 @@ test "a region that has run out counts down to the join, and then shows how it e
   expect room.begin("close") == "ok"
   expect overs(room, "national") == [-120, 0, -20, 0]
   missed = room.block("nsw", "states").waiting[1]
-  expect missed == Waiting { story: "ferry", presenter: "ann", role: :required, seconds: 100 }
+  expect missed
+    == Waiting { story: "ferry", presenter: "ann", role: :required, priority: 1, seconds: 100 }
 }
