@@ -41,7 +41,7 @@ line in reply, in order: `OK`, `OK json` or `ERR code message`.
 |-|-|-|-|
 | any | `SHOW` | feed | Returns that feed's version, as `order` and `stories` |
 | any | `WATCH` | feed | Mirrors that version, in place of any earlier one |
-| producer | `CREATE` | regions, starts, segments: [name, split?, join] | Makes a bulletin. A segment ends at its `join` |
+| producer | `CREATE` | regions, starts, segments: [name, split?, join, slack?] | Makes a bulletin. A segment ends at its `join` |
 | producer | `DELETE` | | Deletes a bulletin that isn't on air |
 | producer | `PRESENTER` | name, words_per_minute | Adds a presenter, or changes their speed |
 | producer | `WRITE` | story, replaces?, title, script?, clip_seconds?, introduces? | Writes the whole story. `script` is a list of prompter lines, and `replaces` is the revision that you started from |
@@ -51,6 +51,7 @@ line in reply, in order: `OK`, `OK json` or `ERR code message`.
 | producer | `SET` | feed, story, presenter?, role?, priority? | Changes who reads it, its role or its priority |
 | producer | `REMOVE` | feed, story | Takes it out of that feed's running order |
 | producer | `ACCEPT` | feed, segment, drop?, add? | Applies advice in one step, if it's still safe |
+| producer | `SLACK` | feed, segment, seconds | Changes one block's slack, until its segment is over |
 | director.national | `BEGIN` | segment | Takes every feed into the next segment, and its first story there |
 | director.national | `FINISH` | | Ends the bulletin |
 | director.FEED | `ADVANCE` | feed, from? | Ends the story on air, which `from` has to name, and starts the next |
@@ -80,6 +81,7 @@ A region's version has the national segments and its own part of each split. The
 every region's, and the stories that aren't placed yet. `order.blocks` has one block for each part:
 
 - `segment`, `feed`, `join`, and a `stage` of `past`, `current` or `future`.
+- `slack`: the seconds by which it may be under.
 - `over`: the seconds by which it will miss its join, or did. It's negative when it's under.
 - `advice`, if a change would help: the stories to `drop` and `add`, and the `over` that it `leaves`.
 - `aired`: the stories that have ended, and when they `started` and `ended`.

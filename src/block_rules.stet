@@ -26,6 +26,7 @@ spec fn is_for(block: Block, plan: Plan, lane: Lane) -> Bool {
     and block.segment == segment.name
     and block.feed == lane.feed
     and block.join.seconds() == segment.join
+    and block.slack == (plan.slacks.get(lane) else segment.starting_slack)
 }
 
 spec fn has_right_stage(block: Block, as_run: AsRun, lane: Lane) -> Bool {

@@ -52,6 +52,7 @@ pub spec fn may_change_plan(job: Job, before: Plan, after: Plan) -> Bool {
     :prompter(_) | :monitor => identical(after, before)
     :director(feed) => identical(after.stories, before.stories)
       and identical(after.presenters, before.presenters)
+      and identical(after.slacks, before.slacks)
       and (every slot in after.slots { before.slots.has(slot) })
       and keeps_order(before.slots, after.slots)
       and (feed == national

@@ -135,11 +135,13 @@ fn watch(connection: Str, feed: Str) -> Update {
   parse_updates(reply.strip_prefix("OK\n") else panic("got {reply}"))[0]
 }
 
+fn with_storm(scenario: fn()) { with_storm_in(seven_schedule, scenario) }
+
 // Both states carry the storm. The producer's connection is "desk".
-fn with_storm(scenario: fn()) {
+fn with_storm_in(schedule: Str, scenario: fn()) {
   with_server(() => {
     sign_in("desk", "producer")
-    must("desk", "CREATE", seven_schedule)
+    must("desk", "CREATE", schedule)
     must("desk", "PRESENTER", `{"name":"ann","words_per_minute":60}`)
     must("desk", "WRITE", `{"story":"storm","title":"Storm","script":["one","two","three"]}`)
     must("desk", "PLACE", `{"feed":"nsw","segment":"states","story":"storm","presenter":"ann"}`)
@@ -169,6 +171,41 @@ test "a rewrite reaches every region that carries the story, and no other mirror
     must("desk", "REMOVE", `{"feed":"vic","story":"storm"}`)
     expect updates("vic").map(update => update.removed) == [["storm"]]
     expect updates("nsw") == []
+  })
+}
+
+// The storm's priority and the slack, in each block that carries it.
+fn storm_settings(update: Update) -> List<(Int, Int)> {
+  update.order.blocks.filter_map(block => {
+    storm = try block.waiting.first_where(row => row.story == "storm")
+    (Int(storm.priority), Int(block.slack))
+  })
+}
+
+test "each region's own priority and slack are mirrored, and survive edits and a restart" {
+  with_storm_in(seven_schedule.replace(`"split":true`, `"split":true,"slack":10`), () => {
+    expected: List<(Text, List<(Int, Int)>)> = [
+      ("nsw", [(4, 10)]),
+      ("vic", [(1, 20)]),
+      ("national", [(4, 10), (1, 20)]),
+    ]
+    for (feed, _) in expected { _ = watch(feed, feed) }
+
+    must("desk", "SET", `{"feed":"nsw","story":"storm","priority":4}`)
+    must("desk", "SLACK", `{"feed":"vic","segment":"states","seconds":20}`)
+    for (feed, settings) in expected { expect updates(feed).map(storm_settings).last() == settings }
+
+    must("desk", "WRITE", `{"story":"ferry","title":"Ferry"}`)
+    must("desk", "PLACE", `{"feed":"nsw","segment":"states","story":"ferry","presenter":"ann"}`)
+    must("desk", "MOVE", `{"feed":"nsw","segment":"states","story":"storm"}`)
+    expect send("desk", rewrite_line("new")) == "OK"
+    for (feed, settings) in expected { expect updates(feed).map(storm_settings).last() == settings }
+
+    power_loss()
+    start([])
+    for (feed, settings) in expected {
+      expect storm_settings(watch("new-{feed}", feed)) == settings
+    }
   })
 }
 
@@ -389,6 +426,21 @@ test "when a region advances as the national director makes the join, it isn't l
     expect advanced == "OK" or advanced.starts_with("ERR wrong_feed ")
     block = show("wall", "nsw").order.blocks[1]
     expect block.on_air is none and block.aired.size == if advanced == "OK" { 2 } else { 1 }
+  })
+}
+
+test "when a SLACK races the join, it lands first or is refused" {
+  with_storm(() => {
+    split_on_time()
+    (reply, _) = simulate(
+      only: [],
+      () => tasks.all(
+        () => send("desk", `SLACK seven {"feed":"nsw","segment":"states","seconds":20}`),
+        () => must("gallery", "BEGIN", `{"segment":"close"}`),
+      ),
+    )
+    expect reply == "OK" or reply.starts_with("ERR past ")
+    expect show("wall", "nsw").order.blocks[1].slack == if reply == "OK" { 20 } else { 0 }
   })
 }
 

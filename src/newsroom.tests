@@ -108,6 +108,11 @@ pub fn Newsroom.set_priority(edit self, feed: Str, story: Str, priority: Int) ->
   @produce("SET", body.finish())
 }
 
+pub fn Newsroom.set_slack(edit self, feed: Str, segment: Str, seconds: Int) -> Text {
+  body = json.object().put("feed", feed).put("segment", segment).put("seconds", seconds)
+  @produce("SLACK", body.finish())
+}
+
 pub fn Newsroom.accept(edit self, feed: Str, segment: Str, drop: [Text], add: [Text]) -> Text {
   body = json.object().put("feed", feed).put("segment", segment)
   @produce("ACCEPT", body.put("drop", drop).put("add", add).finish())

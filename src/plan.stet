@@ -8,7 +8,7 @@ import ./as_run { Airing, AsRun }
 import ./consistency
 import ./names { Name, share_viewers }
 import ./refusal { Refusal }
-import ./schedule { Lane, Schedule }
+import ./schedule { Lane, Schedule, Slack }
 import ./story { ClipSeconds, Line, Script, Story, WordsPerMinute, count_words }
 
 const max_presenters = 100
@@ -31,6 +31,8 @@ pub type Plan {
   pub readonly stories: Map<Name, Frozen<Story>> = Map(),  // shared with the mirrors
   // Each lane's slots are in order. A slot leaves this list when its story goes on air.
   pub readonly slots: List<Slot> = [],
+  // A lane that isn't here still has its segment's starting slack.
+  pub readonly slacks: Map<Lane, Slack> = Map(),
 }
 
 pub Plan is store.Row
@@ -46,6 +48,7 @@ pub type Edit =
   | set(Setting)
   | remove(Removal)
   | accept(Acceptance)
+  | slack(SlackSetting)
 
 pub data Presenter is Json { name: Name, words_per_minute: WordsPerMinute }
 
@@ -89,6 +92,8 @@ pub data Acceptance is Json {
   add: List<Name> = [],
 }
 
+pub data SlackSetting is Json { feed: Name, segment: Name, seconds: Slack }
+
 // An edit that's refused may be left half done, so discard the Plan.
 pub fn Plan.apply(edit self, change: Edit, as_run: AsRun) {
   claim aired.is_kept(as_run, old self, self)
@@ -103,6 +108,7 @@ pub fn Plan.apply(edit self, change: Edit, as_run: AsRun) {
     :set(setting) => @set(setting)
     :remove(removal) => @remove(removal)
     :accept(acceptance) => @accept(acceptance, as_run)
+    :slack(setting) => @set_slack(setting, as_run)
   }
 }
 
@@ -382,4 +388,27 @@ spec fn role_after(schedule: Schedule, acceptance: Acceptance, slot: Slot) -> Ro
   if is_in_lane and slot.role is :optional and acceptance.drop.has(slot.story) { return :standby }
   if is_in_lane and slot.role is :standby and acceptance.add.has(slot.story) { return :optional }
   slot.role
+}
+
+// ## Slack
+
+pub fn Plan.slack_in(self, lane: Lane) -> Slack {
+  @slacks.get(lane) else @schedule.segments[lane.segment].starting_slack
+}
+
+fn Plan.set_slack(edit self, setting: SlackSetting, as_run: AsRun) {
+  // It changes that one lane's slack and nothing else, and only until the segment is over.
+  claim identical(self, Plan { ..old self, slacks: @slacks })
+  claim if succeeds {
+    any at, segment in @schedule.segments {
+      segment.name == setting.segment and not as_run.is_past(at) and every other: Lane {
+        is_named = other.segment == at and other.feed == setting.feed
+        @slacks.get(other) == if is_named { setting.seconds } else { (old @slacks).get(other) }
+      }
+    }
+  }
+
+  lane = @schedule.lane(setting.segment, setting.feed)
+  if as_run.is_past(lane.segment) { fail Refusal.past }
+  @slacks[lane] = setting.seconds
 }

@@ -37,6 +37,7 @@ fn parse_command(verb: Str, body: Str) -> Command {
     "SET" => :edit_plan(:set(decode(body)))
     "REMOVE" => :edit_plan(:remove(decode(body)))
     "ACCEPT" => :edit_plan(:accept(decode(body)))
+    "SLACK" => :edit_plan(:slack(decode(body)))
     "BEGIN" => :direct(:begin(decode(body)))
     "ADVANCE" => :direct(:advance(decode(body)))
     "FINISH" => without_fields(body, :direct(:finish))

@@ -9,8 +9,11 @@ const max_regions = 16
 const max_segments = 24
 pub const max_segment_seconds = 3_600
 
+// How many seconds under a lane may be, because its studio can fill them.
+pub type Slack = Int where 0 <= it <= 600
+
 // In a split segment each region airs its own stories. In any other, all take the national feed.
-pub data Segment { name: Name, is_split: Bool, join: Second }
+pub data Segment { name: Name, is_split: Bool, join: Second, starting_slack: Slack = 0 }
 
 // One feed's part of one segment, which is given by its position in the schedule.
 pub data Lane { segment: Size, feed: Name }
@@ -33,7 +36,7 @@ pub type Schedule {
 
 pub Schedule is store.Row
 
-pub data NewSegment is Json { name: Name, split: Bool = false, join: Moment }
+pub data NewSegment is Json { name: Name, split: Bool = false, join: Moment, slack: Slack = 0 }
 
 pub data NewSchedule is Json { regions: List<Name>, starts: Moment, segments: List<NewSegment> }
   where 1 <= regions.size <= max_regions, "must have 1 to 16 regions",
@@ -42,7 +45,7 @@ pub data NewSchedule is Json { regions: List<Name>, starts: Moment, segments: Li
 pub fn Schedule.new(request: NewSchedule) -> Schedule {
   claim never fails :forbidden
 
-  // The joins are the ones that were asked for.
+  // The joins and slacks are the ones that were asked for.
   claim if succeeds {
     result.regions == request.regions
       and result.starts == request.starts.seconds()
@@ -51,6 +54,7 @@ pub fn Schedule.new(request: NewSchedule) -> Schedule {
         result.segments[i].name == asked.name
           and result.segments[i].is_split == asked.split
           and result.segments[i].join == asked.join.seconds()
+          and result.segments[i].starting_slack == asked.slack
       }
   }
 
@@ -61,7 +65,12 @@ pub fn Schedule.new(request: NewSchedule) -> Schedule {
   var segments = List<Segment>()
   for segment in request.segments {
     join = second_of(segment.join) else fail Refusal.bad_time
-    segments.push(Segment { name: segment.name, is_split: segment.split, join })
+    segments.push(Segment {
+      name: segment.name,
+      is_split: segment.split,
+      join,
+      starting_slack: segment.slack,
+    })
   }
 
   check_joins(starts, segments)

@@ -8,7 +8,7 @@ import ./consistency
 import ./names { Name, Second, national, share_viewers }
 import ./plan { Plan, Priority, Role }
 import ./refusal { Refusal }
-import ./schedule { Lane }
+import ./schedule { Lane, Slack }
 import ./story { Story, WordsPerMinute }
 import ./timing
 
@@ -24,6 +24,7 @@ pub data Block {
   feed: Name,
   stage: Stage,
   join: Moment,
+  slack: Slack,
   over: Int?,  // none for a past block in which nothing aired
   advice: Advice?,
   aired: List<Aired>,
@@ -144,6 +145,7 @@ fn block_of(plan: Plan, as_run: AsRun, lane: Lane, now: Second) -> Block {
     feed: lane.feed,
     stage: stage_of(as_run, lane.segment),
     join: moment(segment.join),
+    slack: plan.slack_in(lane),
     over: none,
     advice: none,
     aired: [],
