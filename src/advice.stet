@@ -24,6 +24,8 @@ data Changes { drop: List<Name>, add: List<Name> }
 pub fn suggest(plan: Plan, as_run: AsRun, lane: Lane, forecast: Timing) -> Advice? {
   claim if result is some(advice) { is_safe(plan, as_run, lane, advice.drop, advice.add) }
 
+  if -plan.slack_in(lane) <= forecast.over <= 0 { return none }
+
   Changes { drop, add } =
     changes_for(plan, as_run, lane, best_bundles(plan, as_run, lane, forecast))
   if drop.is_empty() and add.is_empty() { return none }
@@ -46,13 +48,15 @@ fn best_bundles(plan: Plan, as_run: AsRun, lane: Lane, forecast: Timing) -> Set<
     if not flexible.has(timed.slot.story) { continue }
     is_in = timed.slot.role is :optional
     bundle = bundle_of(plan, timed.slot.story)
-    pieces.get_or_insert(bundle, Piece { seconds: 0, is_in }).seconds += timed.seconds
+    edit piece = pieces.get_or_insert(bundle, Piece { seconds: 0, is_in })
+    piece.seconds += timed.seconds
+    piece.priority = max(piece.priority, timed.slot.priority)
     if is_in { gap += timed.seconds }
   }
 
   var bundles = Set<Name>()
   if gap > max_gap and forecast.over <= 0 { return bundles }
-  for at, is_in in best_fit(pieces.values(), gap) {
+  for at, is_in in best_fit(pieces.values(), gap, plan.slack_in(lane)) {
     if is_in != pieces.value_at(at).is_in { bundles.add(pieces.key_at(at)) }
   }
 

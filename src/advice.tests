@@ -1,6 +1,7 @@
 import time
 import ./newsroom { Newsroom, seven, seven_schedule }
-import ./plan { Role }
+import ./plan { Priority, Role }
+import ./version { Waiting }
 
 // The three-minute split, with a required story of this length in NSW.
 fn with_lead(seconds: Int) -> Newsroom {
@@ -337,6 +338,115 @@ test "an introduction isn't added if its report would part another from its own"
   expect room.accept("nsw", "states", [], ["tease", "flood"]) == "unsafe"
 }
 
+// ## Priorities and slack
+
+fn Newsroom.prioritize(edit self, priorities: [(Str, Int)]) {
+  for (story, priority) in priorities { expect @set_priority("nsw", story, priority) == "ok" }
+}
+
+test "an important story is dropped only if the join needs it" {
+  (budget, over, expected) = each(
+    (75, 10, "drop [fete] add [] leaves -25"),
+    (105, 40, "drop [quake fete] add [] leaves -15"),
+    (130, 65, "drop [quake fete] add [] leaves 10"),
+  )
+  var room = with_block(120, [
+    ("budget", budget, "required"),
+    ("quake", 20, "optional"),
+    ("fete", 35, "optional"),
+  ])
+  room.prioritize([("quake", 4), ("fete", 2)])
+  expect over_in(room) == over and advice_in(room) == expected
+}
+
+test "two lesser stories are dropped before one that matters more, though ACCEPT may drop that" {
+  var room = with_block(100, [
+    ("budget", 65, "required"),
+    ("quake", 30, "optional"),
+    ("fete", 15, "optional"),
+    ("dog", 20, "optional"),
+  ])
+  room.prioritize([("quake", 3), ("fete", 2), ("dog", 2)])
+  expect advice_in(room) == "drop [fete dog] add [] leaves -5"
+  expect room.accept("nsw", "states", ["quake"], []) == "ok"
+  quake = room.block("nsw", "states").waiting[1]
+  expect quake.role == :standby and quake.priority == 3
+}
+
+test "a block within its slack is left alone, and only priority 1 is swapped for a closer fit" {
+  var room = with_block(120, [
+    ("budget", 90, "required"),
+    ("fete", 20, "optional"),
+    ("koala", 30, "standby"),
+  ])
+  expect room.set_slack("nsw", "states", 10) == "ok"
+  expect over_in(room) == -10 and advice_in(room) == "none"
+
+  waiting = room.block("nsw", "states").waiting
+  expect room.set_slack("nsw", "states", 9) == "ok"
+  expect over_in(room) == -10 and room.block("nsw", "states").waiting == waiting
+  expect advice_in(room) == "drop [fete] add [koala] leaves 0"
+
+  room.prioritize([("fete", 2)])
+  expect advice_in(room) == "none"
+}
+
+test "slack doesn't excuse being over, but lets advice make fewer changes" {
+  (slack, expected) =
+    each((10, "drop [fete] add [] leaves -7"), (0, "drop [dog] add [koala] leaves 0"))
+  var room = with_block(120, [
+    ("budget", 76, "required"),
+    ("fete", 8, "optional"),
+    ("dog", 37, "optional"),
+    ("koala", 36, "standby"),
+  ])
+  expect room.set_slack("nsw", "states", slack) == "ok"
+  expect over_in(room) == 1 and advice_in(room) == expected
+}
+
+test "within the slack, advice adds the more important story, and then the closer fit" {
+  (slack, koala, expected) = each(
+    (5, 1, "drop [] add [rescue] leaves -5"),
+    (4, 1, "drop [] add [koala] leaves 0"),
+    (5, 5, "drop [] add [koala] leaves 0"),
+  )
+  var room = with_block(60, [
+    ("budget", 30, "required"),
+    ("koala", 30, "standby"),
+    ("rescue", 25, "standby"),
+  ])
+  room.prioritize([("koala", koala), ("rescue", 5)])
+  expect room.set_slack("nsw", "states", slack) == "ok"
+  expect advice_in(room) == expected
+}
+
+test "a report and its introduction count as one story, at the higher of their priorities" {
+  (intro, flood, expected) = each(
+    (1, 4, "drop [fete] add [] leaves -15"),
+    (4, 1, "drop [fete] add [] leaves -15"),
+    (3, 3, "drop [intro flood] add [] leaves 0"),
+  )
+  var room = with_block(60, [
+    ("budget", 25, "required"),
+    ("intro", 5, "optional"),
+    ("flood", 15, "optional"),
+    ("fete", 35, "optional"),
+  ])
+  room.prioritize([("intro", intro), ("flood", flood), ("fete", 3)])
+  expect advice_in(room) == expected
+}
+
+test "a report that stays on standby doesn't lend its priority to its introduction" {
+  var room = with_block(60, [
+    ("budget", 45, "required"),
+    ("intro", 10, "optional"),
+    ("flood", 15, "standby"),
+    ("fete", 15, "optional"),
+  ])
+  room.prioritize([("flood", 5), ("fete", 2)])
+  expect advice_in(room) == "drop [intro] add [] leaves 0"
+}
+
 // ## Any block
 
 type Tens = Int where 0 <= it <= 9
@@ -395,6 +505,64 @@ test "advice makes the join if anything could, however early the segment began" 
   if allowed_outcomes(room).any(outcome => over_in(outcome) <= 0) {
     expect over_after_advice(room) <= 0
   }
+}
+
+// The stories that went from one role to another.
+fn changed_rows(before: Newsroom, after: Newsroom, from: Role) -> List<Waiting> {
+  later = after.block("nsw", "states").waiting
+  before.block("nsw", "states").waiting.filter(row => {
+    row.role == from and later.any(other => other.story == row.story and other.role != from)
+  })
+}
+
+// The priority of each of these stories, where a report and its introductions count as one.
+fn priorities_of(room: Newsroom, rows: [Waiting]) -> List<Int> {
+  stories = room.plan().stories
+  reports = Set.of(rows.map(row => stories[row.story].introduces else row.story))
+  reports.map(report => {
+    together = rows.filter(row => (stories[row.story].introduces else row.story) == report)
+    Int(together.map(row => row.priority).max() else panic("it has a story"))
+  })
+}
+
+// A choice's marks at each step of advice, in order. Lower is better.
+fn marks(before: Newsroom, after: Newsroom, slack: Int) -> List<Int> {
+  over = over_in(after)
+  dropped = priorities_of(before, changed_rows(before, after, :optional))
+  added = priorities_of(before, changed_rows(before, after, :standby))
+  [max(over, 0)]
+    + [5, 4, 3, 2].map(priority => dropped.count(other => other == priority))
+    + [if over < -slack { -over } else { 0 }, dropped.size + added.size]
+    + [5, 4, 3, 2].map(priority => -added.count(other => other == priority))
+    + [-over]
+}
+
+fn after_advice(room: Newsroom) -> Newsroom {
+  var changed = copy room
+  advice = room.block("nsw", "states").advice else return changed
+  (drop, add) = (advice.drop.map(name => Text(name)), advice.add.map(name => Text(name)))
+  expect changed.accept("nsw", "states", drop, add) == "ok" and over_in(changed) == advice.leaves
+  changed
+}
+
+fn Newsroom.prioritize_rows(edit self, rows: FewRows, priorities: [Priority; 5]) {
+  for at in 0..rows.size { @prioritize([("story-{at}", priorities[at])]) }
+}
+
+type SmallSlack = Int where 0 <= it <= 70
+
+test "no choice that ACCEPT takes does better by the six steps" (
+  rows: FewRows,
+  priorities: [Priority; 5],
+  slack: SmallSlack,
+  lead: Tens,
+) {
+  var room = with_rows(rows)
+  expect room.write("lead", clip: lead * 20) == "ok"
+  room.prioritize_rows(rows, priorities)
+  expect room.set_slack("nsw", "states", slack) == "ok"
+  best = allowed_outcomes(room).map(outcome => marks(room, outcome, slack)).min()
+  expect marks(room, after_advice(room), slack) == best
 }
 
 // The standby stories that lie between an introduction and its report with nothing else to air.

@@ -1,15 +1,15 @@
-// Chooses which pieces to air, so as to fill as much of a gap as possible without overrunning it.
+// Chooses which pieces to air in a gap, so as to keep the important ones and never overrun.
+import ./plan { Priority }
 
 // The search's work and memory are the gap times the number of pieces. This is enough for a
 // bulletin's 500 stories over two hours, by the second.
 const max_work = 4_000_000
 
-pub data Piece { seconds: Size, is_in: Bool }
+pub data Piece { seconds: Size, is_in: Bool, priority: Priority = 1 }
 
-// Returns whether each piece should be in. The total is the longest that fits in `gap`, and in a
-// tie it's made with the fewest changes. Past `max_work` it's found in steps of several seconds, so
-// it still fits, but may not be the longest.
-pub fn best_fit(pieces: [Piece], gap: Int) -> List<Bool> {
+// Returns whether each piece should be in, by the rules in NOTES.md. Past `max_work` the total is
+// found in steps of several seconds, so it still fits, but may be looser.
+pub fn best_fit(pieces: [Piece], gap: Int, slack: Size = 0) -> List<Bool> {
   // What's chosen never overruns. If there's no time to fill, it takes none.
   claim result.size == pieces.size and seconds_chosen(pieces, result) <= max(gap, 0)
 
@@ -17,33 +17,73 @@ pub fn best_fit(pieces: [Piece], gap: Int) -> List<Bool> {
   max_seconds = min(room, pieces.sum(piece => piece.seconds))
   step = max((max_seconds * pieces.size).ceil_div(max_work), 1)
   rounded = pieces.map(piece => Piece { ..piece, seconds: piece.seconds.ceil_div(step) })
-  chosen = exact_fit(rounded, room / step)
+  chosen = exact_fit(rounded, room / step, slack / step)
   proof rounding_up_is_safe(pieces, rounded, chosen, step)
   chosen
 }
 
-fn exact_fit(pieces: [Piece], room: Int) -> List<Bool> {
+// A choice's cost is one number, whose digits are counts. From the top, they're the pieces that it
+// drops at each priority, its changes, and the pieces that it doesn't add at each priority. So
+// comparing two costs compares those counts in turn. With 500 pieces, a cost is under 2^58.
+data Prices {
+  not_added: Map<Priority, Int>,
+  change: Int,
+  dropped: Map<Priority, Int>,
+  least_drop: Int,  // more than the lower digits can add up to
+  impossible: Int,  // more than any choice costs
+}
+
+fn prices_for(pieces: [Piece]) -> Prices {
+  (not_added, change) = digits_by_priority(pieces.filter(piece => not piece.is_in), 1)
+  least_drop = change * (pieces.size + 1)
+  (dropped, impossible) = digits_by_priority(pieces.filter(piece => piece.is_in), least_drop)
+  Prices { not_added, change, dropped, least_drop, impossible }
+}
+
+// Prices each priority above 1 at more than all the pieces below it. Also returns the next digit's
+// price.
+fn digits_by_priority(pieces: [Piece], lowest: Int) -> (Map<Priority, Int>, Int) {
+  var prices = Map<Priority, Int>(), price = lowest
+  prices[1] = 0
+  for priority in 2..=5 {
+    prices[priority] = price
+    price *= pieces.count(piece => piece.priority == priority) + 1
+  }
+
+  (prices, price)
+}
+
+// What it costs to have this piece in, and to have it out.
+fn Prices.in_and_out(self, piece: Piece) -> (Int, Int) {
+  if piece.is_in {
+    (0, @change + @dropped[piece.priority])
+  } else {
+    (@change, @not_added[piece.priority])
+  }
+}
+
+fn exact_fit(pieces: [Piece], room: Int, slack: Size) -> List<Bool> {
   require room >= 0
   claim result.size == pieces.size and seconds_chosen(pieces, result) <= room
 
-  // For each total, the fewest changes that make it from the pieces so far.
+  // For each total, the least that it costs to make it from the pieces so far.
   max_total = min(room, pieces.sum(piece => piece.seconds))
-  impossible = pieces.size + 1
-  var changes = List.filled(max_total + 1, impossible), uses_piece = List<List<Bool>>()
-  changes[0] = 0
+  prices = prices_for(pieces)
+  var costs = List.filled(max_total + 1, prices.impossible), uses_piece = List<List<Bool>>()
+  costs[0] = 0
   for piece in pieces {
-    (cost_in, cost_out) = if piece.is_in { (0, 1) } else { (1, 0) }
-    var uses = List.filled(changes.size, false)
-    for total in reverse 0..changes.size {
-      without = changes[total] + cost_out
-      uses[total] = total >= piece.seconds and changes[total - piece.seconds] + cost_in < without
-      changes[total] = if uses[total] { changes[total - piece.seconds] + cost_in } else { without }
+    (cost_in, cost_out) = prices.in_and_out(piece)
+    var uses = List.filled(costs.size, false)
+    for total in reverse 0..costs.size {
+      without = costs[total] + cost_out
+      uses[total] = total >= piece.seconds and costs[total - piece.seconds] + cost_in < without
+      costs[total] = if uses[total] { costs[total - piece.seconds] + cost_in } else { without }
     }
 
     uses_piece.push(uses)
   }
 
-  var total: Size = changes.find_last_where(count => count < impossible) else panic("0 can be made")
+  var total = best_total(costs, prices, room - slack)
   var chosen = List.filled(pieces.size, false)
   for at in reverse 0..pieces.size {
     invariant seconds_chosen(pieces[at..], chosen[at..]) + total <= room
@@ -53,6 +93,20 @@ fn exact_fit(pieces: [Piece], room: Int) -> List<Bool> {
   }
 
   chosen
+}
+
+// Ranks the totals by what they drop, then by how far they're short of `on_time`, and then by the
+// rest of their cost. The longest wins a tie. One that can't be made loses on the first count.
+fn best_total(costs: [Int], prices: Prices, on_time: Int) -> Size {
+  claim result < costs.size
+
+  var best = 0, best_rank = (Int.max_value(), 0, 0)
+  for total, cost in costs {
+    rank = (cost / prices.least_drop, max(on_time - total, 0), cost)
+    if rank <= best_rank { (best, best_rank) = (total, rank) }
+  }
+
+  best
 }
 
 spec fn seconds_chosen(pieces: [Piece], chosen: [Bool]) -> Int {

@@ -1,24 +1,73 @@
 type SmallSeconds = Int where 0 <= it <= 40
 type SmallGap = Int where -10 <= it <= 150
-type FewPieces = List<(SmallSeconds, Bool)> where it.size <= 8
+type FewPieces = List<(SmallSeconds, Bool, Priority)> where it.size <= 8
 
-// A lower score is a better fit.
-fn score(pieces: [Piece], gap: Int, chosen: [Bool]) -> (Bool, Int, Int) {
-  var total = 0, changes = 0
-  for at, piece in pieces {
-    if chosen[at] { total += piece.seconds }
-    if chosen[at] != piece.is_in { changes += 1 }
-  }
-
-  (total > gap, (total - gap).abs(), changes)
+// A choice's marks at each step of advice, in order. Lower is better.
+data Score {
+  over: Int,
+  dropped: List<Int>,
+  under_slack: Int,
+  changes: Int,
+  added: List<Int>,
+  under: Int,
 }
 
-test "no other choice fits better" (few: FewPieces, gap: SmallGap) {
-  pieces = few.map(((seconds, is_in)) => Piece { seconds, is_in })
-  best = score(pieces, gap, best_fit(pieces, gap))
-  for bits in 0..(1 << pieces.size) {
-    expect best <= score(pieces, gap, List.filled_by(pieces.size, at => ((bits >> at) & 1) == 1))
+Score is Ordered
+
+fn score(pieces: [Piece], gap: Int, slack: Int, chosen: [Bool]) -> Score {
+  var total = 0, changed = List<Piece>()
+  for at, piece in pieces {
+    if chosen[at] { total += piece.seconds }
+    if chosen[at] != piece.is_in { changed.push(piece) }
   }
+
+  Score {
+    over: max(total - gap, 0),
+    dropped: [5, 4, 3, 2].map(at => changed.count(piece => piece.is_in and piece.priority == at)),
+    under_slack: max(gap - total - slack, 0),
+    changes: changed.size,
+    added: [5, 4, 3, 2].map(
+      at => -changed.count(piece => not piece.is_in and piece.priority == at)
+    ),
+    under: gap - total,
+  }
+}
+
+fn best_score(pieces: [Piece], gap: Int, slack: Int) -> Score {
+  scores = List.filled_by(1 << pieces.size, bits => {
+    score(pieces, gap, slack, List.filled_by(pieces.size, at => ((bits >> at) & 1) == 1))
+  })
+
+  scores.min() else panic("there's always a choice")
+}
+
+test "no other choice is better" (few: FewPieces, gap: SmallGap, slack: SmallSeconds) {
+  has_priorities = each(false, true)
+  pieces = few.map(((seconds, is_in, priority)) => {
+    Piece { seconds, is_in, priority: if has_priorities { priority } else { 1 } }
+  })
+
+  for allowed in [0, slack] {
+    expect score(pieces, gap, allowed, best_fit(pieces, gap, allowed))
+      == best_score(pieces, gap, allowed)
+  }
+}
+
+test "one piece outranks any number that are less important" {
+  (low, high) = each((2, 3), (3, 4), (4, 5))
+  is_in = each(false, true)
+  pieces = List.filled(499, Piece { seconds: 1, is_in, priority: Priority(low) })
+    + [Piece { seconds: 499, is_in, priority: Priority(high) }]
+  expect best_fit(pieces, 499, slack: 498) == List.filled(499, false) + [true]
+}
+
+test "the costliest 500 pieces don't overflow" {
+  pieces = List.filled_by(500, at => {
+    Piece { seconds: 10, is_in: at % 8 < 4, priority: Priority(2 + at % 4) }
+  })
+
+  expect prices_for(pieces).impossible < 1 << 57
+  expect best_fit(pieces, 630) == List.filled_by(500, at => at % 8 == 3)
 }
 
 test "a long piece is swapped for a shorter one" {
@@ -33,8 +82,8 @@ test "a long piece is swapped for a shorter one" {
 test "a gap of days is searched in steps, and is nearly filled" {
   pieces = List.filled_by(500, at => Piece { seconds: 3_600 - at, is_in: true })
   chosen = best_fit(pieces, 1_000_000)
-  (is_over, missed_by, _) = score(pieces, 1_000_000, chosen)
+  Score { over, under, .. } = score(pieces, 1_000_000, 0, chosen)
 
   // A step is 125 seconds here, and each piece may be rounded up by nearly one.
-  expect not is_over and missed_by < 125 * (chosen.count(is_in => is_in) + 1)
+  expect over == 0 and under < 125 * (chosen.count(is_in => is_in) + 1)
 }
