@@ -1,6 +1,7 @@
 import time
 import ./newsroom { Newsroom, seven, seven_schedule }
 import ./plan { Priority, Role }
+import ./schedule { Slack }
 import ./version { Waiting }
 
 // The three-minute split, with a required story of this length in NSW.
@@ -447,6 +448,22 @@ test "a report that stays on standby doesn't lend its priority to its introducti
   expect advice_in(room) == "drop [intro] add [] leaves 0"
 }
 
+test "a segment that began days early drops no more important stories than it must" {
+  (first_priority, others) = each((1, 5), (4, 5), (2, 2))
+  var room = with_lead(0)
+  for at in 0..80 {
+    room.add_clip("nsw", "states", "story-{at}", 3_599, "optional")
+    room.prioritize([("story-{at}", if at == 0 { first_priority } else { others })])
+  }
+
+  // With one story dropped, it has no time to spare.
+  room.wait(300 - 79 * 3_599)
+  for segment in ["top", "states"] { expect room.begin(segment) == "ok" }
+  advice = room.block("nsw", "states").advice else panic("it's over")
+  expect advice.drop.size == 1 and advice.leaves == 0
+  expect first_priority == others or advice.drop == ["story-0"]
+}
+
 // ## Any block
 
 type Tens = Int where 0 <= it <= 9
@@ -563,6 +580,29 @@ test "no choice that ACCEPT takes does better by the six steps" (
   expect room.set_slack("nsw", "states", slack) == "ok"
   best = allowed_outcomes(room).map(outcome => marks(room, outcome, slack)).min()
   expect marks(room, after_advice(room), slack) == best
+}
+
+fn highest_dropped(before: Newsroom, after: Newsroom) -> Int {
+  changed_rows(before, after, :optional).map(row => Int(row.priority)).max() else 0
+}
+
+test "no important story is lost for nothing, however early the segment began" (
+  rows: FewRows,
+  priorities: [Priority; 5],
+  slack: Slack,
+) {
+  var room = with_rows(rows, unit: 400)
+  room.prioritize_rows(rows, priorities)
+  expect room.set_slack("nsw", "states", slack) == "ok"
+  room.wait(-each(0, 1, 2, 3) * 3_600)
+  for segment in ["top", "states"] { expect room.begin(segment) == "ok" }
+
+  if -slack <= over_in(room) <= 0 { expect advice_in(room) == "none" }
+  advised = after_advice(room)
+  for outcome in allowed_outcomes(room).filter(outcome => over_in(outcome) <= 0) {
+    expect over_in(advised) <= 0
+    expect highest_dropped(room, advised) <= max(highest_dropped(room, outcome), 1)
+  }
 }
 
 // The standby stories that lie between an introduction and its report with nothing else to air.

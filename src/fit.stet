@@ -5,17 +5,65 @@ import ./plan { Priority }
 // bulletin's 500 stories over two hours, by the second.
 const max_work = 4_000_000
 
+pub type Work = Int where it >= 1
+
 pub data Piece { seconds: Size, is_in: Bool, priority: Priority = 1 }
 
-// Returns whether each piece should be in, by the rules in NOTES.md. Past `max_work` the total is
-// found in steps of several seconds, so it still fits, but may be looser.
-pub fn best_fit(pieces: [Piece], gap: Int, slack: Size = 0) -> List<Bool> {
+// Returns whether each piece should be in, by the rules in NOTES.md. If that would take more than
+// `work`, the choice still fits and drops the fewest important pieces, but may be looser.
+pub fn best_fit(pieces: [Piece], gap: Int, slack: Size = 0, work: Work = max_work) -> List<Bool> {
   // What's chosen never overruns. If there's no time to fill, it takes none.
   claim result.size == pieces.size and seconds_chosen(pieces, result) <= max(gap, 0)
 
   room = max(gap, 0)
+  (kept, left) = keep_important(pieces, room, is_rough: step_for(pieces, room, work) > 1)
+
+  // The kept pieces have been given their time, so to the search they take none.
+  rest = List.filled_by(pieces.size, at => {
+    Piece { ..pieces[at], seconds: if kept[at] { 0 } else { pieces[at].seconds } }
+  })
+
+  chosen = stepped_fit(rest, left, slack, step_for(rest, left, work))
+  List.filled_by(pieces.size, at => kept[at] or chosen[at])
+}
+
+// Returns the pieces that stay whatever the search finds, and the room that they leave.
+fn keep_important(pieces: [Piece], room: Int, is_rough: Bool) -> (List<Bool>, Int) {
+  // Every piece stays, from the top priority down, for as long as a whole priority fits.
+  lowest = [2, 3, 4, 5].first_where(priority => seconds_from(pieces, priority) <= room) else 6
+  var kept = pieces.map(piece => piece.is_in and piece.priority >= lowest)
+  var left = room - seconds_from(pieces, lowest)
+  if not is_rough { return (kept, left) }
+
+  // A rough search could drop more of the others than it has to. Keeping the shortest of each
+  // priority keeps the most, and leaves the most room for the next.
+  positions = List.filled_by(pieces.size, at => at)
+  for at in positions.sorted_by(at => (-pieces[at].priority, pieces[at].seconds)) {
+    piece = pieces[at]
+    if piece.is_in and piece.priority > 1 and not kept[at] and piece.seconds <= left {
+      kept[at] = true
+      left -= piece.seconds
+    }
+  }
+
+  (kept, left)
+}
+
+// The time taken by the pieces that are in, and have at least this priority.
+fn seconds_from(pieces: [Piece], lowest: Int) -> Int {
+  pieces.sum(piece => if piece.is_in and piece.priority >= lowest { piece.seconds } else { 0 })
+}
+
+// How many seconds the search has to count at a time, to stay within `work`.
+fn step_for(pieces: [Piece], room: Int, work: Work) -> Int {
   max_seconds = min(room, pieces.sum(piece => piece.seconds))
-  step = max((max_seconds * pieces.size).ceil_div(max_work), 1)
+  max((max_seconds * pieces.size).ceil_div(work), 1)
+}
+
+fn stepped_fit(pieces: [Piece], room: Int, slack: Size, step: Int) -> List<Bool> {
+  require room >= 0 and step >= 1
+  claim result.size == pieces.size and seconds_chosen(pieces, result) <= room
+
   rounded = pieces.map(piece => Piece { ..piece, seconds: piece.seconds.ceil_div(step) })
   chosen = exact_fit(rounded, room / step, slack / step)
   proof rounding_up_is_safe(pieces, rounded, chosen, step)

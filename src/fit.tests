@@ -53,6 +53,20 @@ test "no other choice is better" (few: FewPieces, gap: SmallGap, slack: SmallSec
   }
 }
 
+type LittleWork = Int where 1 <= it <= 300
+
+test "a rough search still makes the join, and drops the fewest important pieces" (
+  few: FewPieces,
+  gap: SmallGap,
+  slack: SmallSeconds,
+  work: LittleWork,
+) {
+  pieces = few.map(((seconds, is_in, priority)) => Piece { seconds, is_in, priority })
+  rough = score(pieces, gap, slack, best_fit(pieces, gap, slack, work))
+  best = best_score(pieces, gap, slack)
+  expect rough.over == best.over and rough.dropped == best.dropped
+}
+
 test "one piece outranks any number that are less important" {
   (low, high) = each((2, 3), (3, 4), (4, 5))
   is_in = each(false, true)
