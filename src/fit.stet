@@ -72,20 +72,20 @@ fn stepped_fit(pieces: [Piece], room: Int, slack: Size, step: Int) -> List<Bool>
 
 // A choice's cost is one number, whose digits are counts. From the top, they're the pieces that it
 // drops at each priority, its changes, and the pieces that it doesn't add at each priority. So
-// comparing two costs compares those counts in turn. With 500 pieces, a cost is under 2^58.
+// comparing two costs compares those counts in turn. With 500 pieces, a cost is under 2^57.
 data Prices {
   not_added: Map<Priority, Int>,
   change: Int,
   dropped: Map<Priority, Int>,
   least_drop: Int,  // more than the lower digits can add up to
-  impossible: Int,  // more than any choice costs
+  ceiling: Int,     // more than any choice costs
 }
 
 fn prices_for(pieces: [Piece]) -> Prices {
   (not_added, change) = digits_by_priority(pieces.filter(piece => not piece.is_in), 1)
   least_drop = change * (pieces.size + 1)
-  (dropped, impossible) = digits_by_priority(pieces.filter(piece => piece.is_in), least_drop)
-  Prices { not_added, change, dropped, least_drop, impossible }
+  (dropped, ceiling) = digits_by_priority(pieces.filter(piece => piece.is_in), least_drop)
+  Prices { not_added, change, dropped, least_drop, ceiling }
 }
 
 // Prices each priority above 1 at more than all the pieces below it. Also returns the next digit's
@@ -114,18 +114,20 @@ fn exact_fit(pieces: [Piece], room: Int, slack: Size) -> List<Bool> {
   require room >= 0
   claim result.size == pieces.size and seconds_chosen(pieces, result) <= room
 
-  // For each total, the least that it costs to make it from the pieces so far.
+  // For each total, the least that it costs to make it from the pieces so far, with the rest out.
+  // One that can't be made starts so high that no saving brings it under the ceiling.
   max_total = min(room, pieces.sum(piece => piece.seconds))
   prices = prices_for(pieces)
-  var costs = List.filled(max_total + 1, prices.impossible), uses_piece = List<List<Bool>>()
-  costs[0] = 0
+  var costs = List.filled(max_total + 1, 2 * prices.ceiling), uses_piece = List<List<Bool>>()
+  costs[0] = pieces.sum(piece => prices.in_and_out(piece).1)
   for piece in pieces {
     (cost_in, cost_out) = prices.in_and_out(piece)
+    saving = cost_out - cost_in
     var uses = List.filled(costs.size, false)
-    for total in reverse 0..costs.size {
-      without = costs[total] + cost_out
-      uses[total] = total >= piece.seconds and costs[total - piece.seconds] + cost_in < without
-      costs[total] = if uses[total] { costs[total - piece.seconds] + cost_in } else { without }
+    for total in reverse piece.seconds..costs.size {
+      with_piece = costs[total - piece.seconds] - saving
+      uses[total] = with_piece < costs[total]
+      costs[total] = min(with_piece, costs[total])
     }
 
     uses_piece.push(uses)

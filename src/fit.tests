@@ -80,7 +80,7 @@ test "the costliest 500 pieces don't overflow" {
     Piece { seconds: 10, is_in: at % 8 < 4, priority: Priority(2 + at % 4) }
   })
 
-  expect prices_for(pieces).impossible < 1 << 57
+  expect prices_for(pieces).ceiling < 1 << 57
   expect best_fit(pieces, 630) == List.filled_by(500, at => at % 8 == 3)
 }
 
