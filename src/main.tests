@@ -74,6 +74,23 @@ test "a producer creates a bulletin, which survives a power failure" {
   })
 }
 
+// The last build without priorities or slack wrote this. It has a minute, and a 70-second clip.
+const journal_before_priorities: [u8] = embed "../test/data/before-priorities"
+
+test "a bulletin that was saved without priorities or slack opens with the defaults" {
+  settings = ["--listen", "127.0.0.1:8090", tokens_setting()[..]]
+  scenarios.run(
+    main,
+    settings: settings,
+    files: [("data/state.1", journal_before_priorities)],
+    () => {
+      block = show("wall", "nsw").order.blocks[0]
+      expect block.slack == 0 and block.waiting.map(row => row.priority) == [1]
+      expect block.over == 10 and block.advice?.drop == ["storm"]
+    },
+  )
+}
+
 test "a bad schedule is refused, and the connection stays open" {
   with_server(() => {
     sign_in("desk", "producer")
