@@ -2,7 +2,8 @@
 // checks look only at the versions that clients are sent.
 import json
 import ./newsroom { Newsroom }
-import ./plan { Role }
+import ./plan { Priority, Role }
+import ./schedule { Slack }
 import ./version { Block, Version }
 
 type Slug = a | b | c | d | e | f
@@ -22,6 +23,8 @@ type ProducerStep =
   | place(Place, Slug, Role)
   | move(Place, Slug, before: Slug?)
   | set(Place, Slug, Role)
+  | prioritize(Place, Slug, Priority)
+  | slack(Place, Slack)
   | remove(Place, Slug)
   | accept_advice(Place)
 
@@ -88,6 +91,8 @@ fn Newsroom.make_edit(edit self, change: ProducerStep) -> Text {
       @produce("MOVE", body.finish())
     }
     :set(place, slug, role) => @produce("SET", fields(place, slug).put("role", role.name).finish())
+    :prioritize(place, slug, priority) => @set_priority(place.feed, slug.name, priority)
+    :slack(place, seconds) => @set_slack(place.feed, place.segment, seconds)
     :remove(place, slug) => @produce("REMOVE", fields(place, slug).finish())
     :accept_advice(place) => @accept_advice(place)
   }
@@ -145,6 +150,7 @@ fn check_version(version: Version, whole: Version) {
   for block in version.order.blocks {
     expect whole.order.blocks.has(block)
     expect block.on_air is none or block.stage is :current
+    if block.over is some(over) and -block.slack <= over <= 0 { expect block.advice is none }
     var due = block.join
     for row in block.waiting.reversed() {
       back_time = row.back_time else continue
@@ -168,6 +174,14 @@ fn check_edit(before: Version, after: Version) {
   }
 }
 
+fn check_times_are_kept(before: Version, after: Version) {
+  for i, block in before.order.blocks {
+    later = after.order.blocks[i]
+    expect later.join == block.join and later.over == block.over
+    expect later.waiting.map(row => row.back_time) == block.waiting.map(row => row.back_time)
+  }
+}
+
 test "the rules hold whatever producers, directors and prompters do" (
   segments_begun: Few,
   steps: List<Step>,
@@ -183,6 +197,7 @@ test "the rules hold whatever producers, directors and prompters do" (
     room.take_step(step)
     after = room.version("national")
     if step is :produce(_) { check_edit(before, after) }
+    if step is :produce(:prioritize(_, _, _) | :slack(_, _)) { check_times_are_kept(before, after) }
     check_version(room.version("nsw"), after)
     check_version(room.version("vic"), after)
   }

@@ -89,12 +89,14 @@ fn story_line(story: Str, script: [Text], clip_seconds: Int) -> Text {
   "WRITE big {body.put("clip_seconds", clip_seconds).finish()}"
 }
 
-fn place_line(region: Int, segment: Int, story: Str, role: Str) -> Text {
-  body = json.object().put("feed", "region-{region}").put("segment", "segment-{segment}")
-  "PLACE big {body.put("story", story).put("role", role).put("presenter", "ann").finish()}"
+fn place_line(region: Int, segment: Int, story: Str, role: Str, priority: Int = 1) -> Text {
+  var body = json.object().put("feed", "region-{region}").put("segment", "segment-{segment}")
+  body = body.put("story", story).put("role", role).put("priority", priority)
+  "PLACE big {body.put("presenter", "ann").finish()}"
 }
 
-// Every region opens with the long stories. Two have hundreds of short ones to choose among later.
+// Every region opens with the long stories. Two have hundreds of short ones to choose among later,
+// and one of those has every priority and the most slack.
 fn fill_bulletin(edit desk: Client) {
   desk.must("CREATE big {largest_schedule()}")
   desk.must(`PRESENTER big {"name":"ann","words_per_minute":180}`)
@@ -109,11 +111,44 @@ fn fill_bulletin(edit desk: Client) {
 
   for i in 0..1_000 - long_story_count * region_count {
     role = if i % 3 == 0 { "optional" } else { "standby" }
-    desk.must(place_line(i % 2, 2, "short-{i / 2}", role))
+    desk.must(place_line(i % 2, 2, "short-{i / 2}", role, if i % 2 == 0 { 1 } else { 1 + i % 5 }))
   }
+
+  desk.must(`SLACK big {"feed":"region-1","segment":"segment-2","seconds":600}`)
 
   for line in [story_line("extra", [], 0), place_line(5, 2, "short-0", "required")] {
     if not desk.ask(line).starts_with("ERR full ") { panic("the bulletin should be full") }
+  }
+}
+
+// The most stories, at every priority, in a block that has begun 400 hours early. Dropping those
+// of priority 1 makes the join, with only a little to spare.
+fn check_very_early_advice(edit desk: Client, port: net.Port) {
+  join = Clock.now() + 1h * 400 - 1m
+  segment = json.object().put("name", "all").put("join", time.format(join)).put("slack", 600)
+  desk.must(
+    `CREATE early {"regions":["nsw"],"starts":"`
+      + time.format(join - 1h)
+      + `","segments":[`
+      + "{segment.finish()}]}"
+  )
+  desk.must(`PRESENTER early {"name":"ann","words_per_minute":180}`)
+  for i in 0..500 {
+    story = "priority-{5 - i % 5}-{i}"
+    draft = json.object().put("story", story).put("title", story).put("clip_seconds", 3_599)
+    desk.must("WRITE early {draft.finish()}")
+    var place = json.object().put("feed", "national").put("segment", "all").put("story", story)
+    place = place.put("presenter", "ann").put("role", "optional").put("priority", 5 - i % 5)
+    desk.must("PLACE early {place.finish()}")
+  }
+
+  var gallery = connect(port, "director.national")
+  gallery.must(`BEGIN early {"segment":"all"}`)
+  reply = desk.ask(`SHOW early {"feed":"national"}`)
+  version = json.parse(reply.trim_prefix("OK "))
+  dropped = version.at("order").at("blocks").item(0).at("advice").at("drop").decode<List<Text>>()
+  if dropped.size != 100 or not dropped.all(story => story.starts_with("priority-1-")) {
+    panic("the advice dropped {dropped}")
   }
 }
 
@@ -230,6 +265,7 @@ fn main() {
   started = Clock.monotonic()
   fill_bulletin(edit desk)
   Log.line("the bulletin was filled in {Clock.monotonic() - started}")
+  check_very_early_advice(edit desk, port)
   check_mirrors(port)
   check_prompter_passes_crowd(port, "SHOW", 21)
   check_prompter_passes_crowd(port, "WATCH", 22)
