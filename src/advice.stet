@@ -23,6 +23,7 @@ data Changes { drop: List<Name>, add: List<Name> }
 // Returns none if no change would help.
 pub fn suggest(plan: Plan, as_run: AsRun, lane: Lane, forecast: Timing) -> Advice? {
   claim if result is some(advice) { is_safe(plan, as_run, lane, advice.drop, advice.add) }
+  claim if -plan.slack_in(lane) <= forecast.over <= 0 { result is none }
 
   if -plan.slack_in(lane) <= forecast.over <= 0 { return none }
 

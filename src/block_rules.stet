@@ -19,6 +19,7 @@ pub spec fn is_right(block: Block, plan: Plan, as_run: AsRun, lane: Lane, now: S
       is_timed_to_join(block, now)
     })
     and has_safe_advice(block, plan, as_run, lane)
+    and (block.advice is none or not is_within_slack(block))
 }
 
 spec fn is_for(block: Block, plan: Plan, lane: Lane) -> Bool {
@@ -102,6 +103,10 @@ pub spec fn air_time(rows: [Waiting]) -> Int {
 }
 
 spec fn has_no_times(row: Waiting) -> Bool { row.starts is none and row.back_time is none }
+
+spec fn is_within_slack(block: Block) -> Bool {
+  block.over is some(over) and -block.slack <= over <= 0
+}
 
 // Besides being safe, it never drops a story that the block itself shows as required.
 spec fn has_safe_advice(block: Block, plan: Plan, as_run: AsRun, lane: Lane) -> Bool {

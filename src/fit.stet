@@ -15,6 +15,13 @@ pub fn best_fit(pieces: [Piece], gap: Int, slack: Size = 0, work: Work = max_wor
   // What's chosen never overruns. If there's no time to fill, it takes none.
   claim result.size == pieces.size and seconds_chosen(pieces, result) <= max(gap, 0)
 
+  // An important piece stays in, if there's room for it and for all that matter as much.
+  claim every at, piece in pieces {
+    if piece.is_in and piece.priority > 1 and seconds_as_important(pieces, piece) <= gap {
+      result[at]
+    }
+  }
+
   room = max(gap, 0)
   (kept, left) = keep_important(pieces, room, is_rough: step_for(pieces, room, work) > 1)
 
@@ -29,6 +36,15 @@ pub fn best_fit(pieces: [Piece], gap: Int, slack: Size = 0, work: Work = max_wor
 
 // Returns the pieces that stay whatever the search finds, and the room that they leave.
 fn keep_important(pieces: [Piece], room: Int, is_rough: Bool) -> (List<Bool>, Int) {
+  require room >= 0
+  claim result.0.size == pieces.size
+  claim result.1 >= 0 and seconds_chosen(pieces, result.0) + result.1 == room
+  claim every at, piece in pieces {
+    if piece.is_in and piece.priority > 1 and seconds_as_important(pieces, piece) <= room {
+      result.0[at]
+    }
+  }
+
   // Every piece stays, from the top priority down, for as long as a whole priority fits.
   lowest = [2, 3, 4, 5].first_where(priority => seconds_from(pieces, priority) <= room) else 6
   var kept = pieces.map(piece => piece.is_in and piece.priority >= lowest)
@@ -148,6 +164,7 @@ fn exact_fit(pieces: [Piece], room: Int, slack: Size) -> List<Bool> {
 // Ranks the totals by what they drop, then by how far they're short of `on_time`, and then by the
 // rest of their cost. The longest wins a tie. One that can't be made loses on the first count.
 fn best_total(costs: [Int], prices: Prices, on_time: Int) -> Size {
+  require not costs.is_empty()
   claim result < costs.size
 
   var best = 0, best_rank = (Int.max_value(), 0, 0)
@@ -157,6 +174,14 @@ fn best_total(costs: [Int], prices: Prices, on_time: Int) -> Size {
   }
 
   best
+}
+
+spec fn seconds_as_important(pieces: [Piece], piece: Piece) -> Int {
+  pieces.sum(other => if other.is_in and other.priority >= piece.priority {
+    other.seconds
+  } else {
+    0
+  })
 }
 
 spec fn seconds_chosen(pieces: [Piece], chosen: [Bool]) -> Int {

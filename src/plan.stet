@@ -98,6 +98,7 @@ pub data SlackSetting is Json { feed: Name, segment: Name, seconds: Slack }
 pub fn Plan.apply(edit self, change: Edit, as_run: AsRun) {
   claim aired.is_kept(as_run, old self, self)
   claim if succeeds and consistency.holds(old self, as_run) { consistency.holds(self, as_run) }
+  claim change is :slack(_) or identical(@slacks, old @slacks)
 
   match change {
     :presenter(presenter) => @set_presenter(presenter)

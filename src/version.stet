@@ -6,7 +6,7 @@ import ./as_run { AsRun }
 import ./block_rules
 import ./consistency
 import ./names { Name, Second, national, share_viewers }
-import ./plan { Plan, Priority, Role }
+import ./plan { Plan, Priority, Role, Slot }
 import ./refusal { Refusal }
 import ./schedule { Lane, Slack }
 import ./story { Story, WordsPerMinute }
@@ -227,3 +227,73 @@ fn waiting_row(timed: timing.TimedSlot, over: Int, is_past: Bool) -> Waiting {
 }
 
 fn moment(second: Int) -> Moment { Moment.from_seconds(second) }
+
+// ## Priority and slack don't move anything
+
+// Two plans that differ only in priorities and slack give a block the same times.
+pub proof fn times_are_the_same(a: Plan, b: Plan, as_run: AsRun, lane: Lane, now: Second) {
+  require identical(a.stories, b.stories) and identical(a.presenters, b.presenters)
+  require a.schedule.starts == b.schedule.starts
+  require a.schedule.segments.size == b.schedule.segments.size
+  require every i, segment in a.schedule.segments { segment.join == b.schedule.segments[i].join }
+  require differ_only_in_priority(a.slots, b.slots)
+
+  claim if block_of(a, as_run, lane, now) returns first {
+    if block_of(b, as_run, lane, now) returns second {
+      first.join.seconds() == second.join.seconds()
+        and first.over == second.over
+        and first.waiting.size == second.waiting.size
+        and every i, row in first.waiting {
+          row.back_time?.seconds() == second.waiting[i].back_time?.seconds()
+        }
+    }
+  }
+
+  lanes_differ_only_in_priority(a.slots, b.slots, lane)
+  if block_of(a, as_run, lane, now) returns first {
+    if block_of(b, as_run, lane, now) returns second {
+      prove first.waiting.size == second.waiting.size
+      prove every i, row in first.waiting { row.role == second.waiting[i].role }
+      prove every i, row in first.waiting { row.seconds == second.waiting[i].seconds }
+      prove every i in 0..=first.waiting.size {
+        block_rules.air_time(first.waiting[i..]) == block_rules.air_time(second.waiting[i..])
+      } by {
+        air_times_are_the_same(first.waiting[i..], second.waiting[i..])
+      }
+
+      air_times_are_the_same(first.waiting, second.waiting)
+      prove first.stage == second.stage
+      prove first.join.seconds() == second.join.seconds()
+      prove if first.stage is :past { first.over == second.over }
+      prove if first.stage is not :past {
+        timing.free_at(a, as_run, lane, now) == timing.free_at(b, as_run, lane, now)
+      }
+
+      prove first.over == second.over
+    }
+  }
+}
+
+spec fn differ_only_in_priority(a: [Slot], b: [Slot]) -> Bool {
+  a.size == b.size and every i, slot in a { b[i] == Slot { ..slot, priority: b[i].priority } }
+}
+
+proof fn lanes_differ_only_in_priority(a: [Slot], b: [Slot], lane: Lane) {
+  require differ_only_in_priority(a, b)
+  claim differ_only_in_priority(
+    a.filter(slot => slot.lane == lane),
+    b.filter(slot => slot.lane == lane),
+  )
+
+  if not a.is_empty() {
+    lanes_differ_only_in_priority(a[..a.size - 1], b[..b.size - 1], lane)
+  }
+}
+
+proof fn air_times_are_the_same(a: [Waiting], b: [Waiting]) {
+  require a.size == b.size
+  require every i, row in a { row.role == b[i].role and row.seconds == b[i].seconds }
+  claim block_rules.air_time(a) == block_rules.air_time(b)
+
+  if not a.is_empty() { air_times_are_the_same(a[..a.size - 1], b[..b.size - 1]) }
+}
