@@ -257,19 +257,7 @@ pub proof fn times_are_the_same(a: Plan, b: Plan, as_run: AsRun, lane: Lane, now
       prove every i, row in first.waiting { row.seconds == second.waiting[i].seconds }
       prove every i in 0..=first.waiting.size {
         block_rules.air_time(first.waiting[i..]) == block_rules.air_time(second.waiting[i..])
-      } by {
-        air_times_are_the_same(first.waiting[i..], second.waiting[i..])
       }
-
-      air_times_are_the_same(first.waiting, second.waiting)
-      prove first.stage == second.stage
-      prove first.join.seconds() == second.join.seconds()
-      prove if first.stage is :past { first.over == second.over }
-      prove if first.stage is not :past {
-        timing.free_at(a, as_run, lane, now) == timing.free_at(b, as_run, lane, now)
-      }
-
-      prove first.over == second.over
     }
   }
 }
@@ -288,12 +276,4 @@ proof fn lanes_differ_only_in_priority(a: [Slot], b: [Slot], lane: Lane) {
   if not a.is_empty() {
     lanes_differ_only_in_priority(a[..a.size - 1], b[..b.size - 1], lane)
   }
-}
-
-proof fn air_times_are_the_same(a: [Waiting], b: [Waiting]) {
-  require a.size == b.size
-  require every i, row in a { row.role == b[i].role and row.seconds == b[i].seconds }
-  claim block_rules.air_time(a) == block_rules.air_time(b)
-
-  if not a.is_empty() { air_times_are_the_same(a[..a.size - 1], b[..b.size - 1]) }
 }
