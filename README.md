@@ -72,6 +72,29 @@ happen to match.
 then drops all three together, if they're optional and in one block. A tease that names the
 introduction is dropped only by itself, and is never added.
 
+### Priorities and slack
+These tell advice what matters, and how close is close enough. Neither changes a join, a back time or
+`over`, and `ACCEPT` looks at neither.
+
+- A story's **priority** is from 1 (the default) to 5, where 5 matters most. Give it in `PLACE` or
+  `SET`. Each region gives a shared story its own. Advice drops a story above priority 1 only if
+  dropping less important ones wouldn't make the join.
+- A block's **slack** is how many seconds under it may be, from 0 (the default) to 600. A segment in
+  `CREATE` gives its blocks one to start with, and `SLACK` changes one block's, even on air. A block
+  that's within its slack gets no advice, but slack never excuses being over.
+
+**A story that's left at priority 1 may be swapped out just for a closer fit.** Say that a two-minute
+block has a budget story of 90 seconds and an optional fete of 20, with a koala of 30 on standby. It's
+10 seconds under, so the advice is to drop the fete and add the koala. Either of these stops that. The
+first says that the fete is worth keeping, and the second that the weather can fill 10 seconds:
+```
+SET seven {"feed":"nsw","story":"fete","priority":2}
+SLACK seven {"feed":"nsw","segment":"states","seconds":10}
+```
+Advice makes the join first, and then drops as few important stories as it can. After that it comes
+as near to the slack as it can, makes the fewest changes, and adds the most important stories.
+NOTES.md has the exact steps.
+
 ### Mirrors
 After `WATCH`, a `MIRROR json` line arrives whenever the version changes, between any replies. To
 apply one, replace your `order`, add or replace the `stories` that it has, and forget those in
@@ -119,19 +142,22 @@ rows, and say nothing of a call that panics.
   unless its report will follow it in that block. Where only standby stories lie between an
   introduction, on air or waiting, and its report, it adds none of them but another introduction to
   that report. `ACCEPT` keeps to the same rules. It changes only the roles of the named stories in that
-  one block, and every required story stays required. That advice is given at all, and can be
-  accepted, is only tested.
+  one block, and every required story stays required. A block that makes its join and is within its
+  slack gets no advice. That advice is given at all, and can be accepted, is only tested.
 - **Blocks and timing.** A version has one block for each part that its viewers see. A block has what
   aired, what's on air with its prompter's line, and the waiting stories in order, each at its own
   presenter's speed. From any story's back time, it and those after it reach the join on the second.
-  From its forecast start, they miss the join by `over`.
+  From its forecast start, they miss the join by `over`. A block shows its own slack and its stories'
+  priorities, and its join, back times and `over` would be the same with any others.
 - **Cues.** `BEGIN` is accepted for the next segment of an unfinished bulletin, and for no other. It
   ends all that's on air, and starts each feed's first story that isn't on standby, all at the same
   second. `ADVANCE` ends the story that it names and starts that feed's next. `SCROLL` puts the
   prompter on the line that it names.
 - **Edits.** `WRITE` keeps the story as it was sent, and only over the revision that it names. `PLACE`,
   `MOVE`, `SET` and `REMOVE` change the place that they name, and leave the others in their order.
-  `DISCARD` deletes only the story that it names.
+  A place has the priority that `PLACE` or `SET` gave it, which `MOVE`, `WRITE` and `ACCEPT` keep.
+  `DISCARD` deletes only the story that it names. `SLACK` changes only the slack of the block that it
+  names, in a segment that isn't over, and no other edit changes a slack.
 - **Who may do what.** Every change is a command, which runs as the job that its connection signed in
   as. Only producers create, edit or delete. A prompter only scrolls its own feed, and a director only
   ends and starts its own feed's stories, except that the national director begins each segment and
@@ -151,9 +177,12 @@ each change is saved.
 - That a request reaches the right edit, cue or version with its own bulletin, and that what the edit
   or cue did is put back in the store.
 - That fair edits, advances and scrolls are accepted, and that each refusal has the right code.
-- That advice makes the join if it can and is the best fit, which is compared with all that `ACCEPT`
-  would take, and what it `leaves`. It's only proved that the search never picks more seconds than
-  it's given to fill.
+- That advice makes the join if it can, spares important stories and follows the rest of its steps,
+  which is compared with all that `ACCEPT` would take, and what it `leaves`. It's only proved that the
+  search never picks more seconds than it's given to fill, and keeps a story above priority 1 if
+  there's time for all that matter as much. Giving it the right stories, priorities and time is only
+  tested.
+- That a bulletin which was saved without priorities or slack opens with the defaults.
 - Splitting a script into words, and forecasting the segment on air from its prompter and the clock.
 - That updates are written out and delivered, and that confirmed changes survive crashes and races.
 - That a crowd of monitors doesn't hold up a prompter. It's only proved that no version is built
