@@ -1,5 +1,11 @@
 # Notes
 
+## Open questions
+- **What should `CORRECT` do with a match that has aired, or that a prompter has reached?** It's asked
+  to replace the name in every story, which rules 2 and 3 forbid. It leaves just those matches and
+  corrects the rest, since a name is usually noticed late, and refusing it all as `aired` would make it
+  useless then. The reply has no field for what was left, so the producer isn't told.
+
 ## Rules that must always hold
 1. A shared story is the same, word for word, in every region that carries it.
 2. No edit changes what has already aired, in any region.
@@ -21,6 +27,8 @@
     only less important ones, or none.
 14. A block that makes its join, and is within its slack, gets no advice.
 15. Priority and slack never change a join, a back time or `over`.
+16. A correction changes no text but its matches, and no story's name, clip or place.
+17. A correction that's refused changes nothing.
 
 ## Other rules
 - A bulletin's times lose any fraction of a second.
@@ -32,6 +40,11 @@
 - A story that's placed or aired nationally can't also be in a region.
 - Once a story has ended in any region, all of it is fixed, even if it was cut short. While it's on
   air, only the lines below the furthest that any prompter has reached can change.
+- `CORRECT` replaces its matches in every title and line that isn't fixed in that way, as one change.
+  A match in fixed text doesn't raise a revision, put its story in the reply, or count toward `full`.
+- For `CORRECT`, letters and digits are Unicode's categories L and Nd. A combining mark (M) is part of
+  the letter or digit that it follows. One that follows anything else, as in an emoji, bars no match.
+- `CORRECT` compares characters as they were sent, so `ë` doesn't match `e` with a combining accent.
 - A story that misses its segment stays there without times, until it's moved or removed. Nothing can
   be placed in a segment that's over.
 - A standby story keeps its place in the order, but isn't timed, and `ADVANCE` passes over it.
