@@ -90,3 +90,51 @@ test "the rule itself fixes all of a story that has ended, even below its prompt
   expect is_kept(room.as_run(), room.plan(), room.plan())
   expect not is_kept(room.as_run(), room.plan(), rewritten.plan())
 }
+
+// ## Corrections
+
+test "a waiting story is corrected while another is on air" {
+  var room = Newsroom()
+  for (name, line) in [("budget", "Taxes are up."), ("storm", "Ask Smyth.")] {
+    expect room.write(name, [Text(line)]) == "ok"
+    expect room.place("national", "top", name) == "ok"
+  }
+
+  expect room.begin("top") == "ok"
+  expect room.correct("Smyth", "Smith") == "[storm]"
+}
+
+test "a correction reaches only the lines below every prompter's furthest, and not the title" {
+  var room = with_storm_on_air()
+  expect room.write("storm", ["one", "two", "two", "two"]) == "ok"
+  expect room.advance("vic", "tram") == "ok"
+  for line in [2, 0] { expect room.scroll("vic", "storm", line) == "ok" }
+
+  expect room.correct("two", "2") == "[storm]"
+  expect room.plan().story("storm").script == ["one", "two", "two", "2"]
+  expect room.correct("one", "1") == "[]" and room.correct("storm", "gale") == "[]"
+  expect room.plan().story("storm").revision == 3
+}
+
+test "a correction leaves a story that has ended in any region, and corrects the rest" {
+  var room = with_storm_on_air()
+  expect room.write("koala", ["three"]) == "ok"
+  expect room.advance("nsw", "storm") == "ok"
+  match each("waiting", "on air", "finished") {
+    "on air" => expect room.advance("vic", "tram") == "ok"
+    "finished" => expect room.finish() == "ok"
+    else => {}
+  }
+
+  before = room.plan()
+  expect room.correct("three", "3") == "[koala]"
+  expect room.plan().story("storm") == before.story("storm")
+}
+
+test "a match that has aired can't make a correction too long" {
+  var room = Newsroom()
+  expect room.write("storm", ["a".repeat(497) + " Li", "Li"]) == "ok"
+  expect room.place("national", "top", "storm") == "ok"
+  expect room.begin("top") == "ok"
+  expect room.correct("Li", "Lee") == "[storm]"
+}

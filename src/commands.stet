@@ -2,7 +2,7 @@
 import ./duties
 import ./jobs { Job }
 import ./names { Name, Second, national }
-import ./plan
+import ./plan { Corrected }
 import ./refusal { Refusal }
 import ./schedule { NewSchedule, Schedule }
 import ./state { State }
@@ -26,7 +26,13 @@ fn Command.job(self) -> Job {
 }
 
 // Edits a draft of the State, which is discarded if the command is refused.
-pub fn run(edit state: State, job: Job, bulletin: Name, command: Command, now: Second) {
+pub fn run(
+  edit state: State,
+  job: Job,
+  bulletin: Name,
+  command: Command,
+  now: Second,
+) -> Corrected? {
   claim (fails :forbidden) == not is_open_to(job, command)
 
   // The rest are about what a job can do, by any command. It touches only the bulletin that it
@@ -61,10 +67,12 @@ pub fn run(edit state: State, job: Job, bulletin: Name, command: Command, now: S
   match command {
     :create(request) => state.create(bulletin, Schedule(request))
     :delete => state.delete(bulletin)
-    :edit_plan(change) => state.edit_plan(bulletin, change)
+    :edit_plan(change) => return state.edit_plan(bulletin, change)
     :direct(cue) => state.direct(bulletin, cue, now)
     :scroll(request) => state.scroll(bulletin, request, now)
   }
+
+  none
 }
 
 spec fn is_open_to(job: Job, command: Command) -> Bool {

@@ -29,15 +29,18 @@ pub fn Newsroom.new(schedule: Str = seven_schedule) -> Newsroom {
   room
 }
 
-// Returns "ok", or the code of the refusal.
+// Returns "ok", the stories that a correction changed, or the code of the refusal.
 pub fn Newsroom.send(edit self, job_name: Str, verb: Str, body: Str) -> Text {
   job = jobs.job_named(job_name) else panic("no such job")
   request = protocol.parse("{verb} seven {body}") catch _ { return "malformed" }
   :change(bulletin, command) = request else panic("that isn't a command")
   var draft = copy @state
-  commands.run(edit draft, job, bulletin, command, @now) catch refusal { return refusal.name }
+  reply = commands.run(edit draft, job, bulletin, command, @now) catch refusal {
+    return refusal.name
+  }
+
   @state = draft
-  "ok"
+  if reply is some(corrected) { "[{corrected.stories.join(" ")}]" } else { "ok" }
 }
 
 pub fn Newsroom.produce(edit self, verb: Str, body: Str) -> Text { @send("producer", verb, body) }
@@ -74,6 +77,10 @@ pub fn Newsroom.write(
   body = body.put("script", script).put("clip_seconds", clip)
   if introduces is some(report) { body = body.put("introduces", report) }
   @produce("WRITE", body.finish())
+}
+
+pub fn Newsroom.correct(edit self, from: Str, to: Str) -> Text {
+  @produce("CORRECT", json.object().put("from", from).put("to", to).finish())
 }
 
 // Puts a story at the end of a segment.

@@ -6,6 +6,7 @@ import ./advice
 import ./aired
 import ./as_run { Airing, AsRun }
 import ./consistency
+import ./correction { Correction }
 import ./names { Name, share_viewers }
 import ./refusal { Refusal }
 import ./schedule { Lane, Schedule, Slack }
@@ -42,6 +43,7 @@ pub fn Plan.new(schedule: Schedule) -> Plan { Plan { schedule } }
 pub type Edit =
   | presenter(Presenter)
   | write(Draft)
+  | correct(Correction)
   | discard(Discard)
   | place(Placement)
   | move(Move)
@@ -60,6 +62,9 @@ pub data Draft is Json {
   clip_seconds: ClipSeconds = 0,
   introduces: Name?,
 }
+
+// The reply to a correction. No other edit has anything to report.
+pub data Corrected is Json { stories: List<Name> }
 
 pub data Discard is Json { story: Name }
 
@@ -95,7 +100,7 @@ pub data Acceptance is Json {
 pub data SlackSetting is Json { feed: Name, segment: Name, seconds: Slack }
 
 // An edit that's refused may be left half done, so discard the Plan.
-pub fn Plan.apply(edit self, change: Edit, as_run: AsRun) {
+pub fn Plan.apply(edit self, change: Edit, as_run: AsRun) -> Corrected? {
   claim aired.is_kept(as_run, old self, self)
   claim if succeeds and consistency.holds(old self, as_run) { consistency.holds(self, as_run) }
   claim change is :slack(_) or identical(@slacks, old @slacks)
@@ -103,6 +108,7 @@ pub fn Plan.apply(edit self, change: Edit, as_run: AsRun) {
   match change {
     :presenter(presenter) => @set_presenter(presenter)
     :write(draft) => @write(draft, as_run)
+    :correct(correction) => return @correct(correction, as_run)
     :discard(discard) => @discard(discard.story, as_run)
     :place(placement) => @place(placement, as_run)
     :move(move) => @move(move, as_run)
@@ -111,6 +117,8 @@ pub fn Plan.apply(edit self, change: Edit, as_run: AsRun) {
     :accept(acceptance) => @accept(acceptance, as_run)
     :slack(setting) => @set_slack(setting, as_run)
   }
+
+  none
 }
 
 // ## Presenters and stories
@@ -196,6 +204,41 @@ fn Plan.has_room_for(self, name: Name, rewritten: Story) -> Bool {
   }
 
   count <= max_stories and script_size <= max_total_script_size
+}
+
+fn Plan.correct(edit self, correction: Correction, as_run: AsRun) -> Corrected {
+  var changed = List<Name>()
+  for name in @stories.keys().sorted() {
+    current = @story(name)
+    draft = corrected_draft(name, current, correction, as_run)
+    if draft.title == current.title and draft.script == current.script { continue }
+
+    // Every match adds the same number of bytes, so if the whole correction fits, each step does.
+    @write(draft, as_run)
+    changed.push(name)
+  }
+
+  Corrected { stories: changed }
+}
+
+// What has aired stays as it is, and so does a story on air, down to its prompters' furthest line.
+fn corrected_draft(name: Name, current: Story, correction: Correction, as_run: AsRun) -> Draft {
+  airings = as_run.airings.filter(airing => airing.story == name)
+  var script = current.script
+  for at, line in current.script {
+    if airings.all(airing => airing.is_on_air() and airing.furthest_line < at) {
+      script[at] = correction.apply_to(line)
+    }
+  }
+
+  Draft {
+    story: name,
+    replaces: current.revision,
+    title: if airings.is_empty() { correction.apply_to(current.title) } else { current.title },
+    script,
+    clip_seconds: current.clip_seconds,
+    introduces: current.introduces,
+  }
 }
 
 fn Plan.discard(edit self, name: Name, as_run: AsRun) {

@@ -31,6 +31,7 @@ fn parse_command(verb: Str, body: Str) -> Command {
     "DELETE" => without_fields(body, :delete)
     "PRESENTER" => :edit_plan(:presenter(decode(body)))
     "WRITE" => :edit_plan(:write(decode(body)))
+    "CORRECT" => :edit_plan(:correct(decode(body)))
     "DISCARD" => :edit_plan(:discard(decode(body)))
     "PLACE" => :edit_plan(:place(decode(body)))
     "MOVE" => :edit_plan(:move(decode(body)))

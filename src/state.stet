@@ -5,7 +5,7 @@ import ./aired
 import ./as_run { AsRun, keeps_history }
 import ./consistency
 import ./names { Name, Second }
-import ./plan { Plan }
+import ./plan { Corrected, Plan }
 import ./refusal { Refusal }
 import ./schedule { Schedule }
 import ./studio
@@ -113,13 +113,14 @@ pub fn State.delete(edit self, bulletin: Name) {
   @as_runs.remove(bulletin)
 }
 
-pub fn State.edit_plan(edit self, bulletin: Name, change: plan.Edit) {
+pub fn State.edit_plan(edit self, bulletin: Name, change: plan.Edit) -> Corrected? {
   // No edit changes what's on air, or moves a prompter.
   claim identical(@as_runs, old @as_runs)
 
   var edited = @plan(bulletin)
-  edited.apply(change, @as_run(bulletin))
+  corrected = edited.apply(change, @as_run(bulletin))
   @plans.put(bulletin, edited)
+  corrected
 }
 
 pub fn State.direct(edit self, bulletin: Name, cue: studio.Cue, now: Second) {

@@ -13,6 +13,7 @@ import ./commands { Command }
 import ./jobs { Job }
 import ./mirror
 import ./names { Name, clock_second }
+import ./plan { Corrected }
 import ./protocol { Malformed, View }
 import ./refusal { Refusal }
 import ./state { database }
@@ -181,14 +182,14 @@ fn carry_out(edit connection: listener.Connection, edit client: Client, line: [u
       "OK"
     }
     :change(bulletin, command) => {
-      run_and_save(client.job, bulletin, command)
-      "OK"
+      corrected = run_and_save(client.job, bulletin, command) else return "OK"
+      "OK {json.encode(corrected)}"
     }
   }
 }
 
 // This is the only way to change the store, and it does nothing but run the command.
-pub fn run_and_save(job: Job, bulletin: Name, command: Command) {
+pub fn run_and_save(job: Job, bulletin: Name, command: Command) -> Corrected? {
   claim before commands.run(_, run_by, _, _, _) { run_by == job }
 
   database.change(
