@@ -7,6 +7,7 @@ import ./schedule { Slack }
 import ./version { Block, Version }
 
 type Slug = a | b | c | d | e | f
+type Word = a | d | one | two | revision  // Each can be in a title or a script.
 type Few = Int where 0 <= it <= 3
 
 table Place | feed: Str  | segment: Str {
@@ -19,6 +20,7 @@ table Place | feed: Str  | segment: Str {
 type ProducerStep =
   | rewrite(Slug, kept_lines: Few, new_lines: Few)
   | link(Slug, report: Slug?, clip: Few)
+  | correct(from: Word, to: Word)
   | discard(Slug)
   | place(Place, Slug, Role)
   | move(Place, Slug, before: Slug?)
@@ -83,6 +85,12 @@ fn Newsroom.make_edit(edit self, change: ProducerStep) -> Text {
       @write(slug.name, script, story.clip_seconds, report)
     }
     :link(slug, report, clip) => @write(slug.name, ["one", "two"], clip * 30, report?.name)
+    :correct(from, to) => {
+      // Whatever has aired, it isn't refused.
+      reply = @correct(from.name, to.name)
+      expect if from == to { reply == "malformed" } else { reply.starts_with("[") }
+      reply
+    }
     :discard(slug) => @produce("DISCARD", json.object().put("story", slug.name).finish())
     :place(place, slug, role) => @place(place.feed, place.segment, slug.name, role.name)
     :move(place, slug, before) => {

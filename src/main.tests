@@ -565,3 +565,96 @@ test "whatever fails, every region splits or none does, and a confirmed split is
     expect has_split or (blocks == [(none, 1), (none, 1)] and reply != "OK")
   })
 }
+
+// ## Corrections
+
+const correct_smyth: Text = `CORRECT seven {"from":"Smyth","to":"Smith"}`
+const corrected_both: Text = `OK {"stories":["koala","storm"]}`
+
+// Both states carry the storm, and the other two stories aren't placed.
+fn with_smyth(scenario: fn()) {
+  with_server(() => {
+    sign_in("desk", "producer")
+    must("desk", "CREATE", seven_schedule)
+    must("desk", "PRESENTER", `{"name":"ann","words_per_minute":60}`)
+    script = `"script":["Premier Smyth is here.","It's Smyth's plan, said Smyth."]}`
+    must("desk", "WRITE", `{"story":"storm","title":"Smyth visits",` + script)
+    must("desk", "WRITE", `{"story":"koala","title":"Koala","script":["Ask Smyth."]}`)
+    must("desk", "WRITE", `{"story":"fete","title":"Fete","script":["No names."]}`)
+    must("desk", "PLACE", `{"feed":"nsw","segment":"states","story":"storm","presenter":"ann"}`)
+    must("desk", "PLACE", `{"feed":"vic","segment":"states","story":"storm","presenter":"ann"}`)
+    scenario()
+  })
+}
+
+fn check_storm_is_corrected(update: Update) {
+  storm = update.stories["storm"]
+  expect storm.revision == 2 and storm.title == "Smith visits"
+  expect storm.script == ["Premier Smith is here.", "It's Smith's plan, said Smith."]
+}
+
+fn revisions_in(version: Version) -> List<Int> {
+  ["fete", "koala", "storm"].map(name => Int(version.stories[name].revision))
+}
+
+test "a correction is mirrored as one change, and survives a restart" {
+  with_smyth(() => {
+    feeds = ["nsw", "vic", "national"]
+    for feed in feeds { _ = watch(feed, feed) }
+    expect send("desk", correct_smyth) == corrected_both
+    for feed in feeds {
+      [update] = updates(feed) else panic("expected one update")
+      check_storm_is_corrected(update)
+      expect update.stories.has("koala") == (feed == "national")
+    }
+
+    expect send("desk", rewrite_line("late")).starts_with("ERR stale ")
+    expect send("desk", correct_smyth) == `OK {"stories":[]}`
+    expect updates("national") == []
+
+    power_loss()
+    start([])
+    for feed in feeds { check_storm_is_corrected(watch("new-{feed}", feed)) }
+    expect revisions_in(show("wall", "national")) == [1, 2, 2]
+  })
+}
+
+test "a correction that's refused partway is neither kept nor mirrored" {
+  with_smyth(() => {
+    before = mirrored([watch("studio", "national")])
+
+    // The koala's one match would fit, but the storm has two in a line.
+    body = json.object().put("from", "Smyth").put("to", "a".repeat(300)).finish()
+    expect send("desk", "CORRECT seven {body}").starts_with("ERR full ")
+    expect updates("studio") == [] and show("wall", "national") == before
+  })
+}
+
+test "when a correction races a rewrite, the old spelling doesn't come back" {
+  with_smyth(() => {
+    sign_in("writer", "producer")
+    (corrected, written) = simulate(
+      only: [],
+      () => tasks.all(
+        () => send("desk", correct_smyth),
+        () => send("writer", rewrite_line("Smyth")),
+      ),
+    )
+    expect corrected == corrected_both
+    update = watch("studio", "nsw")
+    if written == "OK" {
+      expect update.stories["storm"].script == ["one", "two", "Smith"]
+    } else {
+      expect written.starts_with("ERR stale ")
+      check_storm_is_corrected(update)
+    }
+  })
+}
+
+test "whatever fails, every story is corrected or none is, and a confirmed correction is kept" {
+  with_smyth(() => {
+    reply = simulate(() => send("desk", correct_smyth))
+    revisions = revisions_in(show("wall", "national"))
+    expect revisions == [1, 2, 2] or (revisions == [1, 1, 1] and reply != corrected_both)
+  })
+}

@@ -152,6 +152,30 @@ fn check_very_early_advice(edit desk: Client, port: net.Port) {
   }
 }
 
+// The most stories, with the longest titles and the most lines, and every word is a match.
+fn check_largest_correction(edit desk: Client) {
+  desk.must("CREATE names {largest_schedule()}")
+  stories = List.filled_by(500, i => "story-{i}")
+  script: List<Text> = List.filled(200, "a a a a a ")
+  for story in stories {
+    draft = json.object().put("story", story).put("title", "a ".repeat(250)).put("script", script)
+    desk.must("WRITE names {draft.finish()}")
+  }
+
+  started = Clock.monotonic()
+  reply = desk.ask(`CORRECT names {"from":"a","to":"b"}`)
+  Log.line("the largest correction took {Clock.monotonic() - started}")
+  if reply != "OK {json.object().put("stories", stories.sorted()).finish()}" {
+    panic("the correction got {reply}")
+  }
+
+  if desk.ask(`CORRECT names {"from":"a","to":"b"}`) != `OK {"stories":[]}` {
+    panic("the correction missed a match")
+  }
+
+  desk.must("DELETE names")
+}
+
 fn check_mirrors(port: net.Port) {
   var mirrors = List<Client>()
   for i in 0..2 * region_count + 8 {
@@ -266,6 +290,7 @@ fn main() {
   fill_bulletin(edit desk)
   Log.line("the bulletin was filled in {Clock.monotonic() - started}")
   check_very_early_advice(edit desk, port)
+  check_largest_correction(edit desk)
   check_mirrors(port)
   check_prompter_passes_crowd(port, "SHOW", 21)
   check_prompter_passes_crowd(port, "WATCH", 22)
