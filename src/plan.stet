@@ -207,8 +207,49 @@ fn Plan.has_room_for(self, name: Name, rewritten: Story) -> Bool {
 }
 
 fn Plan.correct(edit self, correction: Correction, as_run: AsRun) -> Corrected {
+  // No story is added, lost or moved. Each is corrected, and the reply names those that changed.
+  claim identical(self, Plan { ..old self, stories: @stories })
+  claim every name: Name { @stories.has(name) == (old @stories).has(name) }
+  claim if succeeds {
+    every name: Name {
+      if (old @stories).get(name) is some(was) and @stories.get(name) is some(now) {
+        is_corrected(name, was, now, correction, as_run)
+      }
+    }
+  }
+
+  claim if succeeds {
+    every name: Name {
+      result.stories.has(name) == (@stories.get(name) != (old @stories).get(name))
+    }
+  }
+
+  claim aired.is_kept(as_run, old self, self)
+  claim if succeeds and consistency.holds(old self, as_run) { consistency.holds(self, as_run) }
+  claim never (fails :forbidden)
+
+  names = @stories.keys().sorted()
+  prove every name: Name { names.has(name) == @stories.has(name) }
+  prove every i, a in names { not names[..i].has(a) }
   var changed = List<Name>()
-  for name in @stories.keys().sorted() {
+  for at, name in names {
+    invariant every other: Name { @stories.has(other) == (old @stories).has(other) }
+    invariant every other: Name {
+      if (old @stories).get(other) is some(was) and @stories.get(other) is some(now) {
+        if names[..at].has(other) {
+          is_corrected(other, was, now, correction, as_run)
+        } else {
+          now == was
+        }
+      }
+    }
+
+    invariant every other: Name {
+      changed.has(other) == (@stories.get(other) != (old @stories).get(other))
+    }
+
+    invariant if consistency.holds(old self, as_run) { consistency.holds(self, as_run) }
+
     current = @story(name)
     draft = corrected_draft(name, current, correction, as_run)
     if draft.title == current.title and draft.script == current.script { continue }
@@ -223,6 +264,10 @@ fn Plan.correct(edit self, correction: Correction, as_run: AsRun) -> Corrected {
 
 // What has aired stays as it is, and so does a story on air, down to its prompters' furthest line.
 fn corrected_draft(name: Name, current: Story, correction: Correction, as_run: AsRun) -> Draft {
+  claim if succeeds {
+    has_corrected_text(name, current, result.title, result.script, correction, as_run)
+  }
+
   airings = as_run.airings.filter(airing => airing.story == name)
   var script = current.script
   for at, line in current.script {
@@ -238,6 +283,46 @@ fn corrected_draft(name: Name, current: Story, correction: Correction, as_run: A
     script,
     clip_seconds: current.clip_seconds,
     introduces: current.introduces,
+  }
+}
+
+spec fn is_corrected(
+  name: Name,
+  was: Story,
+  now: Story,
+  correction: Correction,
+  as_run: AsRun,
+) -> Bool {
+  is_same_text = now.title == was.title and now.script == was.script
+  has_corrected_text(name, was, now.title, now.script, correction, as_run)
+    and now.clip_seconds == was.clip_seconds
+    and now.introduces == was.introduces
+    and if is_same_text { now == was } else { now.revision == was.revision + 1 }
+}
+
+spec fn has_corrected_text(
+  name: Name,
+  was: Story,
+  title: Line,
+  script: [Line],
+  correction: Correction,
+  as_run: AsRun,
+) -> Bool {
+  has_started = any airing in as_run.airings { airing.story == name }
+  (if has_started { title == was.title } else { correction.turns(was.title, title) })
+    and script.size == was.script.size
+    and every at, line in was.script {
+      if is_fixed(as_run, name, at) {
+        script[at] == line
+      } else {
+        correction.turns(line, script[at])
+      }
+    }
+}
+
+spec fn is_fixed(as_run: AsRun, name: Name, line: Int) -> Bool {
+  any airing in as_run.airings {
+    airing.story == name and (airing.ended is not none or line <= airing.furthest_line)
   }
 }
 

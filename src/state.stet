@@ -117,6 +117,9 @@ pub fn State.edit_plan(edit self, bulletin: Name, change: plan.Edit) -> Correcte
   // No edit changes what's on air, or moves a prompter.
   claim identical(@as_runs, old @as_runs)
 
+  // One that's refused changes nothing, however far it had got.
+  claim if fails { identical(self, old self) }
+
   var edited = @plan(bulletin)
   corrected = edited.apply(change, @as_run(bulletin))
   @plans.put(bulletin, edited)
