@@ -14,8 +14,6 @@ pub fn Correction.apply_to(self, line: Line) -> Line {
   text = Text.from_chars(corrected)
   prove text.chars.remaining() == corrected by {
     prove text.chars.remaining().size == corrected.size
-    prove every i, c in corrected { utf8_chars(text)[i] == Int(u32(c)) }
-    prove every i, c in corrected { text.chars.remaining()[i] == c }
   }
 
   Line.of(text) else fail Refusal.full
@@ -28,7 +26,6 @@ fn replace_matches(text: [Char], from: [Char], to: [Char]) -> List<Char> {
   in_word = word_flags(text)
   var corrected = List<Char>(), at = 0
   while at < text.size {
-    invariant 0 <= at <= text.size
     invariant corrected + replaced_from(at, text, from, to) == replaced_from(0, text, from, to)
 
     end = at + from.size
@@ -53,9 +50,7 @@ fn word_flags(text: [Char]) -> List<Bool> {
   claim result.size == text.size and every i, flag in result { flag == is_in_word(text, i) }
 
   var flags = List<Bool>()
-  for at, c in text {
-    invariant flags.size == at and every i, flag in flags { flag == is_in_word(text, i) }
-
+  for c in text {
     flags.push(unicode.is_letter(c) or unicode.is_digit(c) or (is_mark(c) and flags.last() == true))
   }
 

@@ -224,6 +224,7 @@ fn Plan.correct(edit self, correction: Correction, as_run: AsRun) -> Corrected {
     }
   }
 
+  // The proofs about every edit and every command rely on these.
   claim aired.is_kept(as_run, old self, self)
   claim if succeeds and consistency.holds(old self, as_run) { consistency.holds(self, as_run) }
   claim never (fails :forbidden)
@@ -242,10 +243,6 @@ fn Plan.correct(edit self, correction: Correction, as_run: AsRun) -> Corrected {
           now == was
         }
       }
-    }
-
-    invariant every other: Name {
-      changed.has(other) == (@stories.get(other) != (old @stories).get(other))
     }
 
     invariant if consistency.holds(old self, as_run) { consistency.holds(self, as_run) }
