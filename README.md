@@ -45,6 +45,7 @@ line in reply, in order: `OK`, `OK json` or `ERR code message`.
 | producer | `DELETE` | | Deletes a bulletin that isn't on air |
 | producer | `PRESENTER` | name, words_per_minute | Adds a presenter, or changes their speed |
 | producer | `WRITE` | story, replaces?, title, script?, clip_seconds?, introduces? | Writes the whole story. `script` is a list of prompter lines, and `replaces` is the revision that you started from |
+| producer | `CORRECT` | from, to | Replaces a name in every title and script, apart from what has aired, and returns the `stories` that changed |
 | producer | `DISCARD` | story | Deletes a story that nothing uses |
 | producer | `PLACE` | feed, story, segment, before?, presenter, role?, priority? | Puts a story in a running order, as `required` (the default), `optional` or `standby`. To share it, place it in several regions |
 | producer | `MOVE` | feed, story, segment, before? | Reorders it. Without `before`, it goes last |
@@ -71,6 +72,29 @@ happen to match.
 **Have a tease name the report itself** in `introduces`, and not the report's introduction. Advice
 then drops all three together, if they're optional and in one block. A tease that names the
 introduction is dropped only by itself, and is never added.
+
+### Correcting a name
+One request corrects a name in the title and script of every story, whether it's placed or not:
+```
+CORRECT seven {"from":"Smyth","to":"Smith"}
+OK {"stories":["koala","storm"]}
+```
+The reply lists the stories that changed, sorted by name, and may be empty. Each goes up by one
+revision, and its timings follow the new text. They're saved and mirrored together, as one change.
+
+- `from` may be several words. It matches exactly, case included, and never across two lines.
+- It doesn't match next to a letter or digit of any alphabet, and an accent is part of its letter. So
+  `Ann` matches in `Ann's`, but not in `Anna`, `JoAnn` or `Ann2`.
+- `from` and `to` have to differ, and each is 1 to 500 bytes with no control characters. If a title, a
+  line or the bulletin's scripts would get too long, the reply is `ERR full`, and nothing changes.
+
+**What has aired keeps the old spelling, and the reply doesn't say so.** A correction leaves whatever
+`WRITE` couldn't change. That's all of a story that has ended in any region, even if another has yet to
+air it. For a story on air, it's the title and the lines down to the furthest that a prompter has
+reached. Everything else is still corrected.
+
+**If `to` contains `from`, look before you repeat a correction** after `unsure` or no reply. Correcting
+`Wagga` to `Wagga Wagga` twice leaves four of them.
 
 ### Priorities and slack
 These tell advice what matters, and how close is close enough. Neither changes a join, a back time or
@@ -116,7 +140,7 @@ every region's, and the stories that aren't placed yet. `order.blocks` has one b
 The server holds 1,000 bulletins. Each can have 16 regions, 24 segments of up to an hour, 100
 presenters, 500 stories with 1 MiB of scripts, and 1,000 places in its running orders. A script can
 have 200 lines of 500 bytes, a clip can last an hour, and a presenter reads 60 to 400 words a minute.
-A request can be 128 KiB, counting its JSON escapes.
+A title can have 500 bytes too. A request can be 128 KiB, counting its JSON escapes.
 
 A job, with all of its tokens together, may hold half of the connections that the server has room
 for, rounded down. Each feed's director is a job of its own, and so is its prompter. A further `AUTH`
@@ -158,6 +182,11 @@ rows, and say nothing of a call that panics.
   A place has the priority that `PLACE` or `SET` gave it, which `MOVE`, `WRITE` and `ACCEPT` keep.
   `DISCARD` deletes only the story that it names. `SLACK` changes only the slack of the block that it
   names, in a segment that isn't over, and no other edit changes a slack.
+- **Corrections.** One that's accepted replaces each match, from left to right, in every title and
+  line that isn't fixed by having aired. It changes no other text, and no story's name, clip, report or
+  place. The stories that it lists are just those that changed, and each goes up by one revision. A
+  correction that's refused changes nothing, and nor does any other refused edit. That it's refused
+  only when it should be, and that its list is sorted and reaches the reply, is only tested.
 - **Who may do what.** Every change is a command, which runs as the job that its connection signed in
   as. Only producers create, edit or delete. A prompter only scrolls its own feed, and a director only
   ends and starts its own feed's stories, except that the national director begins each segment and
