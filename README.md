@@ -151,7 +151,8 @@ so can a flood of clients that haven't signed in and keep sending. A new client 
 
 ## What's proved
 The proofs don't cover parsing a request or writing JSON. They take the store's word for how it keeps
-rows, and say nothing of a call that panics.
+rows, and say nothing of a call that panics. Most say what a request does if it's accepted. That it's
+accepted when it should be is only tested, except for `BEGIN`.
 
 - **Shared stories.** Every version has the bulletin's one copy of each story that it carries. At any
   one second, every region has the same national blocks, and the national version has each region's
@@ -161,13 +162,15 @@ rows, and say nothing of a call that panics.
   short of deleting a whole bulletin that's off air. No producer's command changes what's on air,
   where a prompter is, or any line down to the furthest that a prompter has reached. A finished
   bulletin stays finished, and a bulletin's regions and joins stay as they were asked for.
-- **Advice** in any block drops only optional stories and adds only standby ones. It never drops a
-  report whose introduction those viewers have seen or will see, and never adds an introduction
-  unless its report will follow it in that block. Where only standby stories lie between an
-  introduction, on air or waiting, and its report, it adds none of them but another introduction to
-  that report. `ACCEPT` keeps to the same rules. It changes only the roles of the named stories in that
-  one block, and every required story stays required. A block that makes its join and is within its
-  slack gets no advice. That advice is given at all, and can be accepted, is only tested.
+- **Advice** drops only optional stories and adds only standby ones. It never drops a report whose
+  introduction those viewers have seen or will see, and never adds an introduction unless its report
+  will follow it in that block. `ACCEPT` keeps to the same rules, and changes only the roles of the
+  named stories in that one block. Every required story stays required. A block that makes its join
+  and is within its slack gets no advice.
+- **Introductions.** Neither advice nor `ACCEPT` should put an unrelated story between an introduction
+  and a report that was to follow it directly. That's proved only when the two are in the same block,
+  and the introduction is on air or waiting. **It doesn't hold across a join, or once the introduction
+  has ended** (see REVIEWS.md).
 - **Blocks and timing.** A version has one block for each part that its viewers see. A block has what
   aired, what's on air with its prompter's line, and the waiting stories in order, each at its own
   presenter's speed. From any story's back time, it and those after it reach the join on the second.
@@ -181,12 +184,11 @@ rows, and say nothing of a call that panics.
   `MOVE`, `SET` and `REMOVE` change the place that they name, and leave the others in their order.
   A place has the priority that `PLACE` or `SET` gave it, which `MOVE`, `WRITE` and `ACCEPT` keep.
   `DISCARD` deletes only the story that it names. `SLACK` changes only the slack of the block that it
-  names, in a segment that isn't over, and no other edit changes a slack.
-- **Corrections.** One that's accepted replaces each match, from left to right, in every title and
-  line that isn't fixed by having aired. It changes no other text, and no story's name, clip, report or
-  place. The stories that it lists are just those that changed, and each goes up by one revision. A
-  correction that's refused changes nothing, and nor does any other refused edit. That it's refused
-  only when it should be, and that its list is sorted and reaches the reply, is only tested.
+  names, in a segment that isn't over, and no other edit changes a slack. An edit or a correction
+  that's refused changes nothing.
+- **Corrections.** `CORRECT` replaces each match, from left to right, in every title and line that may
+  still change (see "Correcting a name"). It changes no other text, and no story's name, clip, report
+  or place. It lists just the stories that changed, and each goes up by one revision.
 - **Who may do what.** Every change is a command, which runs as the job that its connection signed in
   as. Only producers create, edit or delete. A prompter only scrolls its own feed, and a director only
   ends and starts its own feed's stories, except that the national director begins each segment and
@@ -195,8 +197,8 @@ rows, and say nothing of a call that panics.
 - **Consistency.** Every change keeps these true: a placed or aired story exists, and so do its
   presenter and any report that it introduces; no viewer gets a story twice; a feed has at most one
   story on air; a prompter is within its script; and a story's `words` is its script's count. So a
-  mirror finds each story, presenter and line that it looks up. Other panics aren't ruled out, and
-  nothing checks these facts of data that's already on disk.
+  mirror finds each story, presenter and line that it looks up. Data that's loaded from disk isn't
+  checked for these again.
 
 The rules on what has aired, on staying finished and on fixed joins are also checked at run time, as
 each change is saved.
@@ -205,11 +207,12 @@ each change is saved.
 - Parsing each line, and the job that a token's name gives.
 - That a request reaches the right edit, cue or version with its own bulletin, and that what the edit
   or cue did is put back in the store.
-- That fair edits, advances and scrolls are accepted, and that each refusal has the right code.
-- That advice makes the join if it can, spares important stories and follows the rest of its steps,
-  which is compared with all that `ACCEPT` would take, and what it `leaves`. It's only proved that the
-  search never picks more seconds than it's given to fill, and keeps a story above priority 1 if
-  there's time for all that matter as much. Giving it the right stories, priorities and time is only
+- That each refusal has the right code, and that a correction's list is sorted and reaches the reply.
+- That advice is given when a change would help, can be accepted, and `leaves` what it says. Also that
+  it makes the join if it can, spares important stories and follows the rest of its steps. The tests
+  compare it with every change that `ACCEPT` would take. Just two facts are proved of its search: it
+  never picks more seconds than it's given to fill, and it keeps a story above priority 1 if there's
+  time for all that matter as much. Giving the search the right stories, priorities and time is only
   tested.
 - That a bulletin which was saved without priorities or slack opens with the defaults.
 - Splitting a script into words, and forecasting the segment on air from its prompter and the clock.
