@@ -73,3 +73,57 @@ whose intervening story is dropped, and revisions that start again when a name i
   server with exit code 4, and a second server on the same folder got 3.
 - 500 stories in 1,000 places, with 150 monitors. A scroll or an advance took under 40 ms. A mirror
   that was idle for 75 seconds still got the next change.
+
+## 2027-01-07, second review, at 251fe08
+No new bug was found. This review looked where the one above didn't: at whole broadcasts, timing on
+air, a failing disk and crowded connections. The code is the same, so that review's two bugs still
+stand. Stories are given as they are above.
+
+### For the owner to decide
+Each of these was seen in the built server. They follow NOTES.md or README.md, or fall where those are
+silent, but could hurt a user.
+
+1. **A nudge of the prompter during a clip makes a false overrun.** A block of 42 has `storm` on air,
+   with two one-second lines and a clip of 20, and then `koala` 20 (optional). With 6 seconds of the
+   clip left, `over` is 0. The prompter scrolls up a line and straight back. The whole clip is forecast
+   again, so `over` is 15, and the advice is to drop `koala`, which would really leave 20 seconds empty.
+2. **An optional introduction never gets its standby report.** A block of 60 has `intro` 10 (optional)
+   and its `report` 50 (standby). It's 50 under with no advice, and an `ACCEPT` that adds the report gets
+   `ERR unsafe`. So the introduction is left to air alone. If it's required, advice adds the report.
+3. **Advice can add a tease or a report at the wrong moment.** A block of 60 has `tease` 5 (standby),
+   `budget` 10, `intro` 10 and `report` 40, which both `tease` and `intro` introduce. With `intro` on air
+   and the block 10 under, the advice adds the tease that was passed over. "Coming up later" would then
+   be read between the introduction and the report. And in a block of 60 with `report` 50 (standby)
+   ahead of its `intro` 10, the advice adds the report there, to air before its introduction.
+4. **Advice drops an introduction across a join, and never brings it back.** A national block of 60 has
+   `budget` 55 and `intro` 10 (optional), whose required report opens nsw's split. The advice drops
+   `intro`, which it wouldn't do within one block. If `budget` is then cut to 50, there's no advice, and
+   an `ACCEPT` that adds `intro` gets `ERR unsafe`.
+5. **A story that the join cut off looks as if it fitted.** nsw has `storm` 40 on air in a block of 2, so
+   `over` is 38. After a `BEGIN` on time, `over` is 0, and nothing says that the story was cut. Placing
+   it again in nsw's next segment gets `ERR repeated`.
+6. **A past block in which nothing aired has no `over` field.** README.md says when `advice` and `on_air`
+   are left out, but not `over`. A display that relies on it could fail at a join.
+7. **Refused monitors that keep sending can lock the director out.** With `STET_MEMORY=256M`, 700
+   monitors each sent `AUTH` and then 50 `SHOW`s a second, read no replies, and reconnected when closed.
+   The national director got `BYE full` in 10 tries of 12. Strangers with a wrong token did the same. At
+   5 `SHOW`s a second, the director always got in. README.md names this gap, but rule 12 in NOTES.md has
+   no such exception.
+8. **Text without spaces is timed as one word.** A Chinese sentence of 13 characters has `words` 1, and
+   `$1,234,567` counts as one word too. A script with many figures will run longer than its estimate.
+
+### What was tried, and held
+- About 1,100 random broadcasts, with 320,000 edits, cues and scrolls and over 600 restarts, against a
+  separate model. After each request, it checked whether that was accepted, and all three feeds' stories,
+  records, forecasts and back times. Each mirror equalled `SHOW`. Advice, on air too, always improved
+  `over`, and never cut a required story or a report that was introduced.
+- A broadcast of 500 stories with 100,000 lines, under 10 mirrors. No `ADVANCE` took over 41 ms, and a
+  `CORRECT` of nearly every line held up a scroll for 0.1 s.
+- 250 producers, or 250 monitors, watching 384 blocks. Their own requests took up to 1.4 s, but a new
+  prompter got its mirror in 0.01 s.
+- Writes that failed at a limit on file size got `not_saved`, and worked again once it was lifted. With
+  the data folder removed or replaced while in use, no change got `OK`. A folder reached through a link
+  worked. A server whose memory was full restarted, and after some `DELETE`s it took cues again.
+- CRLF, repeated keys, half a surrogate pair, huge numbers, a leap second and the end of daylight saving.
+- 300 requests sent at once by a mirror that then closed its sending side were all answered. A `DELETE`
+  cut off before its line ending wasn't run. A mirror got `GONE` in all 50 races of `DELETE` and `CREATE`.
