@@ -217,17 +217,31 @@ test "advice is refused if it breaks a rule, or has come to since it was given" 
 
 // ## Making the join
 
-// NSW's part of the split is this long, and has these clips, each with its seconds and its role.
-// Those named intro and tease introduce flood.
-fn with_block(length: Int, clips: [(Str, Int, Str)]) -> Newsroom {
-  join = time.format(Moment.from_seconds(seven + 120 + length))
-  var room = Newsroom(seven_schedule.replace("2030-03-01T19:05:00+11:00", join))
-  expect room.write("flood") == "ok"
-  for (story, seconds, role) in clips {
-    report: Str? = if story is "intro" | "tease" { "flood" } else { none }
-    room.add_clip("nsw", "states", story, seconds, role, report)
+// The three segments are this many seconds long.
+fn with_segments(top: Int = 120, states: Int = 180, close: Int = 60) -> Newsroom {
+  var schedule = seven_schedule
+  for (usual, join) in [("02", top), ("05", top + states), ("06", top + states + close)] {
+    moment = time.format(Moment.from_seconds(seven + join))
+    schedule = schedule.replace("2030-03-01T19:{usual}:00+11:00", moment)
   }
 
+  var room = Newsroom(schedule)
+  expect room.write("flood") == "ok"
+  room
+}
+
+// Each clip has its seconds and its role. Those named intro and tease introduce flood.
+fn Newsroom.add_clips(edit self, feed: Str, segment: Str, clips: [(Str, Int, Str)]) {
+  for (story, seconds, role) in clips {
+    report: Str? = if story is "intro" | "tease" { "flood" } else { none }
+    @add_clip(feed, segment, story, seconds, role, report)
+  }
+}
+
+// NSW's part of the split is this long, and has these clips.
+fn with_block(length: Int, clips: [(Str, Int, Str)]) -> Newsroom {
+  var room = with_segments(states: length)
+  room.add_clips("nsw", "states", clips)
   room
 }
 
@@ -337,6 +351,50 @@ test "an introduction isn't added if its report would part another from its own"
   expect advice_in(room) == "none"
   expect room.accept("nsw", "states", [], ["tease"]) == "unsafe"
   expect room.accept("nsw", "states", [], ["tease", "flood"]) == "unsafe"
+}
+
+test "a national introduction keeps its report next in each region, unless it's on standby" {
+  (role, segments_begun) = each(("required", 0), ("required", 1), ("optional", 0), ("standby", 0))
+  var room = with_segments(top: 20, states: 60)
+  room.add_clips("national", "top", [("intro", 20, role)])
+  room.add_clips("nsw", "states", [("koala", 20, "standby"), ("flood", 40, "required")])
+  room.add_clips("vic", "states", [
+    ("sport", 10, "required"),
+    ("fete", 10, "standby"),
+    ("flood", 40, "required"),
+  ])
+  if segments_begun == 1 { expect room.begin("top") == "ok" }
+
+  expect advice_in(room, "vic") == "drop [] add [fete] leaves 0"
+  if role == "standby" {
+    expect advice_in(room) == "drop [] add [koala] leaves 0"
+  } else {
+    expect advice_in(room) == "none"
+    expect room.accept("nsw", "states", [], ["koala"]) == "unsafe"
+  }
+}
+
+test "one region's introduction keeps a national report next, on both sides of the rejoin" {
+  var room = with_segments(states: 30, close: 50)
+  room.add_clips("nsw", "states", [("intro", 10, "required"), ("koala", 20, "standby")])
+  room.add_clips("vic", "states", [("sport", 10, "required"), ("koala", 20, "standby")])
+  room.add_clips("national", "close", [("fete", 10, "standby"), ("flood", 40, "required")])
+  expect advice_in(room) == "none" and advice_in(room, "national", "close") == "none"
+  expect room.accept("nsw", "states", [], ["koala"]) == "unsafe"
+  expect room.accept("national", "close", [], ["fete"]) == "unsafe"
+  expect advice_in(room, "vic") == "drop [] add [koala] leaves 0"
+}
+
+test "an introduction that has ended keeps its report next" {
+  var room =
+    with_block(60, [("intro", 5, "required"), ("koala", 20, "standby"), ("flood", 30, "standby")])
+  expect room.begin("top") == "ok"
+  room.wait(120)
+  expect room.begin("states") == "ok"
+  room.wait(5)
+  expect room.advance("nsw", "intro") == "ok"
+  expect advice_in(room) == "drop [] add [flood] leaves -25"
+  expect room.accept("nsw", "states", [], ["koala", "flood"]) == "unsafe"
 }
 
 // ## Priorities and slack
