@@ -6,6 +6,7 @@
 import json { Json }
 import ./as_run { AsRun }
 import ./fit { Piece, best_fit }
+import ./lead_in { would_interrupt }
 import ./names { Name, share_viewers }
 import ./plan { Plan, Slot }
 import ./schedule { Lane, max_segment_seconds }
@@ -221,7 +222,7 @@ fn misplaced_introductions(plan: Plan, lane: Lane) -> Set<Name> {
 // The standby stories that would come between an introduction and a report that's next after it.
 fn interruptions(plan: Plan, as_run: AsRun, lane: Lane) -> Set<Name> {
   claim every at, slot in plan.slots {
-    if slot.lane == lane and would_interrupt(plan, as_run, lane, at) { result.has(slot.story) }
+    if slot.lane == lane and would_interrupt(plan, as_run, at) { result.has(slot.story) }
   }
 
   var found = Set<Name>()
@@ -378,32 +379,8 @@ spec fn adds_no_lone_introduction(plan: Plan, lane: Lane, drop: [Name], add: [Na
 // Only another introduction to a report is added between it and one that leads straight into it.
 spec fn adds_no_interruption(plan: Plan, as_run: AsRun, lane: Lane, add: [Name]) -> Bool {
   every at, slot in plan.slots {
-    if slot.lane == lane and add.has(slot.story) { not would_interrupt(plan, as_run, lane, at) }
+    if slot.lane == lane and add.has(slot.story) { not would_interrupt(plan, as_run, at) }
   }
-}
-
-spec fn would_interrupt(plan: Plan, as_run: AsRun, lane: Lane, at: Int) -> Bool {
-  slot = plan.slots.get(at) else return false
-  any to, report in plan.slots {
-    plan.stories.get(slot.story)?.introduces != report.story
-      and any from in 0..=at { at < to and is_lead_in(plan, as_run, lane, from, to) }
-  }
-}
-
-// Whether the slots `from..to` lie between an introduction and its report in this lane, and those
-// of the lane are all on standby. A story that's on air is ahead of every slot.
-pub spec fn is_lead_in(plan: Plan, as_run: AsRun, lane: Lane, from: Int, to: Int) -> Bool {
-  report = plan.slots.get(to) else return false
-  is_after_introduction = match plan.slots.get(from - 1) {
-    some(slot) => slot.lane == lane and plan.stories.get(slot.story)?.introduces == report.story
-    none => from == 0 and any airing in as_run.airings {
-      airing.lane == lane
-        and airing.ended is none
-        and plan.stories.get(airing.story)?.introduces == report.story
-    }
-  }
-
-  is_after_introduction and report.lane == lane and are_on_standby(plan, lane, from, to)
 }
 
 spec fn are_on_standby(plan: Plan, lane: Lane, from: Int, to: Int) -> Bool {

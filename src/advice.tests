@@ -1,8 +1,9 @@
+import json
 import time
-import ./newsroom { Newsroom, seven, seven_schedule }
+import ./newsroom { Newsroom, Place, seven, seven_schedule, started_in }
 import ./plan { Priority, Role }
 import ./schedule { Slack }
-import ./version { Waiting }
+import ./version { Block, Version, Waiting }
 
 // The three-minute split, with a required story of this length in NSW.
 fn with_lead(seconds: Int) -> Newsroom {
@@ -704,4 +705,101 @@ test "ACCEPT adds nothing that parts an introduction, and any other plain story"
       and not stories.any((_, other) => other.introduces == row.story)
     if barred.has(row.story) { expect not can_be_added } else if is_plain { expect can_be_added }
   }
+}
+
+// ## Any bulletin
+
+// There are two reports, each with introductions, and two plain stories.
+table Slug | report: Str? {
+  intro    | "flood"
+  flood    | none
+  koala    | none
+  tease    | "flood"
+  promo    | "sport"
+  sport    | none
+  fete     | none
+}
+
+type Placements = [(Place, Slug, Role); 10]
+type Cue = begin | advance(Place)
+type FewCues = List<Cue> where it.size <= 8
+
+// A placement that would repeat a story is refused, which leaves some stories out.
+fn with_placements(placements: Placements) -> Newsroom {
+  var room = with_segments()
+  expect room.write("sport") == "ok"
+  for slug in Slug.all {
+    expect room.write(slug.name, clip: 10, introduces: slug.report) == "ok"
+  }
+
+  for (place, slug, role) in placements {
+    expect room.place(place.feed, place.segment, slug.name, role.name) is "ok" | "repeated"
+  }
+
+  room
+}
+
+fn Newsroom.give(edit self, cue: Cue) {
+  match cue {
+    :begin => @begin_next()
+    :advance(place) => @advance_in(place)
+  }
+}
+
+data Showing { segment: Name, story: Name, is_standby: Bool = false }
+
+// The last story that a region's viewers saw, and then all that they still may.
+fn showings_in(version: Version) -> List<Showing> {
+  var showings = List<Showing>()
+  for block in version.order.blocks {
+    segment = block.segment
+    if started_in(block).last() is some(story) { showings = [Showing { segment, story }] }
+    if block.stage is :past { continue }
+    for row in block.waiting {
+      showings.push(Showing { segment, story: row.story, is_standby: row.role is :standby })
+    }
+  }
+
+  showings
+}
+
+fn parts_an_introduction(version: Version, story: Str) -> Bool {
+  showings = showings_in(version)
+  at = showings.find_where(showing => showing.story == story) else return false
+  for from, introduction in showings[..at] {
+    for to in at + 1..showings.size {
+      report = showings[to]
+      if version.stories[introduction.story].introduces != report.story { continue }
+      if introduction.is_standby and introduction.segment != report.segment { continue }
+      if showings[from + 1..to].all(showing => showing.is_standby) { return true }
+    }
+  }
+
+  false
+}
+
+// Tries a spare story on standby at each position in the block.
+fn check_spare_story(room: Newsroom, place: Place) {
+  block = room.block_at(place)
+  if block.stage is :past { return }
+  for at in 0..=block.waiting.size {
+    var body = json.object().put("feed", place.feed).put("segment", place.segment)
+    body = body.put("story", "spare").put("presenter", "ann").put("role", "standby")
+    if block.waiting.get(at) is some(next) { body = body.put("before", next.story) }
+    var changed = copy room
+    expect changed.produce("PLACE", body.finish()) == "ok"
+    parts = ["nsw", "vic"].any(feed => parts_an_introduction(changed.version(Name(feed)), "spare"))
+    reply = changed.accept(place.feed, place.segment, [], ["spare"])
+    expect reply == if parts { "unsafe" } else { "ok" }
+  }
+}
+
+test "a plain story can be added anywhere, unless it would part an introduction for some viewers" (
+  placements: Placements,
+  cues: FewCues,
+) {
+  var room = with_placements(placements)
+  expect room.write("spare") == "ok"
+  for cue in cues { room.give(cue) }
+  for place in Place.all { check_spare_story(room, place) }
 }

@@ -1,7 +1,7 @@
 // Runs random commands on a small bulletin, and checks the rules in NOTES.md after each one. The
 // checks look only at the versions that clients are sent.
 import json
-import ./newsroom { Newsroom }
+import ./newsroom { Newsroom, Place, started_in }
 import ./plan { Priority, Role }
 import ./schedule { Slack }
 import ./version { Block, Version }
@@ -9,13 +9,6 @@ import ./version { Block, Version }
 type Slug = a | b | c | d | e | f
 type Word = a | d | one | two | revision  // Each can be in a title or a script.
 type Few = Int where 0 <= it <= 3
-
-table Place | feed: Str  | segment: Str {
-  top       | "national" | "top"
-  nsw       | "nsw"      | "states"
-  vic       | "vic"      | "states"
-  close     | "national" | "close"
-}
 
 type ProducerStep =
   | rewrite(Slug, kept_lines: Few, new_lines: Few)
@@ -54,16 +47,11 @@ fn small_bulletin() -> Newsroom {
   room
 }
 
-fn Newsroom.block_at(self, place: Place) -> Block { @block(Name(place.feed), place.segment) }
-
 fn Newsroom.take_step(edit self, step: Step) {
   match step {
     :produce(change) => _ = @make_edit(change)
-    :begin => _ = @begin(["top", "states", "close"].get(@as_run().segments_begun) else "top")
-    :advance(place) => {
-      block = @block_at(place)
-      _ = @advance(place.feed, if block.on_air is some(live) { live.story } else { none })
-    }
+    :begin => @begin_next()
+    :advance(place) => @advance_in(place)
     :scroll(place, line) => _ = @scroll(place.feed, @block_at(place).on_air?.story else "a", line)
     :wait(seconds) => @wait(seconds)
     :finish => _ = @send("director.national", "FINISH", "\{}")
@@ -126,12 +114,6 @@ fn Newsroom.accept_advice(edit self, place: Place) -> Text {
   }
 
   "ok"
-}
-
-fn started_in(block: Block) -> List<Name> {
-  var names = block.aired.map(row => row.story)
-  if block.on_air is some(live) { names.push(live.story) }
-  names
 }
 
 // The introductions that this region's viewers get with no report to follow.

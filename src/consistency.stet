@@ -12,6 +12,7 @@ pub spec fn holds(plan: Plan, as_run: AsRun) -> Bool {
     and places_exist(plan, as_run)
     and has_no_repeats(plan, as_run)
     and airs_one_at_a_time(plan.schedule, as_run)
+    and nothing_follows_what_is_on_air(as_run)
     and prompters_are_in_their_scripts(plan, as_run)
 }
 
@@ -69,6 +70,15 @@ spec fn airs_one_at_a_time(schedule: Schedule, as_run: AsRun) -> Bool {
         if a.ended is none and b.ended is none and a.lane.feed == b.lane.feed { i == j }
       }
     }
+}
+
+// A story that's on air is the last that its viewers have seen.
+spec fn nothing_follows_what_is_on_air(as_run: AsRun) -> Bool {
+  every i, a in as_run.airings {
+    every j, b in as_run.airings {
+      if a.ended is none and share_viewers(a.lane.feed, b.lane.feed) { j <= i }
+    }
+  }
 }
 
 // A clip with no script has its prompter at line 0.

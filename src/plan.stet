@@ -7,6 +7,7 @@ import ./aired
 import ./as_run { Airing, AsRun }
 import ./consistency
 import ./correction { Correction }
+import ./lead_in
 import ./names { Name, share_viewers }
 import ./refusal { Refusal }
 import ./schedule { Lane, Schedule, Slack }
@@ -480,12 +481,14 @@ fn Plan.accept(edit self, acceptance: Acceptance, as_run: AsRun) {
   }
 
   // Where a report was next after its introduction, viewers get nothing unrelated between the two.
-  claim every to, report in old @slots {
-    every from in 0..to {
-      if advice.is_lead_in(old self, as_run, report.lane, from, to) {
-        every at, slot in @slots {
-          if from <= at < to and slot.lane == report.lane and slot.role is not :standby {
-            @stories.get(slot.story)?.introduces == report.story
+  claim every region in @schedule.regions {
+    every to, report in old @slots {
+      every from in -1..@slots.size {
+        if lead_in.is_lead_in(old self, as_run, region, from, to) {
+          every at, slot in @slots {
+            if lead_in.is_between(old self, as_run, region, from, at, to) {
+              slot.role is :standby or @stories.get(slot.story)?.introduces == report.story
+            }
           }
         }
       }
