@@ -21,7 +21,7 @@
    script. A story that's placed or has aired exists, and so does its presenter.
 10. Advice never leaves a block over if an allowed choice would make the join.
 11. Advice never puts an unrelated story between an introduction and the report that was to follow it
-    directly.
+    directly, even across a join or once the introduction has ended.
 12. One job's connections can't keep another job from signing in.
 13. Advice never drops a story above priority 1 if an allowed choice would make the join by dropping
     only less important ones, or none.
@@ -75,10 +75,12 @@
   among those of them that would be dropped or added. It keeps a report whose introduction is in
   another block that the same viewers see. If some are optional and others are on standby, they can
   only be dropped.
-- If only standby stories lie between an introduction and its report later in the same block, advice
-  adds none of them, except another introduction to that report, and `ACCEPT` refuses them as `unsafe`.
-  That holds whatever their roles, and while the introduction is on air, when the stories that
-  were passed over count as following it. A report that's barred keeps its own introductions out too.
+- Each region's viewers are followed from the last story that they saw, which may be on air, through
+  those waiting in segments that aren't over. A story that was passed over is still waiting.
+- If for any viewers only standby stories lie between an introduction and its report, advice adds none
+  of them, except another introduction to that report, and `ACCEPT` refuses them as `unsafe`. That holds
+  whatever the two's roles, but an introduction on standby only protects a report in its own block. A
+  report that's barred keeps its own introductions out too.
 - If a required or optional story lies between the two, the introduction is a tease and bars nothing,
   even if the same advice drops that story.
 - An introduction to an introduction is never added. It's dropped by itself, and only then can the

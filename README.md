@@ -167,10 +167,10 @@ accepted when it should be is only tested, except for `BEGIN`.
   will follow it in that block. `ACCEPT` keeps to the same rules, and changes only the roles of the
   named stories in that one block. Every required story stays required. A block that makes its join
   and is within its slack gets no advice.
-- **Introductions.** Neither advice nor `ACCEPT` should put an unrelated story between an introduction
-  and a report that was to follow it directly. That's proved only when the two are in the same block,
-  and the introduction is on air or waiting. **It doesn't hold across a join, or once the introduction
-  has ended** (see REVIEWS.md).
+- **Introductions.** Neither advice nor `ACCEPT` puts an unrelated story between an introduction and a
+  report that was to follow it directly for any region's viewers, even across a join. The introduction
+  may be waiting, on air or the last story that they saw. One that's on standby only protects a report
+  in its own block.
 - **Blocks and timing.** A version has one block for each part that its viewers see. A block has what
   aired, what's on air with its prompter's line, and the waiting stories in order, each at its own
   presenter's speed. From any story's back time, it and those after it reach the join on the second.

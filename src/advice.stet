@@ -6,7 +6,7 @@
 import json { Json }
 import ./as_run { AsRun }
 import ./fit { Piece, best_fit }
-import ./lead_in { would_interrupt }
+import ./lead_in { interruptions, report_of, would_interrupt }
 import ./names { Name, share_viewers }
 import ./plan { Plan, Slot }
 import ./schedule { Lane, max_segment_seconds }
@@ -219,91 +219,6 @@ fn misplaced_introductions(plan: Plan, lane: Lane) -> Set<Name> {
   misplaced
 }
 
-// The standby stories that would come between an introduction and a report that's next after it.
-fn interruptions(plan: Plan, as_run: AsRun, lane: Lane) -> Set<Name> {
-  claim every at, slot in plan.slots {
-    if slot.lane == lane and would_interrupt(plan, as_run, at) { result.has(slot.story) }
-  }
-
-  var found = Set<Name>()
-  for done, airing in as_run.airings {
-    invariant every i, other in as_run.airings {
-      if i < done and other.lane == lane and other.ended is none {
-        has_interruptions(found, plan, lane, other.story, 0)
-      }
-    }
-
-    if airing.lane == lane and airing.is_on_air() {
-      add_interruptions(edit found, plan, lane, airing.story, 0)
-    }
-  }
-
-  spec after_airings = found
-  for at, slot in plan.slots {
-    invariant found.has_all(after_airings)
-    invariant every i, other in plan.slots {
-      if i < at and other.lane == lane { has_interruptions(found, plan, lane, other.story, i + 1) }
-    }
-
-    if slot.lane == lane {
-      add_interruptions(edit found, plan, lane, slot.story, at + 1)
-    }
-  }
-
-  found
-}
-
-// Adds those for one story, which is followed by the slots from `from` on.
-fn add_interruptions(edit found: Set<Name>, plan: Plan, lane: Lane, story: Name, from: Size) {
-  claim found.has_all(old found) and has_interruptions(found, plan, lane, story, from)
-
-  report = report_of(plan, story) else return
-  var report_at = from
-  for at in from..plan.slots.size {
-    invariant every i, other in plan.slots {
-      if from <= i < at and other.lane == lane and other.story == report { i <= report_at }
-    }
-
-    slot = plan.slots[at]
-    if slot.lane != lane { continue }
-    if slot.story == report { report_at = at }
-    if slot.role is not :standby { break }
-  }
-
-  for at in from..report_at {
-    invariant every i, other in plan.slots {
-      if from <= i < at and other.lane == lane and report_of(plan, other.story) != report {
-        found.has(other.story)
-      }
-    }
-
-    slot = plan.slots[at]
-    if slot.lane == lane and report_of(plan, slot.story) != report { found.add(slot.story) }
-  }
-}
-
-spec fn has_interruptions(
-  found: Set<Name>,
-  plan: Plan,
-  lane: Lane,
-  story: Name,
-  from: Int,
-) -> Bool {
-  every to, report in plan.slots {
-    if report.lane == lane
-        and report_of(plan, story) == report.story
-        and are_on_standby(plan, lane, from, to) {
-      every at, slot in plan.slots {
-        if from <= at < to and slot.lane == lane and report_of(plan, slot.story) != report.story {
-          found.has(slot.story)
-        }
-      }
-    }
-  }
-}
-
-fn report_of(plan: Plan, story: Name) -> Name? { plan.stories.get(story)?.introduces }
-
 fn bundle_of(plan: Plan, story: Name) -> Name { report_of(plan, story) else story }
 
 // Whether this story introduces another introduction, which puts the two in different bundles.
@@ -380,12 +295,6 @@ spec fn adds_no_lone_introduction(plan: Plan, lane: Lane, drop: [Name], add: [Na
 spec fn adds_no_interruption(plan: Plan, as_run: AsRun, lane: Lane, add: [Name]) -> Bool {
   every at, slot in plan.slots {
     if slot.lane == lane and add.has(slot.story) { not would_interrupt(plan, as_run, at) }
-  }
-}
-
-spec fn are_on_standby(plan: Plan, lane: Lane, from: Int, to: Int) -> Bool {
-  every at, slot in plan.slots {
-    if from <= at < to and slot.lane == lane { slot.role is :standby }
   }
 }
 

@@ -669,7 +669,7 @@ fn barred_in(room: Newsroom) -> List<Name> {
   block = room.block("nsw", "states")
   stories = room.plan().stories
   var order = block.waiting.map(row => (row.story, row.role))
-  if block.on_air is some(live) { order.insert(0, (live.story, :required)) }
+  if started_in(block).last() is some(story) { order.insert(0, (story, :required)) }
 
   var barred = List<Name>()
   for from, (introduction, _) in order {
