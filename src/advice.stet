@@ -1,7 +1,7 @@
 // Suggests stories to drop and to add, so that a lane meets its join.
 //
 // A report and its introductions make a bundle, which is named after the report. Any other story is
-// a bundle by itself. The search only picks bundles, and `changes_for` decides what may be done
+// a bundle by itself. The search only picks bundles, and `allowed_changes` decides what may be done
 // with them, so the rules don't depend on the search.
 import json { Json }
 import ./as_run { AsRun }
@@ -28,8 +28,8 @@ pub fn suggest(plan: Plan, as_run: AsRun, lane: Lane, forecast: Timing) -> Advic
 
   if -plan.slack_in(lane) <= forecast.over <= 0 { return none }
 
-  Changes { drop, add } =
-    changes_for(plan, as_run, lane, best_bundles(plan, as_run, lane, forecast))
+  allowed = allowed_changes(plan, as_run, lane)
+  Changes { drop, add } = allowed.only(plan, best_bundles(plan, lane, forecast, allowed))
   if drop.is_empty() and add.is_empty() { return none }
   leaves = forecast.over - seconds_of(forecast, drop) + seconds_of(forecast, add)
   Advice { drop, add, leaves }
@@ -39,9 +39,7 @@ fn seconds_of(forecast: Timing, stories: [Name]) -> Int {
   forecast.slots.sum(timed => if stories.has(timed.slot.story) { timed.seconds } else { 0 })
 }
 
-fn best_bundles(plan: Plan, as_run: AsRun, lane: Lane, forecast: Timing) -> Set<Name> {
-  all_bundles = Set.of(forecast.slots.map(timed => bundle_of(plan, timed.slot.story)))
-  allowed = changes_for(plan, as_run, lane, all_bundles)
+fn best_bundles(plan: Plan, lane: Lane, forecast: Timing, allowed: Changes) -> Set<Name> {
   flexible = Set.of(allowed.drop + allowed.add)
 
   // The gap is the time that there would be to fill, with every flexible story out.
@@ -73,7 +71,7 @@ pub fn allows(plan: Plan, as_run: AsRun, lane: Lane, drop: [Name], add: [Name]) 
   claim if result { is_safe(plan, as_run, lane, drop, add) }
 
   bundles = Set.of((drop + add).map(story => bundle_of(plan, story)))
-  allowed = changes_for(plan, as_run, lane, bundles)
+  allowed = allowed_changes(plan, as_run, lane).only(plan, bundles)
   have_same_names(allowed.drop, drop) and have_same_names(allowed.add, add)
 }
 
@@ -83,16 +81,47 @@ fn have_same_names(a: [Name], b: [Name]) -> Bool {
   a.all(name => b.has(name)) and b.all(name => a.has(name))
 }
 
-// Drops or adds each of these bundles, as far as the rules allow.
-fn changes_for(plan: Plan, as_run: AsRun, lane: Lane, bundles: Set<Name>) -> Changes {
-  claim is_safe(plan, as_run, lane, result.drop, result.add)
+// All that the rules let this lane drop, and all that they let it add.
+fn allowed_changes(plan: Plan, as_run: AsRun, lane: Lane) -> Changes {
+  claim is_safe_by_bundle(plan, as_run, lane, result)
 
-  Changes { drop: cuts(plan, as_run, lane, bundles), add: additions(plan, as_run, lane, bundles) }
+  Changes { drop: cuts(plan, as_run, lane), add: additions(plan, as_run, lane) }
 }
 
-fn cuts(plan: Plan, as_run: AsRun, lane: Lane, bundles: Set<Name>) -> List<Name> {
+fn Changes.only(self, plan: Plan, bundles: Set<Name>) -> Changes {
+  claim every as_run: AsRun {
+    every lane: Lane {
+      if is_safe_by_bundle(plan, as_run, lane, self) {
+        is_safe(plan, as_run, lane, result.drop, result.add)
+      }
+    }
+  }
+
+  Changes {
+    drop: @drop.filter(story => bundles.has(bundle_of(plan, story))),
+    add: @add.filter(story => bundles.has(bundle_of(plan, story))),
+  }
+}
+
+// The changes are safe, and none relies on a change to another bundle.
+spec fn is_safe_by_bundle(plan: Plan, as_run: AsRun, lane: Lane, changes: Changes) -> Bool {
+  is_safe(plan, as_run, lane, changes.drop, changes.add)
+    and cuts_no_chain(plan, as_run, lane, changes.drop)
+    and every story in changes.add { not is_in_chain(plan, story) }
+}
+
+spec fn cuts_no_chain(plan: Plan, as_run: AsRun, lane: Lane, drop: [Name]) -> Bool {
+  every slot in plan.slots {
+    if slot.lane == lane and will_air(as_run, slot) and introduces_one_of(plan, slot.story, drop) {
+      not is_in_chain(plan, slot.story)
+    }
+  }
+}
+
+fn cuts(plan: Plan, as_run: AsRun, lane: Lane) -> List<Name> {
   claim cuts_only_optional(plan, lane, result)
   claim strands_nothing(plan, as_run, lane, result)
+  claim cuts_no_chain(plan, as_run, lane, result)
 
   slots = plan.slots_in(lane)
   promised = promised_reports(plan, as_run, lane)
@@ -100,11 +129,9 @@ fn cuts(plan: Plan, as_run: AsRun, lane: Lane, bundles: Set<Name>) -> List<Name>
     slot => slot.role is :required or (slot.role is :optional and promised.has(slot.story))
   )
   fixed_bundles = Set.of(fixed.map(slot => bundle_of(plan, slot.story)))
-  dropped = slots.filter(slot => {
-    bundle = bundle_of(plan, slot.story)
-    slot.role is :optional and bundles.has(bundle) and not fixed_bundles.has(bundle)
-  })
-
+  dropped = slots.filter(
+    slot => slot.role is :optional and not fixed_bundles.has(bundle_of(plan, slot.story))
+  )
   dropped.map(slot => slot.story)
 }
 
@@ -141,7 +168,7 @@ fn promised_reports(plan: Plan, as_run: AsRun, lane: Lane) -> Set<Name> {
 }
 
 // A bundle with an optional story is one to drop, so it's never also one to add.
-fn additions(plan: Plan, as_run: AsRun, lane: Lane, bundles: Set<Name>) -> List<Name> {
+fn additions(plan: Plan, as_run: AsRun, lane: Lane) -> List<Name> {
   claim adds_only_standby(plan, lane, result)
   claim adds_no_interruption(plan, as_run, lane, result)
   claim every story in result {
@@ -164,7 +191,6 @@ fn additions(plan: Plan, as_run: AsRun, lane: Lane, bundles: Set<Name>) -> List<
   added = slots.filter(slot => {
     bundle = bundle_of(plan, slot.story)
     slot.role is :standby
-      and bundles.has(bundle)
       and not optional_bundles.has(bundle)
       and not misplaced.has(slot.story)
       and not barred.has(slot.story)
@@ -176,7 +202,6 @@ fn additions(plan: Plan, as_run: AsRun, lane: Lane, bundles: Set<Name>) -> List<
   prove every slot in added {
     if report_of(plan, slot.story) is some(report) {
       bundle_of(plan, report) == report
-        and bundles.has(report)
         and not misplaced.has(report)
         and not barred.has(report)
         and is_ahead_of(plan.slots, lane, slot.story, report)
