@@ -523,6 +523,45 @@ test "a segment that began days early drops no more important stories than it mu
   expect first_priority == others or advice.drop == ["story-0"]
 }
 
+// ## Promised reports
+
+fn with_promise(flood: Int = 45, koala: Int = 50, koala_role: Str = "standby") -> Newsroom {
+  with_block(60, [
+    ("intro", 10, "required"),
+    ("flood", flood, "standby"),
+    ("koala", koala, koala_role),
+  ])
+}
+
+test "a promised report is added before a closer fit, though ACCEPT may add the other" {
+  var room = with_promise()
+  expect advice_in(room) == "drop [] add [flood] leaves -5"
+  expect room.accept("nsw", "states", [], ["koala"]) == "ok"
+}
+
+test "a promised report isn't added to a block that's within its slack, or would then be over" {
+  var room = with_promise()
+  expect room.set_slack("nsw", "states", 50) == "ok"
+  expect advice_in(room) == "none"
+  expect advice_in(with_promise(flood: 51)) == "drop [] add [koala] leaves 0"
+}
+
+test "a promised report takes the place of a story of priority 1, but not of 2" {
+  var room = with_promise(koala: 48, koala_role: "optional")
+  expect advice_in(room) == "drop [koala] add [flood] leaves -5"
+  room.prioritize([("koala", 2)])
+  expect advice_in(room) == "none"
+}
+
+test "an optional introduction gets its report, or is dropped, but not both" {
+  (flood, expected) =
+    each((50, "drop [] add [flood] leaves 0"), (51, "drop [intro] add [] leaves -60"))
+  var room = with_block(60, [("intro", 10, "optional"), ("flood", flood, "standby")])
+  expect advice_in(room) == expected
+  expect room.accept("nsw", "states", ["intro"], ["flood"]) == "unsafe"
+  expect room.accept("nsw", "states", [], ["flood"]) == "ok"
+}
+
 // ## Any block
 
 type Tens = Int where 0 <= it <= 9
