@@ -581,15 +581,17 @@ fn with_rows(rows: FewRows, unit: Int = 10) -> Newsroom {
   room
 }
 
-fn over_in(room: Newsroom) -> Int { room.block("nsw", "states").over else panic("it's timed") }
+fn over_in(room: Newsroom, place: Place = :nsw) -> Int {
+  room.block_at(place).over else panic("it's timed")
+}
 
 fn over_after_advice(room: Newsroom) -> Int {
   room.block("nsw", "states").advice?.leaves else over_in(room)
 }
 
 // The block after each choice that ACCEPT takes, including no change.
-fn allowed_outcomes(room: Newsroom) -> List<Newsroom> {
-  rows = room.block("nsw", "states").waiting.filter(row => row.role is not :required)
+fn allowed_outcomes(room: Newsroom, place: Place = :nsw) -> List<Newsroom> {
+  rows = room.block_at(place).waiting.filter(row => row.role is not :required)
   var outcomes = List<Newsroom>()
   for bits in 0..(1 << rows.size) {
     var drop = List<Text>(), add = List<Text>()
@@ -599,18 +601,24 @@ fn allowed_outcomes(room: Newsroom) -> List<Newsroom> {
     }
 
     var changed = copy room
-    if changed.accept("nsw", "states", drop, add) == "ok" { outcomes.push(changed) }
+    if changed.accept(place.feed, place.segment, drop, add) == "ok" { outcomes.push(changed) }
   }
 
   outcomes
 }
 
-test "advice is the least under that ACCEPT could be, or else the least over" (rows: FewRows) {
+// The seconds over, the broken promises and the seconds under.
+fn misses(room: Newsroom) -> (Int, Int, Int) {
+  (max(over_in(room), 0), broken_promises(room).size, -over_in(room))
+}
+
+test "advice is the least over, then breaks the fewest promises, and then is the least under" (
+  rows: FewRows,
+) {
   room = with_rows(rows)
-  overs = allowed_outcomes(room).map(outcome => over_in(outcome))
-  best = overs.filter(over => over <= 0).max() else overs.min()
-  expect over_after_advice(room) == best
-  expect (room.block("nsw", "states").advice is none) == (over_in(room) == best)
+  best = allowed_outcomes(room).map(outcome => misses(outcome)).min()
+  expect misses(after_advice(room)) == best
+  expect (room.block("nsw", "states").advice is none) == (misses(room) == best)
 }
 
 test "advice makes the join if anything could, however early the segment began" (rows: FewRows) {
@@ -623,9 +631,14 @@ test "advice makes the join if anything could, however early the segment began" 
 }
 
 // The stories that went from one role to another.
-fn changed_rows(before: Newsroom, after: Newsroom, from: Role) -> List<Waiting> {
-  later = after.block("nsw", "states").waiting
-  before.block("nsw", "states").waiting.filter(row => {
+fn changed_rows(
+  before: Newsroom,
+  after: Newsroom,
+  from: Role,
+  place: Place = :nsw,
+) -> List<Waiting> {
+  later = after.block_at(place).waiting
+  before.block_at(place).waiting.filter(row => {
     row.role == from and later.any(other => other.story == row.story and other.role != from)
   })
 }
@@ -640,23 +653,48 @@ fn priorities_of(room: Newsroom, rows: [Waiting]) -> List<Int> {
   })
 }
 
+// The block's standby reports that some of its viewers will have seen introduced by their turn.
+fn broken_promises(room: Newsroom, place: Place = :nsw) -> Set<Name> {
+  stories = room.plan().stories
+  var broken = Set<Name>()
+  for region in ["nsw", "vic"] {
+    var introduced = Set<Name>()
+    for block in room.version(Name(region)).order.blocks {
+      is_named = block.feed == place.feed and block.segment == place.segment
+      introduced.extend(started_in(block).filter_map(story => stories[story].introduces))
+      for row in block.waiting {
+        if stories[row.story].introduces is some(report) {
+          if row.starts is not none { introduced.add(report) }
+        } else if is_named and row.role is :standby and introduced.has(row.story) {
+          broken.add(row.story)
+        }
+      }
+    }
+  }
+
+  broken
+}
+
 // A choice's marks at each step of advice, in order. Lower is better.
-fn marks(before: Newsroom, after: Newsroom, slack: Int) -> List<Int> {
-  over = over_in(after)
-  dropped = priorities_of(before, changed_rows(before, after, :optional))
-  added = priorities_of(before, changed_rows(before, after, :standby))
+fn marks(before: Newsroom, after: Newsroom, place: Place) -> List<Int> {
+  over = over_in(after, place)
+  slack = after.block_at(place).slack
+  dropped = priorities_of(before, changed_rows(before, after, :optional, place))
+  added = priorities_of(before, changed_rows(before, after, :standby, place))
   [max(over, 0)]
     + [5, 4, 3, 2].map(priority => dropped.count(other => other == priority))
+    + [broken_promises(after, place).size]
     + [if over < -slack { -over } else { 0 }, dropped.size + added.size]
     + [5, 4, 3, 2].map(priority => -added.count(other => other == priority))
     + [-over]
 }
 
-fn after_advice(room: Newsroom) -> Newsroom {
+fn after_advice(room: Newsroom, place: Place = :nsw) -> Newsroom {
   var changed = copy room
-  advice = room.block("nsw", "states").advice else return changed
+  advice = room.block_at(place).advice else return changed
   (drop, add) = (advice.drop.map(name => Text(name)), advice.add.map(name => Text(name)))
-  expect changed.accept("nsw", "states", drop, add) == "ok" and over_in(changed) == advice.leaves
+  expect changed.accept(place.feed, place.segment, drop, add) == "ok"
+    and over_in(changed, place) == advice.leaves
   changed
 }
 
@@ -664,9 +702,19 @@ fn Newsroom.prioritize_rows(edit self, rows: FewRows, priorities: [Priority; 5])
   for at in 0..rows.size { @prioritize([("story-{at}", priorities[at])]) }
 }
 
+fn check_advice_is_best(room: Newsroom, place: Place) {
+  block = room.block_at(place)
+  if block.stage is :past or -block.slack <= over_in(room, place) <= 0 {
+    expect block.advice is none
+  } else {
+    best = allowed_outcomes(room, place).map(outcome => marks(room, outcome, place)).min()
+    expect marks(room, after_advice(room, place), place) == best
+  }
+}
+
 type SmallSlack = Int where 0 <= it <= 70
 
-test "no choice that ACCEPT takes does better by the six steps" (
+test "no choice that ACCEPT takes does better by the seven steps" (
   rows: FewRows,
   priorities: [Priority; 5],
   slack: SmallSlack,
@@ -676,8 +724,7 @@ test "no choice that ACCEPT takes does better by the six steps" (
   expect room.write("lead", clip: lead * 20) == "ok"
   room.prioritize_rows(rows, priorities)
   expect room.set_slack("nsw", "states", slack) == "ok"
-  best = allowed_outcomes(room).map(outcome => marks(room, outcome, slack)).min()
-  expect marks(room, after_advice(room), slack) == best
+  check_advice_is_best(room, :nsw)
 }
 
 fn highest_dropped(before: Newsroom, after: Newsroom) -> Int {
@@ -743,6 +790,28 @@ test "ACCEPT adds nothing that parts an introduction, and any other plain story"
     is_plain = stories[row.story].introduces is none
       and not stories.any((_, other) => other.introduces == row.story)
     if barred.has(row.story) { expect not can_be_added } else if is_plain { expect can_be_added }
+  }
+}
+
+// The sets of stories that ACCEPT would add along with this one.
+fn ways_to_add(room: Newsroom, story: Name) -> Set<List<Name>> {
+  added = allowed_outcomes(room)
+    .map(outcome => changed_rows(room, outcome, :standby).map(row => row.story))
+  Set.of(added.filter(stories => stories.has(story)))
+}
+
+test "a promised report is added as if its introductions were required" (rows: FewRows) {
+  room = with_rows(rows)
+  for report in broken_promises(room) {
+    var as_required = copy room
+    for row in room.block_at(:nsw).waiting {
+      if row.role is :optional and room.plan().story(row.story).introduces == report {
+        body = json.object().put("feed", "nsw").put("story", row.story).put("role", "required")
+        expect as_required.produce("SET", body.finish()) == "ok"
+      }
+    }
+
+    expect ways_to_add(room, report) == ways_to_add(as_required, report)
   }
 }
 
@@ -841,4 +910,18 @@ test "a plain story can be added anywhere, unless it would part an introduction 
   expect room.write("spare") == "ok"
   for cue in cues { room.give(cue) }
   for place in Place.all { check_spare_story(room, place) }
+}
+
+test "advice follows the seven steps, wherever its reports were introduced" (
+  placements: Placements,
+  cues: FewCues,
+  lengths: [Tens; 7],
+) {
+  var room = with_placements(placements)
+  for at, slug in Slug.all {
+    expect room.write(slug.name, clip: lengths[at] * 15, introduces: slug.report) == "ok"
+  }
+
+  for cue in cues { room.give(cue) }
+  for place in Place.all { check_advice_is_best(room, place) }
 }
