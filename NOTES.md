@@ -63,18 +63,19 @@
   only settles the ties that the earlier ones leave:
   1. It makes the join, or else is the least over.
   2. It drops the fewest stories of priority 5, then of 4, then of 3, then of 2.
-  3. It's the least under, where anything within the slack, or exactly on it, counts as on time.
-  4. It makes the fewest changes.
-  5. It adds the most stories of priority 5, then of 4, then of 3, then of 2.
-  6. It's the least under, in true seconds.
+  3. It leaves the fewest of the block's reports both promised and on standby, counted after the change.
+  4. It's the least under, where anything within the slack, or exactly on it, counts as on time.
+  5. It makes the fewest changes.
+  6. It adds the most stories of priority 5, then of 4, then of 3, then of 2.
+  7. It's the least under, in true seconds.
 - `ACCEPT` itself doesn't look at lengths, the clock, priorities or slack.
 - A segment that begins very early can leave over two hours to fill, not counting the stories that
   could be dropped. Its block then gets advice only if it's over. If the seconds to fill times the
-  stories to choose from exceed 4 million, that advice keeps to steps 1 and 2, but may be a looser fit.
+  stories to choose from exceed 4 million, that advice keeps to steps 1 and 2, but maybe not the rest.
 - Advice treats a report and its introductions in the same block as one, whose priority is the highest
   among those of them that would be dropped or added. It keeps a report whose introduction is in
   another block that the same viewers see. If some are optional and others are on standby, they can
-  only be dropped.
+  only be dropped, unless the report is promised and on standby.
 - Each region's viewers are followed from the last story that they saw, which may be on air, through
   those waiting in segments that aren't over. A story that was passed over is still waiting.
 - If for any viewers only standby stories lie between an introduction and its report, advice adds none

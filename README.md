@@ -115,9 +115,24 @@ first says that the fete is worth keeping, and the second that the weather can f
 SET seven {"feed":"nsw","story":"fete","priority":2}
 SLACK seven {"feed":"nsw","segment":"states","seconds":10}
 ```
-Advice makes the join first, and then drops as few important stories as it can. After that it comes
-as near to the slack as it can, makes the fewest changes, and adds the most important stories.
-NOTES.md has the exact steps.
+Advice makes the join first, then drops as few important stories as it can, and then leaves out as few
+promised reports as it can. After that it comes as near to the slack as it can, makes the fewest
+changes, and adds the most important stories. NOTES.md has the exact steps.
+
+### Promised reports
+A report is *promised* if any of its block's viewers has seen an introduction to it, or will see one
+ahead of it. A story that's itself an introduction never is. Advice adds a promised report that's on
+standby sooner than a closer fit, and will drop stories of priority 1 to make room. If the introduction
+is optional, advice may drop that instead, but an `ACCEPT` that does both gets `ERR unsafe`.
+
+**Advice can still leave a promised report out, and doesn't warn you.** That happens when:
+- The block already makes its join within its slack, and so gets no advice.
+- The report would make the block miss its join, or miss it by more. Any standby introductions ahead of
+  it in the block are added with it, so those have to fit too.
+- Making room would drop more stories above priority 1, or more important ones, than the join needs.
+- There's room for only some of the promised reports.
+- The report would come between another introduction and its own report.
+- A segment began so early that its block has over two hours to fill (see NOTES.md).
 
 ### Mirrors
 After `WATCH`, a `MIRROR json` line arrives whenever the version changes, between any replies. To
@@ -164,7 +179,8 @@ accepted when it should be is only tested, except for `BEGIN`.
   bulletin stays finished, and a bulletin's regions and joins stay as they were asked for.
 - **Advice** drops only optional stories and adds only standby ones. It never drops a report whose
   introduction those viewers have seen or will see, and never adds an introduction unless its report
-  will follow it in that block. `ACCEPT` keeps to the same rules, and changes only the roles of the
+  will follow it in that block. It never adds a report while it drops an introduction to it, unless that
+  report is itself an introduction. `ACCEPT` keeps to the same rules, and changes only the roles of the
   named stories in that one block. Every required story stays required. A block that makes its join
   and is within its slack gets no advice.
 - **Introductions.** Neither advice nor `ACCEPT` puts an unrelated story between an introduction and a
@@ -209,11 +225,11 @@ each change is saved.
   or cue did is put back in the store.
 - That each refusal has the right code, and that a correction's list is sorted and reaches the reply.
 - That advice is given when a change would help, can be accepted, and `leaves` what it says. Also that
-  it makes the join if it can, spares important stories and follows the rest of its steps. The tests
-  compare it with every change that `ACCEPT` would take. Just two facts are proved of its search: it
-  never picks more seconds than it's given to fill, and it keeps a story above priority 1 if there's
-  time for all that matter as much. Giving the search the right stories, priorities and time is only
-  tested.
+  it makes the join if it can, spares important stories, adds promised reports and follows the rest of
+  its steps. The tests compare it with every change that `ACCEPT` would take. Just two facts are proved
+  of its search: it never picks more seconds than it's given to fill, and it keeps a story above
+  priority 1 if there's time for all that matter as much. Giving the search the right stories,
+  priorities and time is only tested.
 - That a bulletin which was saved without priorities or slack opens with the defaults.
 - Splitting a script into words, and forecasting the segment on air from its prompter and the clock.
 - That updates are written out and delivered, and that confirmed changes survive crashes and races.

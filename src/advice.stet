@@ -8,9 +8,9 @@ import ./as_run { AsRun }
 import ./fit { Piece, best_fit }
 import ./lead_in { interruptions, report_of, would_interrupt }
 import ./names { Name, share_viewers }
-import ./plan { Plan, Slot }
+import ./plan { Plan, Role, Slot }
 import ./schedule { Lane, max_segment_seconds }
-import ./timing { Timing }
+import ./timing { TimedSlot, Timing }
 
 // The search grows with the gap, which is only this long if a segment has begun over an hour early.
 // Past it, only a lane that's over is worth searching.
@@ -20,6 +20,10 @@ const max_gap = 2 * max_segment_seconds
 pub data Advice is Json { drop: List<Name>, add: List<Name>, leaves: Int }
 
 data Changes { drop: List<Name>, add: List<Name> }
+data Bundles { drop: Set<Name> = Set(), add: Set<Name> = Set() }
+
+// A lane's promised reports that are on standby, each with the introductions that promise it.
+type Promises = Map<Name, List<Name>>
 
 // Returns none if no change would help.
 pub fn suggest(plan: Plan, as_run: AsRun, lane: Lane, forecast: Timing) -> Advice? {
@@ -28,8 +32,9 @@ pub fn suggest(plan: Plan, as_run: AsRun, lane: Lane, forecast: Timing) -> Advic
 
   if -plan.slack_in(lane) <= forecast.over <= 0 { return none }
 
-  allowed = allowed_changes(plan, as_run, lane)
-  Changes { drop, add } = allowed.only(plan, best_bundles(plan, lane, forecast, allowed))
+  promises = promises_in(plan, as_run, lane)
+  allowed = allowed_changes(plan, as_run, lane, promises)
+  Changes { drop, add } = allowed.only(plan, best_bundles(plan, lane, forecast, allowed, promises))
   if drop.is_empty() and add.is_empty() { return none }
   leaves = forecast.over - seconds_of(forecast, drop) + seconds_of(forecast, add)
   Advice { drop, add, leaves }
@@ -39,28 +44,83 @@ fn seconds_of(forecast: Timing, stories: [Name]) -> Int {
   forecast.slots.sum(timed => if stories.has(timed.slot.story) { timed.seconds } else { 0 })
 }
 
-fn best_bundles(plan: Plan, lane: Lane, forecast: Timing, allowed: Changes) -> Set<Name> {
+fn best_bundles(
+  plan: Plan,
+  lane: Lane,
+  forecast: Timing,
+  allowed: Changes,
+  promises: Promises,
+) -> Bundles {
   flexible = Set.of(allowed.drop + allowed.add)
+  slots = forecast.slots.filter(timed => flexible.has(timed.slot.story))
 
   // The gap is the time that there would be to fill, with every flexible story out.
-  var pieces = Map<Name, Piece>(), gap = -forecast.over
-  for timed in forecast.slots {
-    if not flexible.has(timed.slot.story) { continue }
-    is_in = timed.slot.role is :optional
-    bundle = bundle_of(plan, timed.slot.story)
-    edit piece = pieces.get_or_insert(bundle, Piece { seconds: 0, is_in })
-    piece.seconds += timed.seconds
-    piece.priority = max(piece.priority, timed.slot.priority)
-    if is_in { gap += timed.seconds }
+  gap = slots.sum(timed => if timed.slot.role is :optional { timed.seconds } else { 0 })
+    - forecast.over
+  var bundles = Bundles {}
+  if slots.is_empty() or (gap > max_gap and forecast.over <= 0) { return bundles }
+
+  // A bundle has a piece for what it may drop, and then one for what it may add.
+  var names = List<Name>(), pieces = List<Piece>()
+  for bundle, members in slots.group_by(timed => bundle_of(plan, timed.slot.story)) {
+    for role in [Role.optional, Role.standby] {
+      var piece = piece_of(members, role) else continue
+      piece.mends_promise = promises.get(bundle) is some(introductions)
+        and (role is :standby or introductions.all(story => flexible.has(story)))
+      piece.needs_previous = names.last() == bundle
+      names.push(bundle)
+      pieces.push(piece)
+    }
   }
 
-  var bundles = Set<Name>()
-  if gap > max_gap and forecast.over <= 0 { return bundles }
-  for at, is_in in best_fit(pieces.values(), gap, plan.slack_in(lane)) {
-    if is_in != pieces.value_at(at).is_in { bundles.add(pieces.key_at(at)) }
+  for at, is_in in best_fit(pieces, gap, plan.slack_in(lane)) {
+    if is_in == pieces[at].is_in { continue }
+    if is_in { bundles.add.add(names[at]) } else { bundles.drop.add(names[at]) }
   }
 
   bundles
+}
+
+fn piece_of(members: [TimedSlot], role: Role) -> Piece? {
+  chosen = members.filter(timed => timed.slot.role == role)
+  Piece {
+    seconds: chosen.sum(timed => timed.seconds),
+    is_in: role is :optional,
+    priority: try chosen.map(timed => timed.slot.priority).max(),
+  }
+}
+
+fn promises_in(plan: Plan, as_run: AsRun, lane: Lane) -> Promises {
+  var introduced = Promises(), promises = Promises()
+  for airing in as_run.airings {
+    if share_viewers(airing.lane.feed, lane.feed) {
+      note_introduction(edit introduced, plan, airing.story)
+    }
+  }
+
+  for slot in plan.slots {
+    is_seen_earlier = slot.role is not :standby
+      and slot.lane.segment < lane.segment
+      and not as_run.is_past(slot.lane.segment)
+      and share_viewers(slot.lane.feed, lane.feed)
+    if is_seen_earlier { note_introduction(edit introduced, plan, slot.story) }
+  }
+
+  for slot in plan.slots {
+    if slot.lane != lane { continue }
+    if slot.role is not :standby {
+      note_introduction(edit introduced, plan, slot.story)
+    } else if introduced.get(slot.story) is some(introductions)
+        and report_of(plan, slot.story) is none {
+      promises[slot.story] = introductions
+    }
+  }
+
+  promises
+}
+
+fn note_introduction(edit introduced: Promises, plan: Plan, story: Name) {
+  if report_of(plan, story) is some(report) { introduced.get_or_insert(report, []).push(story) }
 }
 
 // ## What may be changed
@@ -70,8 +130,14 @@ fn best_bundles(plan: Plan, lane: Lane, forecast: Timing, allowed: Changes) -> S
 pub fn allows(plan: Plan, as_run: AsRun, lane: Lane, drop: [Name], add: [Name]) -> Bool {
   claim if result { is_safe(plan, as_run, lane, drop, add) }
 
-  bundles = Set.of((drop + add).map(story => bundle_of(plan, story)))
-  allowed = allowed_changes(plan, as_run, lane).only(plan, bundles)
+  bundles = Bundles {
+    drop: Set.of(drop.map(story => bundle_of(plan, story))),
+    add: Set.of(add.map(story => bundle_of(plan, story))),
+  }
+
+  promises = promises_in(plan, as_run, lane)
+  allowed = allowed_changes(plan, as_run, lane, promises).only(plan, bundles)
+  prove is_safe(plan, as_run, lane, allowed.drop, allowed.add)
   have_same_names(allowed.drop, drop) and have_same_names(allowed.add, add)
 }
 
@@ -82,13 +148,14 @@ fn have_same_names(a: [Name], b: [Name]) -> Bool {
 }
 
 // All that the rules let this lane drop, and all that they let it add.
-fn allowed_changes(plan: Plan, as_run: AsRun, lane: Lane) -> Changes {
+fn allowed_changes(plan: Plan, as_run: AsRun, lane: Lane, promises: Promises) -> Changes {
   claim is_safe_by_bundle(plan, as_run, lane, result)
 
-  Changes { drop: cuts(plan, as_run, lane), add: additions(plan, as_run, lane) }
+  Changes { drop: cuts(plan, as_run, lane), add: additions(plan, as_run, lane, promises) }
 }
 
-fn Changes.only(self, plan: Plan, bundles: Set<Name>) -> Changes {
+// A bundle is never both dropped and added.
+fn Changes.only(self, plan: Plan, bundles: Bundles) -> Changes {
   claim every as_run: AsRun {
     every lane: Lane {
       if is_safe_by_bundle(plan, as_run, lane, self) {
@@ -97,15 +164,18 @@ fn Changes.only(self, plan: Plan, bundles: Set<Name>) -> Changes {
     }
   }
 
+  added = bundles.add.difference(bundles.drop)
   Changes {
-    drop: @drop.filter(story => bundles.has(bundle_of(plan, story))),
-    add: @add.filter(story => bundles.has(bundle_of(plan, story))),
+    drop: @drop.filter(story => bundles.drop.has(bundle_of(plan, story))),
+    add: @add.filter(story => added.has(bundle_of(plan, story))),
   }
 }
 
-// The changes are safe, and none relies on a change to another bundle.
+// The cuts are safe by themselves, and so are the additions. None relies on a change to another
+// bundle.
 spec fn is_safe_by_bundle(plan: Plan, as_run: AsRun, lane: Lane, changes: Changes) -> Bool {
-  is_safe(plan, as_run, lane, changes.drop, changes.add)
+  is_safe(plan, as_run, lane, changes.drop, [])
+    and is_safe(plan, as_run, lane, [], changes.add)
     and cuts_no_chain(plan, as_run, lane, changes.drop)
     and every story in changes.add { not is_in_chain(plan, story) }
 }
@@ -124,9 +194,9 @@ fn cuts(plan: Plan, as_run: AsRun, lane: Lane) -> List<Name> {
   claim cuts_no_chain(plan, as_run, lane, result)
 
   slots = plan.slots_in(lane)
-  promised = promised_reports(plan, as_run, lane)
+  introduced = introduced_reports(plan, as_run, lane)
   fixed = slots.filter(
-    slot => slot.role is :required or (slot.role is :optional and promised.has(slot.story))
+    slot => slot.role is :required or (slot.role is :optional and introduced.has(slot.story))
   )
   fixed_bundles = Set.of(fixed.map(slot => bundle_of(plan, slot.story)))
   dropped = slots.filter(
@@ -137,7 +207,7 @@ fn cuts(plan: Plan, as_run: AsRun, lane: Lane) -> List<Name> {
 
 // The reports whose introductions this lane's viewers will have seen, even if the report's own
 // bundle is dropped.
-fn promised_reports(plan: Plan, as_run: AsRun, lane: Lane) -> Set<Name> {
+fn introduced_reports(plan: Plan, as_run: AsRun, lane: Lane) -> Set<Name> {
   claim every airing in as_run.airings {
     if share_viewers(airing.lane.feed, lane.feed)
         and report_of(plan, airing.story) is some(report) {
@@ -167,19 +237,14 @@ fn promised_reports(plan: Plan, as_run: AsRun, lane: Lane) -> Set<Name> {
   )
 }
 
-// A bundle with an optional story is one to drop, so it's never also one to add.
-fn additions(plan: Plan, as_run: AsRun, lane: Lane) -> List<Name> {
+// A bundle with an optional story can only be dropped, unless its report is promised and on
+// standby.
+fn additions(plan: Plan, as_run: AsRun, lane: Lane, promises: Promises) -> List<Name> {
   claim adds_only_standby(plan, lane, result)
   claim adds_no_interruption(plan, as_run, lane, result)
   claim every story in result {
     if report_of(plan, story) is some(report) {
       will_be_in(plan, lane, report, result) and is_ahead_of(plan.slots, lane, story, report)
-    }
-  }
-
-  claim every story in result {
-    every slot in plan.slots {
-      if slot.lane == lane and slot.role is :optional { report_of(plan, story) != slot.story }
     }
   }
 
@@ -191,7 +256,7 @@ fn additions(plan: Plan, as_run: AsRun, lane: Lane) -> List<Name> {
   added = slots.filter(slot => {
     bundle = bundle_of(plan, slot.story)
     slot.role is :standby
-      and not optional_bundles.has(bundle)
+      and (promises.has(bundle) or not optional_bundles.has(bundle))
       and not misplaced.has(slot.story)
       and not barred.has(slot.story)
       and not barred.has(bundle)  // An introduction has to wait for its report.
@@ -205,7 +270,7 @@ fn additions(plan: Plan, as_run: AsRun, lane: Lane) -> List<Name> {
         and not misplaced.has(report)
         and not barred.has(report)
         and is_ahead_of(plan.slots, lane, slot.story, report)
-        and not optional_bundles.has(report)
+        and (promises.has(report) or not optional_bundles.has(report))
     }
   }
 
@@ -259,6 +324,7 @@ pub spec fn is_safe(plan: Plan, as_run: AsRun, lane: Lane, drop: [Name], add: [N
     and adds_only_standby(plan, lane, add)
     and adds_no_lone_introduction(plan, lane, drop, add)
     and adds_no_interruption(plan, as_run, lane, add)
+    and keeps_introductions_of_added(plan, drop, add)
 }
 
 spec fn cuts_only_optional(plan: Plan, lane: Lane, drop: [Name]) -> Bool {
@@ -313,6 +379,13 @@ spec fn adds_no_lone_introduction(plan: Plan, lane: Lane, drop: [Name], add: [Na
         and will_be_in(plan, lane, report, add)
         and is_ahead_of(plan.slots, lane, story, report)
     }
+  }
+}
+
+// A report isn't added as its introduction is dropped.
+spec fn keeps_introductions_of_added(plan: Plan, drop: [Name], add: [Name]) -> Bool {
+  every story in drop {
+    is_in_chain(plan, story) or not introduces_one_of(plan, story, add)
   }
 }
 

@@ -1,6 +1,6 @@
 import json
 import time
-import ./newsroom { Newsroom, Place, seven, seven_schedule, started_in }
+import ./newsroom { Newsroom, Place, broken_promises, seven, seven_schedule, started_in }
 import ./plan { Priority, Role }
 import ./schedule { Slack }
 import ./version { Block, Version, Waiting }
@@ -651,28 +651,6 @@ fn priorities_of(room: Newsroom, rows: [Waiting]) -> List<Int> {
     together = rows.filter(row => (stories[row.story].introduces else row.story) == report)
     Int(together.map(row => row.priority).max() else panic("it has a story"))
   })
-}
-
-// The block's standby reports that some of its viewers will have seen introduced by their turn.
-fn broken_promises(room: Newsroom, place: Place = :nsw) -> Set<Name> {
-  stories = room.plan().stories
-  var broken = Set<Name>()
-  for region in ["nsw", "vic"] {
-    var introduced = Set<Name>()
-    for block in room.version(Name(region)).order.blocks {
-      is_named = block.feed == place.feed and block.segment == place.segment
-      introduced.extend(started_in(block).filter_map(story => stories[story].introduces))
-      for row in block.waiting {
-        if stories[row.story].introduces is some(report) {
-          if row.starts is not none { introduced.add(report) }
-        } else if is_named and row.role is :standby and introduced.has(row.story) {
-          broken.add(row.story)
-        }
-      }
-    }
-  }
-
-  broken
 }
 
 // A choice's marks at each step of advice, in order. Lower is better.

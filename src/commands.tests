@@ -1,7 +1,7 @@
 // Runs random commands on a small bulletin, and checks the rules in NOTES.md after each one. The
 // checks look only at the versions that clients are sent.
 import json
-import ./newsroom { Newsroom, Place, started_in }
+import ./newsroom { Newsroom, Place, broken_promises, started_in }
 import ./plan { Priority, Role }
 import ./schedule { Slack }
 import ./version { Block, Version }
@@ -98,6 +98,7 @@ fn Newsroom.accept_advice(edit self, place: Place) -> Text {
   block = @block_at(place)
   advice = block.advice else return "none"
   stranded = ["nsw", "vic"].map(feed => stranded_in(@version(Name(feed))))
+  broken = broken_promises(self, place)
   expect block.waiting.all(row => row.role is :optional or not advice.drop.has(row.story))
 
   expect @accept(
@@ -108,7 +109,14 @@ fn Newsroom.accept_advice(edit self, place: Place) -> Text {
   ) == "ok"
   expect @block_at(place).over == advice.leaves
   over = block.over else panic("it's timed")
-  expect if over > 0 { advice.leaves < over } else { over < advice.leaves <= 0 }
+  still_broken = broken_promises(self, place)
+  expect broken.has_all(still_broken)
+  if over > 0 {
+    expect advice.leaves < over or (advice.leaves == over and still_broken != broken)
+  } else {
+    expect advice.leaves <= 0 and (over < advice.leaves or still_broken != broken)
+  }
+
   for i, feed in ["nsw", "vic"] {
     expect stranded[i].has_all(stranded_in(@version(Name(feed))))
   }

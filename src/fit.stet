@@ -7,7 +7,13 @@ const max_work = 4_000_000
 
 pub type Work = Int where it >= 1
 
-pub data Piece { seconds: Size, is_in: Bool, priority: Priority = 1 }
+pub data Piece {
+  seconds: Size,
+  is_in: Bool,
+  priority: Priority = 1,
+  mends_promise: Bool = false,   // Changing it leaves one fewer report promised and on standby.
+  needs_previous: Bool = false,  // It may be added only if the piece before it stays in.
+} where not needs_previous or (mends_promise and not is_in)
 
 // Returns whether each piece should be in, by the rules in NOTES.md. If that would take more than
 // `work`, the choice still fits and drops the fewest important pieces, but may be looser.
@@ -87,21 +93,35 @@ fn stepped_fit(pieces: [Piece], room: Int, slack: Size, step: Int) -> List<Bool>
 }
 
 // A choice's cost is one number, whose digits are counts. From the top, they're the pieces that it
-// drops at each priority, its changes, and the pieces that it doesn't add at each priority. So
-// comparing two costs compares those counts in turn. With 500 pieces, a cost is under 2^57.
+// drops at each priority, the promises that it doesn't mend, its other changes, and the pieces that
+// it doesn't add at each priority. So comparing two costs compares those counts in turn.
+//
+// With 500 stories, that only just fits in an Int. It relies on each promise taking up two stories,
+// whose changes needn't be counted again.
 data Prices {
   not_added: Map<Priority, Int>,
   change: Int,
+  promise: Int,  // more than the lower digits can add up to
   dropped: Map<Priority, Int>,
-  least_drop: Int,  // more than the lower digits can add up to
-  ceiling: Int,     // more than any choice costs
+  ceiling: Int,  // more than any two choices' costs differ by
 }
 
 fn prices_for(pieces: [Piece]) -> Prices {
   (not_added, change) = digits_by_priority(pieces.filter(piece => not piece.is_in), 1)
-  least_drop = change * (pieces.size + 1)
+  promise = change * (pieces.count(piece => not piece.mends_promise) + 1)
+  least_drop = promise * (count_promises(pieces) + 1)
   (dropped, ceiling) = digits_by_priority(pieces.filter(piece => piece.is_in), least_drop)
-  Prices { not_added, change, dropped, least_drop, ceiling }
+  Prices { not_added, change, promise, dropped, ceiling }
+}
+
+// A piece and the one that it needs are two ways to mend the same promise.
+fn count_promises(pieces: [Piece]) -> Int {
+  var count = 0
+  for at, piece in pieces {
+    if piece.mends_promise and not is_needed_by_next(pieces, at) { count += 1 }
+  }
+
+  count
 }
 
 // Prices each priority above 1 at more than all the pieces below it. Also returns the next digit's
@@ -119,11 +139,21 @@ fn digits_by_priority(pieces: [Piece], lowest: Int) -> (Map<Priority, Int>, Int)
 
 // What it costs to have this piece in, and to have it out.
 fn Prices.in_and_out(self, piece: Piece) -> (Int, Int) {
+  (unchanged, changed) = if piece.mends_promise { (@promise, 0) } else { (0, @change) }
   if piece.is_in {
-    (0, @change + @dropped[piece.priority])
+    (unchanged, changed + @dropped[piece.priority])
   } else {
-    (@change, @not_added[piece.priority])
+    (changed, unchanged + @not_added[piece.priority])
   }
+}
+
+fn Prices.saving(self, piece: Piece) -> Int {
+  (cost_in, cost_out) = @in_and_out(piece)
+  cost_out - cost_in
+}
+
+fn is_needed_by_next(pieces: [Piece], at: Size) -> Bool {
+  pieces.get(at + 1)?.needs_previous == true
 }
 
 fn exact_fit(pieces: [Piece], room: Int, slack: Size) -> List<Bool> {
@@ -131,22 +161,29 @@ fn exact_fit(pieces: [Piece], room: Int, slack: Size) -> List<Bool> {
   claim result.size == pieces.size and seconds_chosen(pieces, result) <= room
 
   // For each total, the least that it costs to make it from the pieces so far, with the rest out.
-  // One that can't be made starts so high that no saving brings it under the ceiling.
+  // The digits from `promise` up count from every piece being out, so they may be negative. A total
+  // that can't be made starts a ceiling higher, which no saving makes up for.
   max_total = min(room, pieces.sum(piece => piece.seconds))
   prices = prices_for(pieces)
-  var costs = List.filled(max_total + 1, 2 * prices.ceiling), uses_piece = List<List<Bool>>()
-  costs[0] = pieces.sum(piece => prices.in_and_out(piece).1)
-  for piece in pieces {
-    (cost_in, cost_out) = prices.in_and_out(piece)
-    saving = cost_out - cost_in
-    var uses = List.filled(costs.size, false)
-    for total in reverse piece.seconds..costs.size {
-      with_piece = costs[total - piece.seconds] - saving
-      uses[total] = with_piece < costs[total]
-      costs[total] = min(with_piece, costs[total])
-    }
-
-    uses_piece.push(uses)
+  all_out = pieces.sum(piece => prices.in_and_out(piece).1) % prices.promise
+  var costs = List.filled(max_total + 1, all_out + prices.ceiling)
+  costs[0] = all_out
+  var uses_piece = List<List<Bool>>(), earlier = List<Int>()
+  for at, piece in pieces {
+    if is_needed_by_next(pieces, at) { earlier = costs }
+    uses_piece.push(
+      if piece.needs_previous {
+        previous = pieces[at - 1]
+        try_pair(
+          edit costs,
+          earlier,
+          previous.seconds + piece.seconds,
+          prices.saving(previous) + prices.saving(piece),
+        )
+      } else {
+        try_piece(edit costs, piece.seconds, prices.saving(piece))
+      }
+    )
   }
 
   var total = best_total(costs, prices, room - slack)
@@ -154,11 +191,35 @@ fn exact_fit(pieces: [Piece], room: Int, slack: Size) -> List<Bool> {
   for at in reverse 0..pieces.size {
     invariant seconds_chosen(pieces[at..], chosen[at..]) + total <= room
 
-    chosen[at] = uses_piece[at][total]
+    chosen[at] = uses_piece[at][total] or (is_needed_by_next(pieces, at) and chosen[at + 1])
     if chosen[at] { total -= pieces[at].seconds }
   }
 
   chosen
+}
+
+// Lowers each total's cost where this piece would, and says where it did.
+fn try_piece(edit costs: [Int], seconds: Size, saving: Int) -> List<Bool> {
+  var uses = List.filled(costs.size, false)
+  for total in reverse seconds..costs.size {
+    with_piece = costs[total - seconds] - saving
+    uses[total] = with_piece < costs[total]
+    costs[total] = min(with_piece, costs[total])
+  }
+
+  uses
+}
+
+// The same for a piece together with the one that it needs, from the costs before either was tried.
+fn try_pair(edit costs: [Int], earlier: [Int], seconds: Size, saving: Int) -> List<Bool> {
+  var uses = List.filled(costs.size, false)
+  for total in seconds..costs.size {
+    with_pair = earlier[total - seconds] - saving
+    uses[total] = with_pair < costs[total]
+    costs[total] = min(with_pair, costs[total])
+  }
+
+  uses
 }
 
 // Ranks the totals by what they drop, then by how far they're short of `on_time`, and then by the
@@ -169,7 +230,7 @@ fn best_total(costs: [Int], prices: Prices, on_time: Int) -> Size {
 
   var best = 0, best_rank = (Int.max_value(), 0, 0)
   for total, cost in costs {
-    rank = (cost / prices.least_drop, max(on_time - total, 0), cost)
+    rank = (cost.floor_div(prices.promise), max(on_time - total, 0), cost)
     if rank <= best_rank { (best, best_rank) = (total, rank) }
   }
 

@@ -6,6 +6,7 @@ type FewPieces = List<(SmallSeconds, Bool, Priority)> where it.size <= 8
 data Score {
   over: Int,
   dropped: List<Int>,
+  mended: Int,
   under_slack: Int,
   changes: Int,
   added: List<Int>,
@@ -24,6 +25,7 @@ fn score(pieces: [Piece], gap: Int, slack: Int, chosen: [Bool]) -> Score {
   Score {
     over: max(total - gap, 0),
     dropped: [5, 4, 3, 2].map(at => changed.count(piece => piece.is_in and piece.priority == at)),
+    mended: -changed.count(piece => piece.mends_promise),
     under_slack: max(gap - total - slack, 0),
     changes: changed.size,
     added: [5, 4, 3, 2].map(
@@ -33,11 +35,18 @@ fn score(pieces: [Piece], gap: Int, slack: Int, chosen: [Bool]) -> Score {
   }
 }
 
+fn is_allowed(pieces: [Piece], chosen: [Bool]) -> Bool {
+  every at, piece in pieces { not (piece.needs_previous and chosen[at]) or chosen[at - 1] }
+}
+
 fn best_score(pieces: [Piece], gap: Int, slack: Int) -> Score {
-  scores = List.filled_by(1 << pieces.size, bits => {
-    score(pieces, gap, slack, List.filled_by(pieces.size, at => ((bits >> at) & 1) == 1))
+  choices = List.filled_by(1 << pieces.size, bits => {
+    List.filled_by(pieces.size, at => ((bits >> at) & 1) == 1)
   })
 
+  scores = choices
+    .filter(chosen => is_allowed(pieces, chosen))
+    .map(chosen => score(pieces, gap, slack, chosen))
   scores.min() else panic("there's always a choice")
 }
 
@@ -67,6 +76,46 @@ test "a rough search still makes the join, and drops the fewest important pieces
   expect rough.over == best.over and rough.dropped == best.dropped
 }
 
+// A promised report, after an introduction that may be dropped instead.
+fn with_introduction(introduction: Piece, seconds: Size, priority: Priority) -> List<Piece> {
+  [
+    Piece { ..introduction, is_in: true },
+    Piece { seconds, is_in: false, priority, mends_promise: true, needs_previous: true },
+  ]
+}
+
+data Bundle {
+  seconds: SmallSeconds,
+  is_in: Bool,
+  priority: Priority,
+  mends_promise: Bool,
+  report: (SmallSeconds, Priority)?,
+}
+
+type FewBundles = List<Bundle> where it.size <= 5
+
+test "no other choice is better with promises, and a rough one keeps to the first two steps" (
+  bundles: FewBundles,
+  gap: SmallGap,
+  slack: SmallSeconds,
+  work: LittleWork,
+) {
+  pieces = bundles.flat_map(bundle => {
+    Bundle { seconds, is_in, priority, mends_promise, .. } = bundle
+    piece = Piece { seconds, is_in, priority, mends_promise }
+    report = bundle.report else return List.filled(1, piece)
+    with_introduction(piece, report.0, report.1)
+  })
+
+  best = best_score(pieces, gap, slack)
+  exact = best_fit(pieces, gap, slack)
+  expect is_allowed(pieces, exact) and score(pieces, gap, slack, exact) == best
+
+  rough = best_fit(pieces, gap, slack, work)
+  Score { over, dropped, .. } = score(pieces, gap, slack, rough)
+  expect is_allowed(pieces, rough) and over == best.over and dropped == best.dropped
+}
+
 test "one piece outranks any number that are less important" {
   (low, high) = each((2, 3), (3, 4), (4, 5))
   is_in = each(false, true)
@@ -82,6 +131,20 @@ test "the costliest 500 pieces don't overflow" {
 
   expect prices_for(pieces).ceiling < 1 << 57
   expect best_fit(pieces, 630) == List.filled_by(500, at => at % 8 == 3)
+}
+
+test "nor do 500 with any number of promises" {
+  pairs = each(0..=250)
+  pieces = List.filled_by(500, at => Piece {
+    seconds: 1,
+    is_in: at % 2 == 0,
+    priority: Priority(2 + at / 2 % 4),
+    mends_promise: at < 2 * pairs,
+    needs_previous: at < 2 * pairs and at % 2 == 1,
+  })
+
+  Score { dropped, mended, under, .. } = score(pieces, 300, 0, best_fit(pieces, 300))
+  expect dropped == [0, 0, 0, 0] and mended == -min(pairs, 50) and under == 0
 }
 
 test "a long piece is swapped for a shorter one" {
