@@ -1,4 +1,4 @@
-import ./newsroom { Newsroom, seven }
+import ./newsroom { Newsroom, seven, seven_schedule }
 
 // The storm has 60 words, on two lines. Ann reads it in NSW, and Bo in Victoria.
 fn with_stories() -> Newsroom {
@@ -90,4 +90,32 @@ test "a region that has run out counts down to the join, and then shows how it e
   missed = room.block("nsw", "states").waiting[1]
   expect missed
     == Waiting { story: "ferry", presenter: "ann", role: :required, priority: 1, seconds: 100 }
+}
+
+// ## Nudging the prompter
+
+// A block of 42 seconds has just begun. Each of the storm's lines takes a second, before its clip.
+fn with_storm_on_air(lines: Size) -> Newsroom {
+  var room = Newsroom(seven_schedule.replace("19:02:00", "19:00:42"))
+  expect room.write("storm", List.filled(lines, "word"), clip: 20) == "ok"
+  expect room.place("national", "top", "storm") == "ok"
+  room.add_clip("national", "top", "koala", 20, "optional")
+  expect room.begin("top") == "ok"
+  room
+}
+
+fn Newsroom.scroll_at(edit self, second: Int, line: Int) {
+  @now = seven + second
+  expect @scroll("national", "storm", line) == "ok"
+}
+
+test "a prompter that's back on its furthest line within 5 seconds doesn't restart the clip" {
+  (back, over) = each((17, 0), (21, 0), (22, 21), (24, 23))
+  var room = with_storm_on_air(lines: 2)
+  for (second, line) in [(1, 1), (16, 0)] { room.scroll_at(second, line) }
+  expect room.block("national", "top").over == 16
+
+  room.scroll_at(back, 1)
+  block = room.block("national", "top")
+  expect block.over == over and (block.advice is none) == (over == 0)
 }
