@@ -119,3 +119,33 @@ test "a prompter that's back on its furthest line within 5 seconds doesn't resta
   block = room.block("national", "top")
   expect block.over == over and (block.advice is none) == (over == 0)
 }
+
+type Pause = Int where 0 <= it <= 6
+type ShortScriptLine = Int where 0 <= it <= 3
+
+data Move { second: Int, line: Int }
+
+// When the prompter counts as having reached the line of its last move.
+fn reached_at(moves: [Move]) -> Int {
+  latest = moves[moves.size - 1]
+  earlier = moves[..moves.size - 1]
+  at = earlier.find_last_where(move => move.line == latest.line) else return latest.second
+  is_nudge =
+    moves.all(move => move.line <= latest.line) and latest.second - moves[at + 1].second <= 5
+  if is_nudge { reached_at(moves[..at + 1]) } else { latest.second }
+}
+
+test "however a prompter moves, the forecast is from when it reached its line, nudges aside" (
+  scrolls: List<(Pause, ShortScriptLine)>,
+) {
+  var room = with_storm_on_air(lines: 4), second = 0
+  var moves: List<Move> = [Move { second: 0, line: 0 }]
+  for (pause, line) in scrolls {
+    second += pause
+    room.scroll_at(second, line)
+    if moves.last()?.line != line { moves.push(Move { second, line }) }
+    ends = max(reached_at(moves) + (4 - line) + 20, second)
+    block = room.block("national", "top")
+    expect block.on_air?.ends == after_seven(ends) and block.over == ends + 20 - 42
+  }
+}
