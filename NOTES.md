@@ -5,6 +5,9 @@
   to replace the name in every story, which rules 2 and 3 forbid. It leaves just those matches and
   corrects the rest, since a name is usually noticed late, and refusing it all as `aired` would make it
   useless then. The reply has no field for what was left, so the producer isn't told.
+- **Is it a nudge when a prompter overshoots by a line and comes back?** It isn't treated as one. The
+  overshoot makes a new furthest line, which the prompter is then away from, so the line that it comes
+  back to is timed afresh. A clip follows the last line, so this can't restart one.
 
 ## Rules that must always hold
 1. A shared story is the same, word for word, in every region that carries it.
@@ -48,8 +51,8 @@
 - A story that misses its segment stays there without times, until it's moved or removed. Nothing can
   be placed in a segment that's over.
 - A standby story keeps its place in the order, but isn't timed, and `ADVANCE` passes over it.
-- The story on air is forecast from when its prompter reached the current line. A later segment is
-  forecast to start at the join before it, or now if that has passed.
+- The story on air is forecast from when its prompter reached the current line, not counting a return
+  from a nudge. A later segment is forecast to start at the join before it, or now if that has passed.
 - `over` doesn't count up while a presenter stays on one line, until the story was due to end.
 - A feed that has run out of stories has nothing on air, and its `over` counts up to the join. An
   `ADVANCE` there is accepted and changes nothing, so a repeat of it starts any story placed since.

@@ -151,6 +151,12 @@ every region's, and the stories that aren't placed yet. `order.blocks` has one b
 - `waiting`: the rest, each with its `role`, its `priority`, its `seconds`, when it probably `starts`,
   and its `back_time`, which is when it must start to make the join.
 
+A story on air is forecast from when its prompter reached the current line, so a scroll usually starts
+that line, and the clip after it, again. **A nudge doesn't.** If the prompter scrolls up from the
+furthest line that it has reached, and is back on it within 5 seconds by any route above it, the
+forecast is as if it had never left. That's counted in the clock's whole seconds, and includes exactly 5.
+While it's away, or if it's any later, `over` counts the whole clip again.
+
 ### Limits
 The server holds 1,000 bulletins. Each can have 16 regions, 24 segments of up to an hour, 100
 presenters, 500 stories with 1 MiB of scripts, and 1,000 places in its running orders. A script can
@@ -230,7 +236,7 @@ each change is saved.
   of its search: it never picks more seconds than it's given to fill, and it keeps a story above
   priority 1 if there's time for all that matter as much. Giving the search the right stories,
   priorities and time is only tested.
-- That a bulletin which was saved without priorities or slack opens with the defaults.
+- That a bulletin which an older build saved opens, with the default priorities and slack.
 - Splitting a script into words, and forecasting the segment on air from its prompter and the clock.
 - That updates are written out and delivered, and that confirmed changes survive crashes and races.
 - That a crowd of monitors doesn't hold up a prompter. It's only proved that no version is built

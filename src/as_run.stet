@@ -3,6 +3,12 @@ import server/store
 import ./names { Name, Second }
 import ./schedule { Lane }
 
+// A prompter that's back on its furthest line this soon was only nudged, and the story ran on.
+const max_nudge_seconds = 5
+
+// When a prompter was last on its furthest line.
+pub data Stay { started: Second, ended: Second }
+
 // One feed's broadcast of one story. Lines count from 0.
 pub data Airing {
   lane: Lane,
@@ -12,7 +18,8 @@ pub data Airing {
   ended: Second?,  // none while it's on air
   line: Size,      // where the prompter is
   line_started: Second,
-  furthest_line: Size,  // Scrolling back doesn't unsay a line.
+  furthest_line: Size,          // Scrolling back doesn't unsay a line.
+  furthest_stay: Stay? = none,  // none while the prompter is still there
 } where line <= furthest_line
 
 pub fn Airing.is_on_air(self) -> Bool { @ended is none }
@@ -108,8 +115,21 @@ pub fn AsRun.scroll(edit self, feed: Name, line: Size, now: Second) {
 
   // A repeated request mustn't restart the line's clock.
   if line == airing.line { return }
+  stay = if airing.line == airing.furthest_line {
+    Stay { started: airing.line_started, ended: now }
+  } else {
+    airing.furthest_stay
+  }
+
+  line_started = match stay {
+    some(last) if line == airing.furthest_line and now - last.ended <= max_nudge_seconds =>
+      last.started
+    else => now
+  }
+
   furthest_line = max(line, airing.furthest_line)
-  @airings[at] = Airing { ..airing, line, line_started: now, furthest_line }
+  furthest_stay = if line < furthest_line { stay } else { none }
+  @airings[at] = Airing { ..airing, line, line_started, furthest_line, furthest_stay }
 }
 
 fn AsRun.find_on_air(self, feed: Name) -> Size? {

@@ -91,6 +91,20 @@ test "a bulletin that was saved without priorities or slack opens with the defau
   )
 }
 
+// The last build that didn't time nudges wrote this. Its prompter has gone to line 1 and back to 0.
+const journal_before_nudges: [u8] = embed "../test/data/before-nudges"
+
+test "a prompter that an older build saved above its furthest line is timed from its return" {
+  settings = ["--listen", "127.0.0.1:8090", tokens_setting()[..]]
+  scenarios.run(main, settings: settings, files: [("data/state.1", journal_before_nudges)], () => {
+    saved = show("wall", "nsw").order.blocks[0].on_air else panic("it's on air")
+    sign_in("prompter", "prompter.national")
+    move_clock(saved.started + 3s - Clock.now())
+    must("prompter", "SCROLL", `{"feed":"national","story":"storm","line":1}`)
+    expect show("later", "nsw").order.blocks[0].on_air?.ends == saved.started + 24s
+  })
+}
+
 test "a bad schedule is refused, and the connection stays open" {
   with_server(() => {
     sign_in("desk", "producer")
@@ -549,6 +563,24 @@ test "after a power failure, the prompter is on its line and what aired is still
     expect show("wall", "nsw").order.blocks[1].on_air?.line == 2
     sign_in("later", "producer")
     expect send("later", rewrite_line("late")).starts_with("ERR aired ")
+  })
+}
+
+test "a nudge of the prompter is still a nudge across a power failure" {
+  with_storm(() => {
+    script = `"script":["one","two"],"clip_seconds":20}`
+    must("desk", "WRITE", `{"story":"storm","replaces":1,"title":"Storm",` + script)
+    split_on_time()
+    sign_in("prompter", "prompter.nsw")
+    must("prompter", "SCROLL", `{"feed":"nsw","story":"storm","line":1}`)
+    before = show("wall", "nsw")
+    scenarios.wait(10s)
+    must("prompter", "SCROLL", `{"feed":"nsw","story":"storm","line":0}`)
+    power_loss()
+    start([])
+    sign_in("new-prompter", "prompter.nsw")
+    must("new-prompter", "SCROLL", `{"feed":"nsw","story":"storm","line":1}`)
+    expect show("new-wall", "nsw") == before
   })
 }
 
