@@ -651,6 +651,27 @@ test "a correction is mirrored as one change, and survives a restart" {
   })
 }
 
+test "a correction names the stories in which it passed over a match" {
+  with_storm(() => {
+    script = `"script":["Ask Smyth.","Smyth and Jonse agree."]}`
+    must("desk", "WRITE", `{"story":"storm","replaces":1,"title":"Storm",` + script)
+    must("desk", "WRITE", `{"story":"tram","title":"Tram"}`)
+    tram = `{"feed":"vic","segment":"states","story":"tram","before":"storm","presenter":"ann"}`
+    must("desk", "PLACE", tram)
+    split_on_time()
+    expect send("desk", correct_smyth) == `OK {"stories":["storm"],"skipped":["storm"]}`
+    storm = show("wall", "vic").stories["storm"]
+    expect storm.script == ["Ask Smyth.", "Smith and Jonse agree."]
+
+    sign_in("sydney", "director.nsw")
+    must("sydney", "ADVANCE", `{"feed":"nsw","from":"storm"}`)
+    expect send("desk", `CORRECT seven {"from":"Jonse","to":"Jones"}`)
+      == `OK {"stories":[],"skipped":["storm"]}`
+    expect send("desk", `CORRECT seven {"from":"Jon","to":"John"}`) == `OK {"stories":[]}`
+    expect show("later", "vic").stories["storm"] == storm
+  })
+}
+
 test "a correction that's refused partway is neither kept nor mirrored" {
   with_smyth(() => {
     before = mirrored([watch("studio", "national")])
