@@ -69,6 +69,11 @@ pub spec fn Correction.turns(self, was: Line, now: Line) -> Bool {
     == replaced_from(0, was.chars.remaining(), @from.chars.remaining(), @to.chars.remaining())
 }
 
+pub spec fn Correction.has_match(self, line: Line) -> Bool {
+  text = line.chars.remaining()
+  any at in 0..text.size { matches_at(at, text, @from.chars.remaining()) }
+}
+
 spec fn replaced_from(at: Int, text: [Char], from: [Char], to: [Char]) -> [Char] {
   decreases text.size - at
 

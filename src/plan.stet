@@ -65,7 +65,10 @@ pub data Draft is Json {
 }
 
 // The reply to a correction. No other edit has anything to report.
-pub data Corrected is Json { stories: List<Name> }
+pub data Corrected is Json {
+  stories: List<Name>,
+  skipped: List<Name>? = none,  // those with a match in fixed text, left out if there aren't any
+}
 
 pub data Discard is Json { story: Name }
 
@@ -225,6 +228,17 @@ fn Plan.correct(edit self, correction: Correction, as_run: AsRun) -> Corrected {
     }
   }
 
+  // It also names just those in which a match was passed over.
+  claim if succeeds {
+    every name: Name {
+      (result.skipped is some(skipped) and skipped.has(name))
+        == ((old @stories).get(name) is some(was)
+          and has_fixed_match(name, was, correction, as_run))
+    }
+  }
+
+  claim if succeeds and result.skipped is some(skipped) { not skipped.is_empty() }
+
   // The proofs about every edit and every command rely on these.
   claim aired.is_kept(as_run, old self, self)
   claim if succeeds and consistency.holds(old self, as_run) { consistency.holds(self, as_run) }
@@ -306,8 +320,7 @@ spec fn has_corrected_text(
   correction: Correction,
   as_run: AsRun,
 ) -> Bool {
-  has_started = any airing in as_run.airings { airing.story == name }
-  (if has_started { title == was.title } else { correction.turns(was.title, title) })
+  (if has_started(as_run, name) { title == was.title } else { correction.turns(was.title, title) })
     and script.size == was.script.size
     and every at, line in was.script {
       if is_fixed(as_run, name, at) {
@@ -316,6 +329,15 @@ spec fn has_corrected_text(
         correction.turns(line, script[at])
       }
     }
+}
+
+spec fn has_fixed_match(name: Name, was: Story, correction: Correction, as_run: AsRun) -> Bool {
+  (has_started(as_run, name) and correction.has_match(was.title))
+    or any at, line in was.script { is_fixed(as_run, name, at) and correction.has_match(line) }
+}
+
+spec fn has_started(as_run: AsRun, name: Name) -> Bool {
+  any airing in as_run.airings { airing.story == name }
 }
 
 spec fn is_fixed(as_run: AsRun, name: Name, line: Int) -> Bool {
