@@ -1,10 +1,6 @@
 # Notes
 
 ## Open questions
-- **What should `CORRECT` do with a match that has aired, or that a prompter has reached?** It's asked
-  to replace the name in every story, which rules 2 and 3 forbid. It leaves just those matches and
-  corrects the rest, since a name is usually noticed late, and refusing it all as `aired` would make it
-  useless then. The reply has no field for what was left, so the producer isn't told.
 - **Is it a nudge when a prompter overshoots by a line and comes back?** It isn't treated as one. The
   overshoot makes a new furthest line, which the prompter is then away from, so the line that it comes
   back to is timed afresh. A clip follows the last line, so this can't restart one.
@@ -32,6 +28,7 @@
 15. Priority and slack never change a join, a back time or `over`.
 16. A correction changes no text but its matches, and no story's name, clip or place.
 17. A correction that's refused changes nothing.
+18. An accepted correction's reply names every story in which it passed over a match.
 
 ## Other rules
 - A bulletin's times lose any fraction of a second.
@@ -44,7 +41,7 @@
 - Once a story has ended in any region, all of it is fixed, even if it was cut short. While it's on
   air, only the lines below the furthest that any prompter has reached can change.
 - `CORRECT` replaces its matches in every title and line that isn't fixed in that way, as one change.
-  A match in fixed text doesn't raise a revision, put its story in the reply, or count toward `full`.
+  A match in fixed text doesn't raise a revision, or count toward `full`.
 - For `CORRECT`, letters and digits are Unicode's categories L and Nd. A combining mark (M) is part of
   the letter or digit that it follows. One that follows anything else, as in an emoji, bars no match.
 - `CORRECT` compares characters as they were sent, so `ë` doesn't match `e` with a combining accent.

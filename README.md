@@ -45,7 +45,7 @@ line in reply, in order: `OK`, `OK json` or `ERR code message`.
 | producer | `DELETE` | | Deletes a bulletin that isn't on air |
 | producer | `PRESENTER` | name, words_per_minute | Adds a presenter, or changes their speed |
 | producer | `WRITE` | story, replaces?, title, script?, clip_seconds?, introduces? | Writes the whole story. `script` is a list of prompter lines, and `replaces` is the revision that you started from |
-| producer | `CORRECT` | from, to | Replaces a name in every title and script, apart from what has aired, and returns the `stories` that changed |
+| producer | `CORRECT` | from, to | Replaces a name in every title and script, apart from what has aired, and returns the `stories` that changed and any that it `skipped` |
 | producer | `DISCARD` | story | Deletes a story that nothing uses |
 | producer | `PLACE` | feed, story, segment, before?, presenter, role?, priority? | Puts a story in a running order, as `required` (the default), `optional` or `standby`. To share it, place it in several regions |
 | producer | `MOVE` | feed, story, segment, before? | Reorders it. Without `before`, it goes last |
@@ -88,10 +88,14 @@ revision, and its timings follow the new text. They're saved and mirrored togeth
 - `from` and `to` have to differ, and each is 1 to 500 bytes with no control characters. If a title, a
   line or the bulletin's scripts would get too long, the reply is `ERR full`, and nothing changes.
 
-**What has aired keeps the old spelling, and the reply doesn't say so.** A correction leaves whatever
-`WRITE` couldn't change. That's all of a story that has ended in any region, even if another has yet to
-air it. For a story on air, it's the title and the lines down to the furthest that a prompter has
-reached. Everything else is still corrected.
+**What has aired keeps the old spelling.** A correction leaves whatever `WRITE` couldn't change. That's
+all of a story that has ended in any region, even if another has yet to air it. For a story on air, it's
+the title and the lines down to the furthest that a prompter has reached. Everything else is still
+corrected. The reply then also has `skipped`, the stories with a match that was left, sorted by name, so
+that you can warn their presenters. A story can be in both lists, and `skipped` is left out if it's empty:
+```
+OK {"stories":["koala","storm"],"skipped":["storm"]}
+```
 
 **If `to` contains `from`, look before you repeat a correction** after `unsure` or no reply. Correcting
 `Wagga` to `Wagga Wagga` twice leaves four of them.
@@ -210,7 +214,8 @@ accepted when it should be is only tested, except for `BEGIN`.
   that's refused changes nothing.
 - **Corrections.** `CORRECT` replaces each match, from left to right, in every title and line that may
   still change (see "Correcting a name"). It changes no other text, and no story's name, clip, report
-  or place. It lists just the stories that changed, and each goes up by one revision.
+  or place. It lists just the stories that changed, and each goes up by one revision. It lists as
+  `skipped` just those with a match in text that can't change.
 - **Who may do what.** Every change is a command, which runs as the job that its connection signed in
   as. Only producers create, edit or delete. A prompter only scrolls its own feed, and a director only
   ends and starts its own feed's stories, except that the national director begins each segment and
@@ -229,7 +234,7 @@ each change is saved.
 - Parsing each line, and the job that a token's name gives.
 - That a request reaches the right edit, cue or version with its own bulletin, and that what the edit
   or cue did is put back in the store.
-- That each refusal has the right code, and that a correction's list is sorted and reaches the reply.
+- That each refusal has the right code, and that a correction's lists are sorted and reach the reply.
 - That advice is given when a change would help, can be accepted, and `leaves` what it says. Also that
   it makes the join if it can, spares important stories, adds promised reports and follows the rest of
   its steps. The tests compare it with every change that `ACCEPT` would take. Just two facts are proved

@@ -110,9 +110,9 @@ test "a correction reaches only the lines below every prompter's furthest, and n
   expect room.advance("vic", "tram") == "ok"
   for line in [2, 0] { expect room.scroll("vic", "storm", line) == "ok" }
 
-  expect room.correct("two", "2") == "[storm]"
+  expect room.correct("two", "2") == "[storm] skipped [storm]"
   expect room.plan().story("storm").script == ["one", "two", "two", "2"]
-  expect room.correct("one", "1") == "[]" and room.correct("storm", "gale") == "[]"
+  for from in ["one", "storm"] { expect room.correct(from, "gale") == "[] skipped [storm]" }
   expect room.plan().story("storm").revision == 3
 }
 
@@ -127,7 +127,7 @@ test "a correction leaves a story that has ended in any region, and corrects the
   }
 
   before = room.plan()
-  expect room.correct("three", "3") == "[koala]"
+  expect room.correct("three", "3") == "[koala] skipped [storm]"
   expect room.plan().story("storm") == before.story("storm")
 }
 
@@ -136,5 +136,17 @@ test "a match that has aired can't make a correction too long" {
   expect room.write("storm", ["a".repeat(497) + " Li", "Li"]) == "ok"
   expect room.place("national", "top", "storm") == "ok"
   expect room.begin("top") == "ok"
-  expect room.correct("Li", "Lee") == "[storm]"
+  expect room.correct("Li", "Lee") == "[storm] skipped [storm]"
+}
+
+test "the stories that a correction skipped are sorted by name, and each is named once" {
+  var room = Newsroom()
+  for story in ["storm", "budget", "koala"] {
+    expect room.write(story, ["Smyth", "Smyth"]) == "ok"
+    for feed in ["nsw", "vic"] { expect room.place(feed, "states", story) == "ok" }
+  }
+
+  for segment in ["top", "states"] { expect room.begin(segment) == "ok" }
+  expect room.advance("nsw", "storm") == "ok"
+  expect room.correct("Smyth", "Smith") == "[budget koala] skipped [budget storm]"
 }

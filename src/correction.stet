@@ -19,6 +19,14 @@ pub fn Correction.apply_to(self, line: Line) -> Line {
   Line.of(text) else fail Refusal.full
 }
 
+pub fn Correction.matches_in(self, line: Line) -> Bool {
+  claim result == @has_match(line)
+
+  (text, from) = (line.char_list(), @from.char_list())
+  in_word = word_flags(text)
+  any at in 0..text.size { is_match(text, in_word, at, from) }
+}
+
 fn replace_matches(text: [Char], from: [Char], to: [Char]) -> List<Char> {
   require from.size > 0
   claim result == replaced_from(0, text, from, to)
@@ -28,14 +36,9 @@ fn replace_matches(text: [Char], from: [Char], to: [Char]) -> List<Char> {
   while at < text.size {
     invariant corrected + replaced_from(at, text, from, to) == replaced_from(0, text, from, to)
 
-    end = at + from.size
-    is_match = end <= text.size
-      and (at == 0 or not in_word[at - 1])
-      and (end == text.size or not in_word[end])
-      and text[at..end] == from
-    if is_match {
+    if is_match(text, in_word, at, from) {
       corrected.extend(to)
-      at = end
+      at += from.size
     } else {
       corrected.push(text[at])
       at += 1
@@ -43,6 +46,14 @@ fn replace_matches(text: [Char], from: [Char], to: [Char]) -> List<Char> {
   }
 
   corrected
+}
+
+fn is_match(text: [Char], in_word: [Bool], at: Size, from: [Char]) -> Bool {
+  end = at + from.size
+  end <= text.size
+    and (at == 0 or not in_word[at - 1])
+    and (end == text.size or not in_word[end])
+    and text[at..end] == from
 }
 
 // Says of each character whether it's a letter, a digit or an accent on one.

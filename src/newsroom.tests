@@ -29,7 +29,7 @@ pub fn Newsroom.new(schedule: Str = seven_schedule) -> Newsroom {
   room
 }
 
-// Returns "ok", the stories that a correction changed, or the code of the refusal.
+// Returns "ok", the stories that a correction changed and skipped, or the code of the refusal.
 pub fn Newsroom.send(edit self, job_name: Str, verb: Str, body: Str) -> Text {
   job = jobs.job_named(job_name) else panic("no such job")
   request = protocol.parse("{verb} seven {body}") catch _ { return "malformed" }
@@ -40,7 +40,13 @@ pub fn Newsroom.send(edit self, job_name: Str, verb: Str, body: Str) -> Text {
   }
 
   @state = draft
-  if reply is some(corrected) { "[{corrected.stories.join(" ")}]" } else { "ok" }
+  corrected = reply else return "ok"
+  changed = "[{corrected.stories.join(" ")}]"
+  if corrected.skipped is some(skipped) {
+    "{changed} skipped [{skipped.join(" ")}]"
+  } else {
+    changed
+  }
 }
 
 pub fn Newsroom.produce(edit self, verb: Str, body: Str) -> Text { @send("producer", verb, body) }

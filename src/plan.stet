@@ -67,7 +67,7 @@ pub data Draft is Json {
 // The reply to a correction. No other edit has anything to report.
 pub data Corrected is Json {
   stories: List<Name>,
-  skipped: List<Name>? = none,  // those with a match in fixed text, left out if there aren't any
+  skipped: List<Name>?,  // those with a match in fixed text, left out if there aren't any
 }
 
 pub data Discard is Json { story: Name }
@@ -244,6 +244,7 @@ fn Plan.correct(edit self, correction: Correction, as_run: AsRun) -> Corrected {
   claim if succeeds and consistency.holds(old self, as_run) { consistency.holds(self, as_run) }
   claim never (fails :forbidden)
 
+  skipped = @skipped_by(correction, as_run)
   names = @stories.keys().sorted()
   prove every name: Name { names.has(name) == @stories.has(name) }
   prove every i, a in names { not names[..i].has(a) }
@@ -271,7 +272,7 @@ fn Plan.correct(edit self, correction: Correction, as_run: AsRun) -> Corrected {
     changed.push(name)
   }
 
-  Corrected { stories: changed }
+  Corrected { stories: changed, skipped: if skipped.is_empty() { none } else { skipped } }
 }
 
 // What has aired stays as it is, and so does a story on air, down to its prompters' furthest line.
@@ -283,9 +284,7 @@ fn corrected_draft(name: Name, current: Story, correction: Correction, as_run: A
   airings = as_run.airings.filter(airing => airing.story == name)
   var script = current.script
   for at, line in current.script {
-    if airings.all(airing => airing.is_on_air() and airing.furthest_line < at) {
-      script[at] = correction.apply_to(line)
-    }
+    if may_change_line(airings, at) { script[at] = correction.apply_to(line) }
   }
 
   Draft {
@@ -296,6 +295,41 @@ fn corrected_draft(name: Name, current: Story, correction: Correction, as_run: A
     clip_seconds: current.clip_seconds,
     introduces: current.introduces,
   }
+}
+
+fn Plan.skipped_by(self, correction: Correction, as_run: AsRun) -> List<Name> {
+  claim every name: Name {
+    result.has(name)
+      == (@stories.get(name) is some(was) and has_fixed_match(name, was, correction, as_run))
+  }
+
+  var skipped = List<Name>()
+  for name, current in @stories {
+    invariant every other: Name {
+      skipped.has(other)
+        == (not _rest.has(other)
+          and @stories.get(other) is some(was)
+          and has_fixed_match(other, was, correction, as_run))
+    }
+
+    if skips_a_match(name, current, correction, as_run) { skipped.push(name) }
+  }
+
+  skipped.sorted()
+}
+
+fn skips_a_match(name: Name, current: Story, correction: Correction, as_run: AsRun) -> Bool {
+  claim result == has_fixed_match(name, current, correction, as_run)
+
+  airings = as_run.airings.filter(airing => airing.story == name)
+  (not airings.is_empty() and correction.matches_in(current.title))
+    or any at, line in current.script {
+      not may_change_line(airings, at) and correction.matches_in(line)
+    }
+}
+
+fn may_change_line(airings: [Airing], line: Size) -> Bool {
+  airings.all(airing => airing.is_on_air() and airing.furthest_line < line)
 }
 
 spec fn is_corrected(

@@ -21,6 +21,7 @@ const tokens: Setting = """
   \{
     "the-test-token-of-producer": "producer",
     "the-test-token-of-director.national": "director.national",
+    "the-test-token-of-director.region-0": "director.region-0",
     "the-test-token-of-prompter.region-0": "prompter.region-0",
     "the-test-token-of-monitor": "monitor"
   }
@@ -176,6 +177,24 @@ fn check_largest_correction(edit desk: Client) {
   desk.must("DELETE names")
 }
 
+// Once the long stories have aired, nearly all of the bulletin's text is fixed.
+fn check_late_correction(port: net.Port) {
+  stories = List.filled_by(long_story_count, i => "long-{i}")
+  var studio = connect(port, "director.region-0"), desk = connect(port, "producer")
+  for story in stories {
+    studio.must("ADVANCE big {json.object().put("feed", "region-0").put("from", story).finish()}")
+  }
+
+  reply = desk.ask(`CORRECT big {"from":"a","to":"b"}`)
+  if reply != `OK {"stories":[],"skipped":` + "{json.encode(stories)}}" {
+    panic("the late correction got {reply}")
+  }
+
+  if desk.ask(`CORRECT big {"from":"b","to":"a"}`) != `OK {"stories":[]}` {
+    panic("the late correction changed what had aired")
+  }
+}
+
 fn check_mirrors(port: net.Port) {
   var mirrors = List<Client>()
   for i in 0..2 * region_count + 8 {
@@ -302,6 +321,7 @@ fn main() {
     panic("the prompter lost its line")
   }
 
+  check_late_correction(port)
   if exec.stop(second_server, :term, 10s) is not :exited(0) {
     panic("the server didn't stop cleanly")
   }
