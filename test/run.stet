@@ -5,85 +5,15 @@ import json
 import net
 import settings
 import time
-import server/listener
+import ./harness {
+  Client, connect, dial, largest_schedule, region_count, start_server, start_small_server,
+}
 
-const region_count = 16
 const long_story_count = 10
 const short_story_count = 490
 const crowd_size = 120
-const max_reply_size = 8 << 20
 
-// A server with this much memory has room for this many connections.
-const small_memory: Setting = "256M"
-const small_room = 512
-
-const tokens: Setting = """
-  \{
-    "the-test-token-of-producer": "producer",
-    "the-test-token-of-director.national": "director.national",
-    "the-test-token-of-director.region-0": "director.region-0",
-    "the-test-token-of-prompter.region-0": "prompter.region-0",
-    "the-test-token-of-monitor": "monitor"
-  }
-  """
-
-unique type Client { socket: net.Conn, connection: listener.Connection }
-
-fn dial(port: net.Port) -> Client {
-  socket = net.connect("127.0.0.1", port)
-  connection = listener.wrap_outgoing(socket.id(), 30s)
-  Client { socket, connection }
-}
-
-fn connect(port: net.Port, job: Str) -> Client {
-  var client = dial(port)
-  client.must("AUTH the-test-token-of-{job}")
-  client
-}
-
-fn Client.read_line(edit self) -> Text { @connection.read_line(max_reply_size).utf8_lossy() }
-
-fn Client.ask(edit self, line: Str) -> Text {
-  @connection.send("{line}\n")
-  @read_line()
-}
-
-fn Client.is_closed(edit self) -> Bool {
-  _ = @read_line() catch reason { return reason is :closed }
-  false
-}
-
-fn Client.must(edit self, line: Str) {
-  reply = @ask(line)
-  if reply != "OK" { panic("{line.first_bytes(80)} got {reply}") }
-}
-
-// Reads updates until one has this text.
-fn Client.await_update(edit self, text: Str) {
-  for _ in 0..1_000 {
-    if @read_line().contains(text) { return }
-  }
-
-  panic("no update had {text}")
-}
-
-// Every second segment is a split, and each lasts an hour.
-fn largest_schedule() -> Text {
-  starts = Clock.now()
-  regions = List.filled_by(region_count, i => "region-{i}")
-  segments = List.filled_by(24, i => {
-    segment = json.object().put("name", "segment-{i}").put("split", i % 2 == 0)
-    segment.put("join", time.format(starts + 1h * (i + 1))).finish()
-  })
-
-  `{"regions":`
-    + json.encode(regions)
-    + `,"starts":"`
-    + time.format(starts)
-    + `","segments":[`
-    + segments.join(",")
-    + "]}"
-}
+const small_room = 512  // the connections that a small server has room for
 
 fn story_line(story: Str, script: [Text], clip_seconds: Int) -> Text {
   body = json.object().put("story", story).put("title", story).put("script", script)
@@ -235,9 +165,9 @@ fn connect_prompter(port: net.Port) -> Client {
 }
 
 // Returns once the prompter's own mirror has the line.
-fn Client.scroll_to(edit self, line: Int) {
-  @connection.send(`SCROLL big {"feed":"region-0","story":"long-0","line":` + "{line}}\n")
-  @await_update("\"line\":{line}}")
+fn scroll_to(edit prompter: Client, line: Int) {
+  prompter.connection.send(`SCROLL big {"feed":"region-0","story":"long-0","line":` + "{line}}\n")
+  prompter.await_update("\"line\":{line}}")
 }
 
 // Many monitors send these requests at once.
@@ -253,7 +183,7 @@ fn check_prompter_passes_crowd(port: net.Port, verb: Str, line: Int) {
   var prompter = connect_prompter(port)
   var crowd = send_from_crowd(port, "{verb} big " + `{"feed":"national"}` + "\n")
   started = Clock.monotonic()
-  prompter.scroll_to(line)
+  scroll_to(edit prompter, line)
   prompter_wait = Clock.monotonic() - started
   while crowd.pop() is some(last) {
     var client = last
@@ -287,20 +217,6 @@ fn check_director_passes_crowd(port: net.Port) {
   _ = connect(port, "monitor")
 }
 
-fn start_server(port: net.Port, more_settings: [exec.EnvVar] = []) -> exec.Child {
-  program = Env.get("PROGRAM") else panic("PROGRAM isn't set")
-  command = exec.any_program(program, ["--listen", "127.0.0.1:{port}"])
-  options = exec.Start {
-    output: :pipe,
-    error: :inherit,
-    settings: [exec.EnvVar { name: "TOKENS", value: tokens }] + more_settings,
-  }
-
-  :started(server) = exec.start(command, options) else panic("the server didn't start")
-  if Exec.stream(server, :output)?.next() is none { panic("the server didn't start") }
-  server
-}
-
 fn main() {
   port = settings.port("PORT") else panic("PORT isn't set")
   first_server = start_server(port)
@@ -326,7 +242,7 @@ fn main() {
     panic("the server didn't stop cleanly")
   }
 
-  small_server = start_server(port, [exec.EnvVar { name: "STET_MEMORY", value: small_memory }])
+  small_server = start_small_server(port)
   check_director_passes_crowd(port)
   _ = exec.stop(small_server, :kill, 10s)
 }
