@@ -64,9 +64,42 @@ fn check_stalled_monitors(port: net.Port) {
   desk.must("DELETE big")
 }
 
+// Each wave arrives after another correction, and so stalls on a revision of its own.
+table Crowd      | jobs: Str           | verbs: Str          | waves: Int                         | per_wave: Int {
+  showing        | "prompter.region-0" | "SHOW SHOW SHOW"    | 2                                  | 100
+  watching_again | "producer"          | "WATCH WATCH WATCH" | 2                                  | 100
+  of_many_jobs   | "monitor producer prompter.region-0 director.region-0" | "WATCH SHOW SHOW" | 2 | 25
+  staggered      | "monitor"           | "WATCH SHOW"        | 40                                 | 1
+}
+
+// Each byte of this bulletin takes as much room as it can, both in memory and as JSON.
+fn check_other_crowds(port: net.Port) {
+  var desk = connect(port, "producer")
+  write_stories(edit desk, "Smyth".pad_end(500, '"'), List.filled(200, "\"".repeat(10)))
+  var gallery = watch_as_director(port, 1), revision = 1
+  for kind in Crowd.all {
+    Log.line("the next crowd is {kind.name}")
+    requests = kind.verbs.words().map(verb => watch.replace("WATCH", verb) + "\n").join("")
+    var crowd = List<Client>()
+    for _ in 0..kind.waves {
+      for job in kind.jobs.words() {
+        for _ in 0..kind.per_wave { crowd.push(stall(port, job, requests)) }
+      }
+
+      if kind.per_wave > 1 { _ = tasks.sleep(1s) }
+      revision += 1
+      correct_to(edit desk, revision)
+      expect_revision(edit gallery, revision)
+    }
+
+    _ = watch_as_director(port, revision)
+  }
+}
+
 fn main() {
   port = settings.port("PORT") else panic("PORT isn't set")
   server = start_small_server(port)
   check_stalled_monitors(port)
+  check_other_crowds(port)
   _ = exec.stop(server, :kill, 10s)
 }
