@@ -29,6 +29,7 @@
 16. A correction changes no text but its matches, and no story's name, clip or place.
 17. A correction that's refused changes nothing.
 18. An accepted correction's reply names every story in which it passed over a match.
+19. One job's clients can't cost another job a connection, a reply or an update by not reading.
 
 ## Other rules
 - A bulletin's times lose any fraction of a second.

@@ -174,6 +174,18 @@ free again once its connection ends. The server has room for two connections for
 if `ulimit -Hn` allows, so `STET_MEMORY=256M` gives 512. Several jobs together can still fill it, and
 so can a flood of clients that haven't signed in and keep sending. A new client then gets `BYE full`.
 
+**A client that reads nothing for 5 seconds, while the server is waiting to send it more, is reset.** A
+mirror that's only idle stays connected. Until then, a client that has stopped partway through a version
+holds one of the places that versions are sent from. Each job has one of its own, and they all share one
+more for each 64 connections that the server has room for, which is 8 at 256M. While the shared places are
+all held, each job's connections take turns at its own. So a job is only held up by its own slow or
+stalled clients. Its `SHOW`s then wait, its mirrors skip ahead when their turn comes, and a mirror's other
+requests can each take a second longer. At 256M, 256 stalled monitors can hold up the rest of the monitors
+for about two minutes.
+
+A place can take 7 MiB with the largest bulletin, so allow that much memory for each job in `TOKENS`. At
+256M that bulletin leaves room for about a dozen jobs to stall at once, and more could exhaust it.
+
 ## What's proved
 The proofs don't cover parsing a request or writing JSON. They take the store's word for how it keeps
 rows, and say nothing of a call that panics. Most say what a request does if it's accepted. That it's
@@ -182,7 +194,7 @@ accepted when it should be is only tested, except for `BEGIN`.
 - **Shared stories.** Every version has the bulletin's one copy of each story that it carries. At any
   one second, every region has the same national blocks, and the national version has each region's
   block just as that region does. An update turns the version that a client was last sent into
-  exactly the latest one.
+  exactly the latest one, however far behind it has fallen.
 - **What has aired.** No command changes a story that has ended in any region, or the record of it,
   short of deleting a whole bulletin that's off air. No producer's command changes what's on air,
   where a prompter is, or any line down to the furthest that a prompter has reached. A finished
@@ -246,6 +258,8 @@ each change is saved.
 - That updates are written out and delivered, and that confirmed changes survive crashes and races.
 - That a crowd of monitors doesn't hold up a prompter. It's only proved that no version is built
   without taking a turn.
+- That clients which stop reading don't cost another job a connection, a reply or an update.
+  test/stalled.stet runs crowds of them against the built server, with 256M.
 - That a job gets exactly half of the connections, and gets each place back. It's only proved that no
   request is served without holding a place.
 - The other limits. test/run.stet runs the largest bulletin, with 40 mirrors, through the built

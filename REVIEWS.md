@@ -1,4 +1,6 @@
 # Reviews
+These have since been fixed: the first review's two bugs and its points 1, 3 and 4, and the second's
+points 1 and 2. The owner has chosen to leave the rest as built.
 
 ## 2027-01-07, at c11b3e1
 Two bugs were found, by talking to the built server. Below, a story is a clip with no script, and is

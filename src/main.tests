@@ -386,6 +386,77 @@ test "when monitors race for their last places, the director still gets in" {
   })
 }
 
+// ## Clients that stop reading
+
+const watch_national: Text = `WATCH seven {"feed":"national"}`
+
+// The server is too small to have spare places, and one version is more than a connection buffers.
+fn with_long_story(scenario: fn()) {
+  with_room_for(12, () => {
+    sign_in("desk", "producer")
+    must("desk", "CREATE", seven_schedule)
+    draft = json.object().put("story", "long").put("title", "Long")
+    must("desk", "WRITE", draft.put("script", List.filled(200, "a".repeat(500))).finish())
+    for story in ["fete", "koala"] {
+      must("desk", "WRITE", json.object().put("story", story).put("title", "Smyth").finish())
+    }
+
+    scenario()
+  })
+}
+
+// The client sends the request twice, and doesn't wait to read anything.
+fn stall(connection: Str, job: Str, request: Str) {
+  sign_in(connection, job)
+  _ = write_bytes(connection, "{request}\n{request}\n", 0s)
+}
+
+test "a client that reads nothing for 5 seconds is cut off, but not one that's only idle" {
+  with_long_story(() => {
+    _ = watch("wall", "national")
+    stall("stuck", "monitor", each(watch_national[..], `SHOW seven {"feed":"national"}`))
+    pause = each(4s, 7s)
+    scenarios.wait(pause)
+    expect write_bytes("stuck", "", 1s).is_closed() == (pause > 5s)
+
+    scenarios.wait(2m)
+    _ = send("desk", correct_smyth)
+    expect updates("wall").map(update => update.stories.keys()) == [["fete", "koala"]]
+  })
+}
+
+test "a client that stops reading delays only its own job, whose mirrors then catch up" {
+  with_long_story(() => {
+    first = watch("wall", "national")
+    sign_in("gallery", "director.national")
+    expect send("gallery", watch_national).starts_with("OK\nMIRROR ")
+    stall("stuck", "monitor", watch_national)
+
+    expect send("desk", correct_smyth) == `OK {"stories":["fete","koala"]}`
+    expect updates("gallery").map(update => update.stories.keys()) == [["fete", "koala"]]
+
+    // By now the wall's mirror has let go of both stories, but it still has to be told of this.
+    scenarios.wait(1s)
+    must("desk", "DISCARD", `{"story":"fete"}`)
+    expect updates("gallery").map(update => update.removed) == [["fete"]]
+    expect send("wall", "LIST") == `OK ["seven"]`
+
+    scenarios.wait(5s)
+    [update] = updates("wall") else panic("expected one update")
+    expect update.stories.keys() == ["koala"] and update.removed == ["fete"]
+    expect mirrored([first, update]) == show("later", "national")
+  })
+}
+
+test "a SHOW waits for a client of its job that has stopped reading, and replies keep their order" {
+  with_long_story(() => {
+    expected = show("wall", "national")
+    stall("stuck", "monitor", watch_national)
+    reply = send("wall", `SHOW seven {"feed":"national"}` + "\nLIST")
+    expect reply == "OK {json.encode(expected)}\n" + `OK ["seven"]`
+  })
+}
+
 // ## Races and failures
 
 fn show(connection: Str, feed: Str) -> Version {

@@ -11,7 +11,7 @@ import server/saved_state
 import server/slots
 import ./commands { Command }
 import ./jobs { Job }
-import ./mirror
+import ./mirror { Sent }
 import ./names { Name, clock_second }
 import ./plan { Corrected }
 import ./protocol { Malformed, View }
@@ -22,17 +22,25 @@ import ./version { Version }
 const max_sign_in_size = 512
 const max_line_size = 128 << 10
 
+// A version that's being sent can hold about 7 MiB, counting its stories. One for this many
+// connections comes to under a quarter of the server's memory.
+const connections_per_send = 64
+
 pub const options: listener.Options = listener.Options {
   request_read_timeout: 30s,
+  write_timeout: 5s,  // A client that has stopped reading may be holding up the rest of its job.
   shutdown_timeout: 4s,
   files_per_connection: 0,
   memory_per_connection: 256 << 10,
 }
 
 // What a client is watching, and what it has been sent of it.
-data Mirror { view: View, sent: Version? = none }
+data Mirror { view: View, sent: Sent? = none }
 
-data Client { job: Job, mirror: Mirror? = none }
+// Each job has one place to send a version from, and `spare_places` are shared by them all.
+data Sender { job: Job, spare_places: slots.Limit }
+
+data Client { sender: Sender, mirror: Mirror? = none }
 
 // `room` is how many connections the server can hold.
 pub fn handle_connection(edit connection: listener.Connection, tokens: config.Tokens, room: Int) {
@@ -43,35 +51,41 @@ pub fn handle_connection(edit connection: listener.Connection, tokens: config.To
 
   // No job can take the room that the others need to sign in.
   share = slots.Limit { name: "connections", max_per_key: room / 2 }
-  if slots.try_run(share, "{job}", () => serve_job(edit connection, job)) is none {
+  if slots.try_run(share, "{job}", () => serve_job(edit connection, job, room)) is none {
     connection.send("ERR busy your job has all the connections that it may\n")
   }
 }
 
-fn serve_job(edit connection: listener.Connection, job: Job) {
+fn serve_job(edit connection: listener.Connection, job: Job, room: Int) {
   connection.send("OK\n")
-  var client = Client { job }
+  spare_places = slots.Limit { name: "sends", max_per_key: room / connections_per_send }
+  sender = Sender { job, spare_places }
+  var client = Client { sender }
 
   // A studio may say nothing all day. TCP keepalive drops one that has gone.
   connection.idle_timeout = forever
   loop {
     if edit client.mirror is some(watched) {
-      follow(edit connection, job, edit watched) catch Refusal(_) {
-        connection.send("GONE\n")
+      follow(edit connection, sender, edit watched) catch Refusal(_) {
         client.mirror = none
+        connection.send("GONE\n")
       }
     }
 
     connection.mark_idle()
     line = connection.read_line(max_line_size)
-    reply = reply_to(edit connection, edit client, line)
-    connection.send("{reply}\n")
+    reply = reply_to(edit connection, edit client, line) else continue
+    if client.mirror is none {
+      connection.send("{reply}\n")
+    } else {
+      while_mirror_waits(edit client.mirror, () => send_now(edit connection, "{reply}\n"))
+    }
   }
 }
 
 // Sends updates until a request has arrived. It fails with a Refusal if the bulletin is deleted.
 // Each update is worked out from the latest state, so a slow client skips ahead and needs no queue.
-fn follow(edit connection: listener.Connection, job: Job, edit watched: Mirror) {
+fn follow(edit connection: listener.Connection, sender: Sender, edit watched: Mirror) {
   view = watched.view
   loop {
     // The watch comes first, so that no change can fall between the read and the wait.
@@ -81,8 +95,9 @@ fn follow(edit connection: listener.Connection, job: Job, edit watched: Mirror) 
 
     // The timings can change with each second, even if nothing else does.
     next_second = Moment.from_seconds(clock_second(Clock.now()) + 1)
-    update = build_in_turn(edit connection, job, () => watched.catch_up())
-    connection.send(update)
+    if not sender.send_version(edit connection, view, 1s, latest => watched.catch_up(latest)) {
+      watched.forget_outdated()
+    }
 
     loop {
       connection.mark_idle()
@@ -97,29 +112,72 @@ fn follow(edit connection: listener.Connection, job: Job, edit watched: Mirror) 
 }
 
 // Returns the line that brings the client up to date, which is empty if it already is.
-fn Mirror.catch_up(edit self) -> Text {
-  latest = latest_version(@view)
+fn Mirror.catch_up(edit self, take latest: Version) -> Text {
   update = mirror.update_from(@sent, latest) else return ""
-  @sent = latest
+  @sent = Sent { version: latest }
   "MIRROR {json.encode(update)}\n"
 }
 
-fn latest_version(view: View) -> Version {
-  database.state().version(view.bulletin, view.feed, clock_second(Clock.now()))
+// Otherwise each mirror that has fallen behind could keep a different copy of every script alive.
+fn Mirror.forget_outdated(edit self) {
+  edit sent = @sent else return
+  sent.forget_outdated(database.state().plan(@view.bulletin).stories catch _ { Map() })
+}
+
+fn while_mirror_waits<E>(edit mirror: Mirror?, wait: fn() fails E) fails E {
+  edit watched = mirror else return wait()
+  tasks.cancel_when_with(edit watched, wait, behind => {
+    while tasks.sleep(1s) is :woke { behind.forget_outdated() }
+  })
+}
+
+fn Sender.show(self, edit connection: listener.Connection, view: View) {
+  if not @send_version(edit connection, view, forever, latest => "OK {json.encode(latest)}\n") {
+    fail listener.EndReason.draining
+  }
+}
+
+// A line stays in memory until its client has read it, so it's only made once it has a place.
+// Returns false if no place came free in time.
+fn Sender.send_version(
+  self,
+  edit connection: listener.Connection,
+  view: View,
+  timeout: Duration,
+  line_for: fn(take Version) -> Text,
+) -> Bool {
+  // A spare place isn't taken until the version is built, so clients that read don't use them up.
+  if @send_from_spare_place(edit connection, view, line_for) { return true }
+
+  slots.run_when_free("send as {@job}", () => 1, timeout, () => {
+    latest = build_in_turn(edit connection, @job, view)
+    send_now(edit connection, line_for(latest))
+  }) is not none
+}
+
+fn Sender.send_from_spare_place(
+  self,
+  edit connection: listener.Connection,
+  view: View,
+  line_for: fn(take Version) -> Text,
+) -> Bool {
+  latest = build_in_turn(edit connection, @job, view)
+  slots.try_run(@spare_places, "", () => send_now(edit connection, line_for(latest))) is not none
+}
+
+fn send_now(edit connection: listener.Connection, line: Str) {
+  connection.send(line)
+  connection.flush()
 }
 
 // A job's connections build their versions one at a time. So however many it has, another job waits
 // for only a few of them.
-fn build_in_turn(
-  edit connection: listener.Connection,
-  job: Job,
-  build: fn() -> Text fails Refusal,
-) -> Text {
+fn build_in_turn(edit connection: listener.Connection, job: Job, view: View) -> Version {
   connection.flush()
   slots.run_when_free("{job}", () => 1, forever, () => {
     // The job's other connections now join the queue, and other jobs get ahead of them.
     _ = tasks.sleep(0s)
-    build()
+    database.state().version(view.bulletin, view.feed, clock_second(Clock.now()))
   }) else fail listener.EndReason.draining
 }
 
@@ -147,7 +205,8 @@ fn sign_in(edit connection: listener.Connection, tokens: config.Tokens) -> Job? 
   none
 }
 
-fn reply_to(edit connection: listener.Connection, edit client: Client, line: [u8]) -> Text {
+// Returns none if the reply is a version, which has already been sent.
+fn reply_to(edit connection: listener.Connection, edit client: Client, line: [u8]) -> Text? {
   carry_out(edit connection, edit client, line) catch e {
     match e {
       listener.EndReason(reason) => fail reason
@@ -162,7 +221,7 @@ fn reply_to(edit connection: listener.Connection, edit client: Client, line: [u8
   }
 }
 
-fn carry_out(edit connection: listener.Connection, edit client: Client, line: [u8]) -> Text {
+fn carry_out(edit connection: listener.Connection, edit client: Client, line: [u8]) -> Text? {
   // A change is confirmed only once the store has saved it.
   claim if succeeds {
     after protocol.parse(_) returned :change(_, _) { saved_state.Database.change returned _ }
@@ -171,7 +230,9 @@ fn carry_out(edit connection: listener.Connection, edit client: Client, line: [u
   match protocol.parse(line) {
     :list => "OK {json.encode(database.state().bulletin_names())}"
     :show(view) => {
-      build_in_turn(edit connection, client.job, () => "OK {json.encode(latest_version(view))}")
+      sender = client.sender
+      while_mirror_waits(edit client.mirror, () => sender.show(edit connection, view))
+      none
     }
     :watch(view) => {
       if not database.state().plan(view.bulletin).schedule.has_feed(view.feed) {
@@ -182,7 +243,7 @@ fn carry_out(edit connection: listener.Connection, edit client: Client, line: [u
       "OK"
     }
     :change(bulletin, command) => {
-      corrected = run_and_save(client.job, bulletin, command) else return "OK"
+      corrected = run_and_save(client.sender.job, bulletin, command) else return "OK"
       "OK {json.encode(corrected)}"
     }
   }
