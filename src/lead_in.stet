@@ -80,18 +80,7 @@ fn positions_to_come(plan: Plan, as_run: AsRun, feed: Name) -> List<Size> {
     }
   }
 
-  spec unsorted = positions
-  order = positions.sorted_by(at => (plan.slots[at].lane.segment, at))
-  prove every at in order { unsorted.has(at) }
-  prove every j, at in order {
-    every i in 0..j { order[i] != at }
-  }
-
-  prove every j, at in order {
-    every i in 0..j { comes_before(plan.slots, order[i], at) }
-  }
-
-  order
+  positions.sorted_by(at => (plan.slots[at].lane.segment, at))
 }
 
 // Adds those for each introduction that this region's viewers saw last, or will see.
@@ -168,50 +157,6 @@ fn follow_viewers(
   }
 }
 
-spec fn is_in_order(plan: Plan, as_run: AsRun, order: [Size]) -> Bool {
-  every i, at in order {
-    plan.slots.get(at) is some(slot)
-      and not as_run.is_past(slot.lane.segment)
-      and every j, other in order { comes_before(plan.slots, at, other) == (i < j) }
-  }
-}
-
-spec fn has_all_to_come(plan: Plan, as_run: AsRun, feed: Name, order: [Size]) -> Bool {
-  every at, slot in plan.slots {
-    if is_to_come(as_run, feed, slot) { order.has(at) }
-  }
-}
-
-spec fn has_followed(
-  found: Set<Name>,
-  plan: Plan,
-  as_run: AsRun,
-  lane: Lane,
-  region: Name,
-) -> Bool {
-  every to in 0..plan.slots.size { has_followed_to(found, plan, as_run, lane, region, to) }
-}
-
-spec fn has_followed_to(
-  found: Set<Name>,
-  plan: Plan,
-  as_run: AsRun,
-  lane: Lane,
-  region: Name,
-  to: Int,
-) -> Bool {
-  report = plan.slots.get(to) else return true
-  every from in -1..plan.slots.size {
-    if plan.slots.get(from)?.role != :standby and is_lead_in(plan, as_run, region, from, to) {
-      every at, slot in plan.slots {
-        if slot.lane == lane and is_between(plan, as_run, region, from, at, to) {
-          found.has(slot.story) or introduces(plan, slot.story, report.story)
-        }
-      }
-    }
-  }
-}
-
 // Adds those in its own lane for one standby story, which is followed by the slots from `from` on.
 fn add_interruptions(edit found: Set<Name>, plan: Plan, lane: Lane, story: Name, from: Size) {
   claim found.has_all(old found) and has_interruptions(found, plan, lane, story, from)
@@ -238,32 +183,6 @@ fn add_interruptions(edit found: Set<Name>, plan: Plan, lane: Lane, story: Name,
 
     slot = plan.slots[at]
     if slot.lane == lane and report_of(plan, slot.story) != report { found.add(slot.story) }
-  }
-}
-
-spec fn has_interruptions(
-  found: Set<Name>,
-  plan: Plan,
-  lane: Lane,
-  story: Name,
-  from: Int,
-) -> Bool {
-  every to, report in plan.slots {
-    if report.lane == lane
-        and report_of(plan, story) == report.story
-        and are_on_standby(plan, lane, from, to) {
-      every at, slot in plan.slots {
-        if from <= at < to and slot.lane == lane and report_of(plan, slot.story) != report.story {
-          found.has(slot.story)
-        }
-      }
-    }
-  }
-}
-
-spec fn are_on_standby(plan: Plan, lane: Lane, from: Int, to: Int) -> Bool {
-  every at, slot in plan.slots {
-    if from <= at < to and slot.lane == lane { slot.role is :standby }
   }
 }
 
@@ -345,4 +264,76 @@ spec fn is_last_seen(as_run: AsRun, region: Name, at: Int) -> Bool {
 
 spec fn introduces(plan: Plan, story: Name, report: Name) -> Bool {
   plan.stories.get(story)?.introduces == report
+}
+
+// ## Terms for the proof
+
+spec fn is_in_order(plan: Plan, as_run: AsRun, order: [Size]) -> Bool {
+  every i, at in order {
+    plan.slots.get(at) is some(slot)
+      and not as_run.is_past(slot.lane.segment)
+      and every j, other in order { comes_before(plan.slots, at, other) == (i < j) }
+  }
+}
+
+spec fn has_all_to_come(plan: Plan, as_run: AsRun, feed: Name, order: [Size]) -> Bool {
+  every at, slot in plan.slots {
+    if is_to_come(as_run, feed, slot) { order.has(at) }
+  }
+}
+
+spec fn has_followed(
+  found: Set<Name>,
+  plan: Plan,
+  as_run: AsRun,
+  lane: Lane,
+  region: Name,
+) -> Bool {
+  every to in 0..plan.slots.size { has_followed_to(found, plan, as_run, lane, region, to) }
+}
+
+spec fn has_followed_to(
+  found: Set<Name>,
+  plan: Plan,
+  as_run: AsRun,
+  lane: Lane,
+  region: Name,
+  to: Int,
+) -> Bool {
+  report = plan.slots.get(to) else return true
+  every from in -1..plan.slots.size {
+    if plan.slots.get(from)?.role != :standby and is_lead_in(plan, as_run, region, from, to) {
+      every at, slot in plan.slots {
+        if slot.lane == lane and is_between(plan, as_run, region, from, at, to) {
+          found.has(slot.story) or introduces(plan, slot.story, report.story)
+        }
+      }
+    }
+  }
+}
+
+spec fn has_interruptions(
+  found: Set<Name>,
+  plan: Plan,
+  lane: Lane,
+  story: Name,
+  from: Int,
+) -> Bool {
+  every to, report in plan.slots {
+    if report.lane == lane
+        and report_of(plan, story) == report.story
+        and are_on_standby(plan, lane, from, to) {
+      every at, slot in plan.slots {
+        if from <= at < to and slot.lane == lane and report_of(plan, slot.story) != report.story {
+          found.has(slot.story)
+        }
+      }
+    }
+  }
+}
+
+spec fn are_on_standby(plan: Plan, lane: Lane, from: Int, to: Int) -> Bool {
+  every at, slot in plan.slots {
+    if from <= at < to and slot.lane == lane { slot.role is :standby }
+  }
 }
