@@ -41,6 +41,7 @@ pub fn interruptions(plan: Plan, as_run: AsRun, lane: Lane) -> Set<Name> {
     }
   }
 
+  // The last loop covered the introductions that are on standby.
   prove every region in plan.schedule.regions {
     every to, report in plan.slots {
       every from, introduction in plan.slots {

@@ -43,6 +43,8 @@ pub fn direct(edit plan: Plan, edit as_run: AsRun, cue: Cue, now: Second) {
 
 // Takes every feed into the next segment. This is both how the regions split and how they rejoin.
 fn begin(edit plan: Plan, edit as_run: AsRun, segment_name: Name, now: Second) {
+  claim if succeeds and consistency.holds(old plan, old as_run) { consistency.holds(plan, as_run) }
+
   // No region is left behind in an earlier segment, and all start the new one at the same second.
   claim if succeeds {
     every airing in as_run.airings {
@@ -109,6 +111,8 @@ fn begin(edit plan: Plan, edit as_run: AsRun, segment_name: Name, now: Second) {
 
 // After its last story, a feed waits for the join with nothing on air.
 fn advance(edit plan: Plan, edit as_run: AsRun, request: Advance, now: Second) {
+  claim if succeeds and consistency.holds(old plan, old as_run) { consistency.holds(plan, as_run) }
+
   // It ends the story that the director named, and leaves the other feeds alone.
   claim if succeeds and request.from is some(story) {
     any i, airing in old as_run.airings {
