@@ -616,9 +616,15 @@ test "advice is the least over, then breaks the fewest promises, and then is the
   rows: FewRows,
 ) {
   room = with_rows(rows)
-  best = allowed_outcomes(room).map(outcome => misses(outcome)).min()
+  choices: List<Newsroom> = if over_in(room) == 0 { [copy room] } else { allowed_outcomes(room) }
+  best = choices.map(outcome => misses(outcome)).min()
   expect misses(after_advice(room)) == best
   expect (room.block("nsw", "states").advice is none) == (misses(room) == best)
+}
+
+test "a block that's exactly on time gets no advice, even if a promised report would fit" {
+  room = with_rows([(0, :standby, 0), (5, :optional, 0), (7, :optional, 3), (0, :standby, 3)])
+  expect misses(room) == (0, 1, 0) and advice_in(room) == "none"
 }
 
 test "advice makes the join if anything could, however early the segment began" (rows: FewRows) {
