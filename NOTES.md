@@ -1,65 +1,69 @@
 # Notes
 
-## Open questions
-- **Is it a nudge when a prompter overshoots by a line and comes back?** It isn't treated as one. The
-  overshoot makes a new furthest line, which the prompter is then away from, so the line that it comes
-  back to is timed afresh. A clip follows the last line, so this can't restart one.
-
 ## Rules that must always hold
 1. A shared story is the same, word for word, in every region that carries it.
-2. No edit changes what has already aired, in any region.
-3. No edit moves a prompter off its line, or rewrites that line.
-4. A suggested cut never includes a required story, or leaves an introduction without its report.
+2. No edit changes what has already aired in any region, moves a prompter off its line, or rewrites
+   that line. Deleting a finished bulletin whole, with its record of what aired, isn't an edit.
+3. A suggested cut never includes a required story, or leaves an introduction without its report.
    An introduction is only suggested if its report will follow it.
-5. A version whose stories start at their back times reaches the join on the second, and all regions
-   rejoin at the same second.
-6. Only a feed's own director advances it, only its own prompter scrolls it, and only producers edit.
-7. A change that was answered with `OK` survives a crash, and reaches every mirror.
+4. Advice never puts an unrelated story between an introduction and the report that was to follow it
+   directly, even across a join or once the introduction has ended.
+5. If an allowed choice would make the join, advice never leaves the block over. Nor does it drop a
+   story above priority 1, if such a choice drops only less important ones, or none.
+6. A block that makes its join, and is within its slack, gets no advice.
+7. A version whose stories start at their back times reaches the join on the second, and all regions
+   rejoin at the same second. Priority and slack never change a back time or `over`.
 8. A bulletin's regions, segments and joins never change, and once it's finished it stays off air.
-9. No viewer gets a story twice, a feed has at most one story on air, and a prompter stays within its
-   script. A story that's placed or has aired exists, and so does its presenter.
-10. Advice never leaves a block over if an allowed choice would make the join.
-11. Advice never puts an unrelated story between an introduction and the report that was to follow it
-    directly, even across a join or once the introduction has ended.
-12. One job's connections can't keep another job from signing in.
-13. Advice never drops a story above priority 1 if an allowed choice would make the join by dropping
-    only less important ones, or none.
-14. A block that makes its join, and is within its slack, gets no advice.
-15. Priority and slack never change a join, a back time or `over`.
-16. A correction changes no text but its matches, and no story's name, clip or place.
-17. A correction that's refused changes nothing.
-18. An accepted correction's reply names every story in which it passed over a match.
-19. One job's clients can't cost another job a connection, a reply or an update by not reading.
+9. No viewer gets a story twice, so one that's placed or aired nationally can't also be in a region.
+   A feed has at most one story on air, and a prompter stays within its script. A story that's placed
+   or has aired exists, and so does its presenter.
+10. Only a feed's own director advances it, only its own prompter scrolls it, and only producers edit.
+11. A change that was answered with `OK` survives a crash, and reaches every mirror.
+12. A correction changes no text but its matches, and no story's name, clip or place. If it's refused,
+    it changes nothing. Otherwise its reply names every story in which it passed over a match.
+13. One job's clients can't keep another job from signing in, or cost it a connection, a reply or an
+    update by not reading. The exception is a flood of refused clients that keep sending, whether their
+    token was wrong or their job was `busy`. That can fill the server, and keep any job from signing in.
 
 ## Other rules
+
+### Stories and places
 - A bulletin's times lose any fraction of a second.
 - A title or a script's line can't have an ASCII control character. Anything else is kept as it is.
 - A story's length is its words at its presenter's speed, rounded up to a second, plus its clip.
   Every run of characters between spaces counts as a word.
 - A shared story has one title, script and clip. Each region picks its presenter and role, so its
   estimated length can differ.
-- A story that's placed or aired nationally can't also be in a region.
-- Once a story has ended in any region, all of it is fixed, even if it was cut short. While it's on
-  air, only the lines below the furthest that any prompter has reached can change.
-- `CORRECT` replaces its matches in every title and line that isn't fixed in that way, as one change.
-  A match in fixed text doesn't raise a revision, or count toward `full`.
-- For `CORRECT`, letters and digits are Unicode's categories L and Nd. A combining mark (M) is part of
-  the letter or digit that it follows. One that follows anything else, as in an emoji, bars no match.
-- `CORRECT` compares characters as they were sent, so `ë` doesn't match `e` with a combining accent.
+- A standby story keeps its place in the order, but isn't timed, and `ADVANCE` passes over it.
 - A story that misses its segment stays there without times, until it's moved or removed. Nothing can
   be placed in a segment that's over.
-- A standby story keeps its place in the order, but isn't timed, and `ADVANCE` passes over it.
-- The story on air is forecast from when its prompter reached the current line, not counting a return
-  from a nudge. A later segment is forecast to start at the join before it, or now if that has passed.
+- A priority or a slack that isn't a whole number in its range is `malformed`, even if it's `null`.
+- A producer's own `SET`, `MOVE` or `REMOVE` may cut a required story, or part an introduction from
+  its report. Only advice is held to rules 3 and 4.
+
+### On air
+- The national director makes the join, for every region at once, and it cuts off a region that's
+  still on air. The server never acts by the clock. That director may `BEGIN` a segment early or late,
+  and may `FINISH` in any segment.
+- Once a story has ended in any region, all of it is fixed, even if it was cut short. While it's on
+  air, only the lines below the furthest that any prompter has reached can change.
+- A prompter that overshoots and comes back hasn't been nudged. The overshoot makes a new furthest
+  line, so the line that it comes back to is timed afresh.
+- A later segment is forecast to start at the join before it, or now if that has passed.
 - `over` doesn't count up while a presenter stays on one line, until the story was due to end.
 - A feed that has run out of stories has nothing on air, and its `over` counts up to the join. An
   `ADVANCE` there is accepted and changes nothing, so a repeat of it starts any story placed since.
-- A place has a priority from 1 (the default) to 5, which only `PLACE` and `SET` give it. Each region
-  gives a shared story its own.
-- A block has a slack from 0 (the default) to 600 seconds, which is how far under it may be. It starts
-  as its segment's. A producer's `SLACK` changes it for that one block, until the segment is over.
-- Any other priority or slack is `malformed`, even `null`. A bulletin that was saved without them
-  opens with the defaults.
+- A slow mirror skips to the latest version, so it may not see each step between.
+- The connections that share a job take turns to be sent their versions. So a crowd of monitors slows
+  only the monitors, and a prompter's display should sign in as `prompter.FEED`.
+
+### Corrections
+- A match in fixed text doesn't raise a revision, or count toward `full`.
+- Letters and digits are Unicode's categories L and Nd. A combining mark (M) is part of the letter or
+  digit that it follows. One that follows anything else, as in an emoji, bars no match.
+- `CORRECT` compares characters as they were sent, so `ë` doesn't match `e` with a combining accent.
+
+### Advice
 - Advice chooses among the changes that `ACCEPT` would take, including no change. Each of these steps
   only settles the ties that the earlier ones leave:
   1. It makes the join, or else is the least over.
@@ -69,7 +73,8 @@
   5. It makes the fewest changes.
   6. It adds the most stories of priority 5, then of 4, then of 3, then of 2.
   7. It's the least under, in true seconds.
-- `ACCEPT` itself doesn't look at lengths, the clock, priorities or slack.
+- `ACCEPT` puts dropped stories on standby, and makes added ones optional. It doesn't look at lengths
+  or the clock.
 - A segment that begins very early can leave over two hours to fill, not counting the stories that
   could be dropped. Its block then gets advice only if it's over. If the seconds to fill times the
   stories to choose from exceed 4 million, that advice keeps to steps 1 and 2, but maybe not the rest.
@@ -87,15 +92,3 @@
   even if the same advice drops that story.
 - An introduction to an introduction is never added. It's dropped by itself, and only then can the
   other two go, so there's no advice if dropping it alone doesn't help.
-- `ACCEPT` puts dropped stories on standby, and makes added ones optional.
-- A producer's own `SET`, `MOVE` or `REMOVE` may cut a required story, or part an introduction from
-  its report. Only advice is held to rules 4 and 11.
-- The national director makes the join, for every region at once, and it cuts off a region that's
-  still on air. The server never acts by the clock. That director may `BEGIN` a segment early or late,
-  and may `FINISH` in any segment.
-- A finished bulletin may be deleted whole, with its record of what aired. That isn't an edit.
-- Revisions start again at 1 when the name of a discarded story, or of a deleted bulletin, is reused.
-- The server speaks plain TCP, which is acceptable on the station's network.
-- A slow mirror skips to the latest version, so it may not see each step between.
-- The connections that share a job take turns to be sent their versions. So a crowd of monitors slows
-  only the monitors, and a prompter's display should sign in as `prompter.FEED`.
