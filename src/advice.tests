@@ -1,6 +1,5 @@
 import json
-import time
-import ./newsroom { Newsroom, Place, broken_promises, seven, seven_schedule, started_in }
+import ./newsroom { Newsroom, Place, broken_promises, schedule_with, started_in }
 import ./plan { Priority, Role }
 import ./schedule { Slack }
 import ./version { Block, Version, Waiting }
@@ -85,9 +84,7 @@ test "a report stays once its introduction is on air, but only in that region" {
   }
 
   room.add_clip("nsw", "states", "lead", 180)
-  expect room.begin("top") == "ok"
-  room.wait(120)
-  expect room.begin("states") == "ok"
+  room.begin_split(after: 120)
   expect advice_in(room, "nsw") == "none"
   expect advice_in(room, "vic") == "drop [intro report] add [] leaves 0"
 }
@@ -99,9 +96,7 @@ test "a report stays for an introduction in an earlier segment, unless that miss
   room.add_clip("national", "top", "tease", 10, "optional", introduces: "report")
   expect advice_in(room) == "none"
 
-  expect room.begin("top") == "ok"
-  room.wait(120)
-  expect room.begin("states") == "ok"
+  room.begin_split(after: 120)
   expect advice_in(room) == "drop [report] add [] leaves 0"
 }
 
@@ -155,9 +150,7 @@ test "a standby introduction isn't added once its report has been moved ahead of
 test "the advice changes as a story overruns, and stops when the segment is over" {
   var room = with_lead(150)
   room.add_clip("nsw", "states", "ferry", 30, "optional")
-  expect room.begin("top") == "ok"
-  room.wait(120)
-  expect room.begin("states") == "ok"
+  room.begin_split(after: 120)
   room.wait(150)
   expect advice_in(room) == "none"
   room.wait(1)
@@ -208,7 +201,7 @@ test "advice is refused if it breaks a rule, or has come to since it was given" 
 
   expect room.accept("nsw", "states", [], ["lead"]) == "unsafe"
 
-  for segment in ["top", "states"] { expect room.begin(segment) == "ok" }
+  room.begin_split()
   expect room.advance("nsw", "lead") == "ok"
   expect room.accept("nsw", "states", ["intro", "report"], ["koala"]) == "unsafe"
   expect room.accept("nsw", "states", ["report"], []) == "unsafe"
@@ -220,13 +213,7 @@ test "advice is refused if it breaks a rule, or has come to since it was given" 
 
 // The three segments are this many seconds long.
 fn with_segments(top: Int = 120, states: Int = 180, close: Int = 60) -> Newsroom {
-  var schedule = seven_schedule
-  for (usual, join) in [("02", top), ("05", top + states), ("06", top + states + close)] {
-    moment = time.format(Moment.from_seconds(seven + join))
-    schedule = schedule.replace("2030-03-01T19:{usual}:00+11:00", moment)
-  }
-
-  var room = Newsroom(schedule)
+  var room = Newsroom(schedule_with(top, states, close))
   expect room.write("flood") == "ok"
   room
 }
@@ -280,7 +267,7 @@ test "a block that's over is cut to make the join, even if it began hours early"
     ("koala", 3, "standby"),
   ])
   room.wait(240 - 10_801)
-  for segment in ["top", "states"] { expect room.begin(segment) == "ok" }
+  room.begin_split()
   expect room.block("nsw", "states").over == 17
   expect advice_in(room) == "drop [fete] add [koala] leaves 0"
 }
@@ -303,9 +290,7 @@ test "advice puts nothing between an introduction and its report, though a produ
 test "a story that was passed over isn't added while an introduction is on air" {
   var room =
     with_block(80, [("koala", 30, "standby"), ("intro", 10, "required"), ("flood", 40, "required")])
-  expect room.begin("top") == "ok"
-  room.wait(120)
-  expect room.begin("states") == "ok"
+  room.begin_split(after: 120)
   expect room.block("nsw", "states").on_air?.story == "intro" and advice_in(room) == "none"
   expect room.accept("nsw", "states", [], ["koala"]) == "unsafe"
 
@@ -389,9 +374,7 @@ test "one region's introduction keeps a national report next, on both sides of t
 test "an introduction that has ended keeps its report next" {
   var room =
     with_block(60, [("intro", 5, "required"), ("koala", 20, "standby"), ("flood", 30, "standby")])
-  expect room.begin("top") == "ok"
-  room.wait(120)
-  expect room.begin("states") == "ok"
+  room.begin_split(after: 120)
   room.wait(5)
   expect room.advance("nsw", "intro") == "ok"
   expect advice_in(room) == "drop [] add [flood] leaves -25"
@@ -517,7 +500,7 @@ test "a segment that began days early drops no more important stories than it mu
 
   // With one story dropped, it has no time to spare.
   room.wait(300 - 79 * 3_599)
-  for segment in ["top", "states"] { expect room.begin(segment) == "ok" }
+  room.begin_split()
   advice = room.block("nsw", "states").advice else panic("it's over")
   expect advice.drop.size == 1 and advice.leaves == 0
   expect first_priority == others or advice.drop == ["story-0"]
@@ -630,7 +613,7 @@ test "a block that's exactly on time gets no advice, even if a promised report w
 test "advice makes the join if anything could, however early the segment began" (rows: FewRows) {
   var room = with_rows(rows, unit: 400)
   room.wait(-each(0, 1, 2, 3) * 3_600)
-  for segment in ["top", "states"] { expect room.begin(segment) == "ok" }
+  room.begin_split()
   if allowed_outcomes(room).any(outcome => over_in(outcome) <= 0) {
     expect over_after_advice(room) <= 0
   }
@@ -724,7 +707,7 @@ test "no important story is lost for nothing, however early the segment began" (
   room.prioritize_rows(rows, priorities)
   expect room.set_slack("nsw", "states", slack) == "ok"
   room.wait(-each(0, 1, 2, 3) * 3_600)
-  for segment in ["top", "states"] { expect room.begin(segment) == "ok" }
+  room.begin_split()
 
   if -slack <= over_in(room) <= 0 { expect advice_in(room) == "none" }
   advised = after_advice(room)
@@ -759,7 +742,7 @@ fn barred_in(room: Newsroom) -> List<Name> {
 
 test "ACCEPT adds nothing that parts an introduction, and any other plain story" (rows: FewRows) {
   var room = with_rows(rows)
-  for segment in ["top", "states"] { expect room.begin(segment) == "ok" }
+  room.begin_split()
   for _ in 0..each(0, 1, 2) {
     on_air = room.block("nsw", "states").on_air else break
     expect room.advance("nsw", on_air.story) == "ok"

@@ -1,19 +1,19 @@
 import ./newsroom { Newsroom }
 
 // NSW has the shared story on air, with its prompter on "two". Victoria has it next.
-fn with_storm_on_air() -> Newsroom {
+fn with_shared_storm_on_air() -> Newsroom {
   var room = Newsroom()
   expect room.write("storm", ["one", "two", "three"]) == "ok"
   expect room.place("nsw", "states", "storm") == "ok"
   room.add_clip("vic", "states", "tram", 10)
   expect room.place("vic", "states", "storm") == "ok"
-  for segment in ["top", "states"] { expect room.begin(segment) == "ok" }
+  room.begin_split()
   expect room.scroll("nsw", "storm", 1) == "ok"
   room
 }
 
 test "only the lines below the prompter can be rewritten" {
-  var room = with_storm_on_air()
+  var room = with_shared_storm_on_air()
   expect room.write("storm", ["ONE", "two", "three"]) == "aired"
   expect room.write("storm", ["one", "TWO", "three"]) == "aired"
   expect room.write("storm", ["new", "one", "two", "three"]) == "aired"
@@ -27,7 +27,7 @@ test "only the lines below the prompter can be rewritten" {
 }
 
 test "a line stays fixed after a scroll back, and for a region that hasn't reached it" {
-  var room = with_storm_on_air()
+  var room = with_shared_storm_on_air()
   expect room.scroll("nsw", "storm", 0) == "ok"
   expect room.advance("vic", "tram") == "ok"
   expect room.write("storm", ["one", "TWO", "three"]) == "aired"
@@ -37,7 +37,7 @@ test "a line stays fixed after a scroll back, and for a region that hasn't reach
 }
 
 test "a story that one region has aired is fixed for the others" {
-  var room = with_storm_on_air()
+  var room = with_shared_storm_on_air()
   expect room.advance("nsw", "storm") == "ok"
   expect room.write("storm", ["one", "two", "three", "four"]) == "aired"
   expect room.produce("REMOVE", `{"feed":"vic","story":"storm"}`) == "ok"
@@ -45,12 +45,12 @@ test "a story that one region has aired is fixed for the others" {
 }
 
 test "a clip with no script can't be given one while it plays" {
-  var room = with_storm_on_air()
+  var room = with_shared_storm_on_air()
   expect room.write("tram", ["late words"], clip: 10) == "aired"
 }
 
 test "a story on air can't be moved, dropped or repeated, and nothing can go before it" {
-  var room = with_storm_on_air()
+  var room = with_shared_storm_on_air()
   expect room.produce("REMOVE", `{"feed":"nsw","story":"storm"}`) == "not_placed"
   expect room.produce("SET", `{"feed":"nsw","story":"storm","presenter":"bo"}`) == "not_placed"
   expect room.place("nsw", "states", "storm") == "repeated"
@@ -62,7 +62,7 @@ test "a story on air can't be moved, dropped or repeated, and nothing can go bef
 test "a story that missed its segment can move to a later one, but none can move into the past" {
   var room = Newsroom()
   for name in ["budget", "polls"] { room.add_clip("national", "top", name, 10) }
-  for segment in ["top", "states"] { expect room.begin(segment) == "ok" }
+  room.begin_split()
 
   expect room.produce("MOVE", `{"feed":"national","story":"polls","segment":"close"}`) == "ok"
   expect room.produce("MOVE", `{"feed":"national","story":"polls","segment":"top"}`) == "past"
@@ -71,7 +71,7 @@ test "a story that missed its segment can move to a later one, but none can move
 }
 
 test "the rule itself rejects a change to what has aired" {
-  room = with_storm_on_air()
+  room = with_shared_storm_on_air()
   (script, is_allowed) = each(("one two 3", true), ("one 2 three", false), ("one", false))
   var other = Newsroom()
   expect other.write("tram", clip: 10) == "ok"
@@ -81,7 +81,7 @@ test "the rule itself rejects a change to what has aired" {
 }
 
 test "the rule itself fixes all of a story that has ended, even below its prompter" {
-  var room = with_storm_on_air()
+  var room = with_shared_storm_on_air()
   var rewritten = copy room
   expect rewritten.write("storm", ["one", "two", "THREE"]) == "ok"
   expect is_kept(room.as_run(), room.plan(), rewritten.plan())
@@ -105,7 +105,7 @@ test "a waiting story is corrected while another is on air" {
 }
 
 test "a correction reaches only the lines below every prompter's furthest, and not the title" {
-  var room = with_storm_on_air()
+  var room = with_shared_storm_on_air()
   expect room.write("storm", ["one", "two", "two", "two"]) == "ok"
   expect room.advance("vic", "tram") == "ok"
   for line in [2, 0] { expect room.scroll("vic", "storm", line) == "ok" }
@@ -117,7 +117,7 @@ test "a correction reaches only the lines below every prompter's furthest, and n
 }
 
 test "a correction leaves a story that has ended in any region, and corrects the rest" {
-  var room = with_storm_on_air()
+  var room = with_shared_storm_on_air()
   expect room.write("koala", ["three"]) == "ok"
   expect room.advance("nsw", "storm") == "ok"
   match each("waiting", "on air", "finished") {
@@ -146,7 +146,7 @@ test "the stories that a correction skipped are sorted by name, and each is name
     for feed in ["nsw", "vic"] { expect room.place(feed, "states", story) == "ok" }
   }
 
-  for segment in ["top", "states"] { expect room.begin(segment) == "ok" }
+  room.begin_split()
   expect room.advance("nsw", "storm") == "ok"
   expect room.correct("Smyth", "Smith") == "[budget koala] skipped [budget storm]"
 }

@@ -54,7 +54,7 @@ fn Newsroom.take_step(edit self, step: Step) {
     :advance(place) => @advance_in(place)
     :scroll(place, line) => _ = @scroll(place.feed, @block_at(place).on_air?.story else "a", line)
     :wait(seconds) => @wait(seconds)
-    :finish => _ = @send("director.national", "FINISH", "\{}")
+    :finish => _ = @finish()
   }
 }
 

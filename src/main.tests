@@ -4,7 +4,7 @@ import tasks
 import server/listener
 import server/scenarios { checkpoint, move_clock, power_loss, send_sigterm, start, write_bytes }
 import ./mirror { Update }
-import ./newsroom { seven_schedule }
+import ./newsroom { schedule_with, seven_schedule }
 import ./version { Version }
 
 with scenarios
@@ -166,20 +166,22 @@ fn watch(connection: Str, feed: Str) -> Update {
   parse_updates(reply.strip_prefix("OK\n") else panic("got {reply}"))[0]
 }
 
-fn with_storm(scenario: fn()) { with_storm_in(seven_schedule, scenario) }
-
-// Both states carry the storm. The producer's connection is "desk".
-fn with_storm_in(schedule: Str, scenario: fn()) {
+// Writes these stories, and has both states carry the storm. The producer's connection is "desk".
+fn with_bulletin(schedule: Str, drafts: [Text], scenario: fn()) {
   with_server(() => {
     sign_in("desk", "producer")
     must("desk", "CREATE", schedule)
     must("desk", "PRESENTER", `{"name":"ann","words_per_minute":60}`)
-    must("desk", "WRITE", `{"story":"storm","title":"Storm","script":["one","two","three"]}`)
+    for draft in drafts { must("desk", "WRITE", draft) }
     must("desk", "PLACE", `{"feed":"nsw","segment":"states","story":"storm","presenter":"ann"}`)
     must("desk", "PLACE", `{"feed":"vic","segment":"states","story":"storm","presenter":"ann"}`)
     scenario()
   })
 }
+
+const storm_draft: Text = `{"story":"storm","title":"Storm","script":["one","two","three"]}`
+
+fn with_storm(scenario: fn()) { with_bulletin(seven_schedule, [storm_draft], scenario) }
 
 // Sets the clock to the time of the split, and takes the bulletin there.
 fn split_on_time() {
@@ -214,7 +216,7 @@ fn storm_settings(update: Update) -> List<(Int, Int)> {
 }
 
 test "each region's own priority and slack are mirrored, and survive edits and a restart" {
-  with_storm_in(seven_schedule.replace(`"split":true`, `"split":true,"slack":10`), () => {
+  with_bulletin(schedule_with(slack: "10"), [storm_draft], () => {
     expected: List<(Text, List<(Int, Int)>)> = [
       ("nsw", [(4, 10)]),
       ("vic", [(1, 20)]),
@@ -676,18 +678,13 @@ const corrected_both: Text = `OK {"stories":["koala","storm"]}`
 
 // Both states carry the storm, and the other two stories aren't placed.
 fn with_smyth(scenario: fn()) {
-  with_server(() => {
-    sign_in("desk", "producer")
-    must("desk", "CREATE", seven_schedule)
-    must("desk", "PRESENTER", `{"name":"ann","words_per_minute":60}`)
-    script = `"script":["Premier Smyth is here.","It's Smyth's plan, said Smyth."]}`
-    must("desk", "WRITE", `{"story":"storm","title":"Smyth visits",` + script)
-    must("desk", "WRITE", `{"story":"koala","title":"Koala","script":["Ask Smyth."]}`)
-    must("desk", "WRITE", `{"story":"fete","title":"Fete","script":["No names."]}`)
-    must("desk", "PLACE", `{"feed":"nsw","segment":"states","story":"storm","presenter":"ann"}`)
-    must("desk", "PLACE", `{"feed":"vic","segment":"states","story":"storm","presenter":"ann"}`)
-    scenario()
-  })
+  drafts: List<Text> = [
+    `{"story":"storm","title":"Smyth visits","script":`
+      + `["Premier Smyth is here.","It's Smyth's plan, said Smyth."]}`,
+    `{"story":"koala","title":"Koala","script":["Ask Smyth."]}`,
+    `{"story":"fete","title":"Fete","script":["No names."]}`,
+  ]
+  with_bulletin(seven_schedule, drafts, scenario)
 }
 
 fn check_storm_is_corrected(update: Update) {

@@ -9,14 +9,38 @@ import ./protocol
 import ./state { State }
 import ./version { Block, Version }
 
-// Two national minutes, three for the states, and a last national minute.
-pub const seven_schedule: Text =
-  `{"regions":["nsw","vic"],"starts":"2030-03-01T19:00:00+11:00","segments":[`
-    + `{"name":"top","join":"2030-03-01T19:02:00+11:00"},`
-    + `{"name":"states","split":true,"join":"2030-03-01T19:05:00+11:00"},`
-    + `{"name":"close","join":"2030-03-01T19:06:00+11:00"}]}`
+pub const seven: Second = 1_898_582_400  // when the tests' bulletin starts
 
-pub const seven: Second = 1_898_582_400  // when that bulletin starts
+// A national segment, a split and another national segment, which are this many seconds long.
+// `slack` is the split's, as JSON, so that it can be malformed.
+pub fn schedule_with(
+  top: Int = 120,
+  states: Int = 180,
+  close: Int = 60,
+  slack: Str? = none,
+) -> Text {
+  var split = segment_until("states", top + states).put("split", true)
+  if slack is some(value) { split = split.raw("slack", value) }
+  segments = [
+    segment_until("top", top).finish(),
+    split.finish(),
+    segment_until("close", top + states + close).finish(),
+  ]
+  schedule = json.object().texts("regions", ["nsw", "vic"]).put("starts", time_after_seven(0))
+  schedule.raw_list("segments", segments).finish()
+}
+
+fn segment_until(name: Str, join: Int) -> json.Writer {
+  json.object().put("name", name).put("join", time_after_seven(join))
+}
+
+fn time_after_seven(seconds: Int) -> Text {
+  require 0 <= seconds < 3_600
+
+  "2030-03-01T19:{(seconds / 60).zero_pad(2)}:{(seconds % 60).zero_pad(2)}+11:00"
+}
+
+pub const seven_schedule: Text = schedule_with()
 
 pub type Newsroom { pub state: State, pub now: Second = seven }
 
@@ -133,6 +157,13 @@ pub fn Newsroom.accept(edit self, feed: Str, segment: Str, drop: [Text], add: [T
 
 pub fn Newsroom.begin(edit self, segment: Str) -> Text {
   @send("director.national", "BEGIN", json.object().put("segment", segment).finish())
+}
+
+// Begins the first segment, and this many seconds later, the split.
+pub fn Newsroom.begin_split(edit self, after: Int = 0) {
+  expect @begin("top") == "ok"
+  @wait(after)
+  expect @begin("states") == "ok"
 }
 
 pub fn Newsroom.finish(edit self) -> Text { @send("director.national", "FINISH", "\{}") }

@@ -1,5 +1,5 @@
 import json
-import ./newsroom { Newsroom, seven_schedule }
+import ./newsroom { Newsroom, schedule_with }
 
 test "a rewrite has to start from the latest revision" {
   var room = Newsroom()
@@ -175,26 +175,22 @@ fn slacks_in(room: Newsroom) -> List<Slack> {
   room.version("national").order.blocks.map(block => block.slack)
 }
 
-fn schedule_with_slack(slack: Str) -> Text {
-  seven_schedule.replace(`"split":true`, `"split":true,"slack":` + slack)
-}
-
 test "each block starts with its segment's slack, and SLACK changes just one" {
-  var room = Newsroom(schedule_with_slack("10"))
+  var room = Newsroom(schedule_with(slack: "10"))
   expect slacks_in(room) == [0, 10, 10, 0]
   expect room.set_slack("vic", "states", 0) == "ok"
   expect room.set_slack("national", "close", 600) == "ok"
   expect slacks_in(room) == [0, 10, 0, 600]
 
   expect room.produce("DELETE", "\{}") == "ok"
-  expect room.produce("CREATE", schedule_with_slack("600")) == "ok"
+  expect room.produce("CREATE", schedule_with(slack: "600")) == "ok"
   expect slacks_in(room) == [0, 600, 600, 0]
 }
 
 test "a slack is a whole number from 0 to 600" {
   var room = Newsroom()
   for slack in ["-1", "601", "2.5", `"3"`, "null"] {
-    expect room.produce("CREATE", schedule_with_slack(slack)) == "malformed"
+    expect room.produce("CREATE", schedule_with(slack: slack)) == "malformed"
     setting = `{"feed":"nsw","segment":"states","seconds":` + "{slack}}"
     expect room.produce("SLACK", setting) == "malformed"
   }
@@ -213,7 +209,7 @@ test "only a producer changes a slack, of a block that exists and isn't over" {
   expect room.set_slack("wa", "states", 5) == "no_feed"
   expect room.set_slack("nsw", "sport", 5) == "no_segment"
 
-  for segment in ["top", "states"] { expect room.begin(segment) == "ok" }
+  room.begin_split()
   expect room.set_slack("nsw", "states", 5) == "ok"
   expect room.begin("close") == "ok"
   expect room.set_slack("nsw", "states", 6) == "past"

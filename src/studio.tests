@@ -1,6 +1,6 @@
 import ./newsroom { Newsroom }
 
-fn with_stories() -> Newsroom {
+fn with_clips_in_every_block() -> Newsroom {
   var room = Newsroom()
   room.add_clip("national", "top", "budget", 120)
   room.add_clip("nsw", "states", "spare", 30, "standby")
@@ -17,7 +17,7 @@ fn on_air(room: Newsroom) -> List<Text> {
 }
 
 test "the regions split, advance by themselves, and rejoin together" {
-  var room = with_stories()
+  var room = with_clips_in_every_block()
   expect room.begin("top") == "ok"
   expect on_air(room) == ["national: budget"]
 
@@ -34,16 +34,16 @@ test "the regions split, advance by themselves, and rejoin together" {
   expect on_air(room) == ["national: goodnight"]
 
   room.wait(60)
-  expect room.send("director.national", "FINISH", "\{}") == "ok"
+  expect room.finish() == "ok"
   times = room.as_run().airings.map(airing => (airing.started, airing.ended else 0))
   expect times.map(((started, ended)) => (started - newsroom.seven, ended - newsroom.seven))
     == [(0, 120), (120, 180), (120, 300), (180, 300), (300, 360)]
 }
 
 test "a cue that's sent twice or out of turn is refused" {
-  var room = with_stories()
+  var room = with_clips_in_every_block()
   expect room.advance("national", none) == "off_air"
-  expect room.send("director.national", "FINISH", "\{}") == "off_air"
+  expect room.finish() == "off_air"
   expect room.begin("states") == "not_next"
   expect room.begin("top") == "ok"
   expect room.begin("top") == "not_next"
@@ -55,13 +55,13 @@ test "a cue that's sent twice or out of turn is refused" {
   expect room.advance("nsw", "ferry") == "stale"
   expect room.advance("nsw", none) == "stale"
 
-  expect room.send("director.national", "FINISH", "\{}") == "ok"
+  expect room.finish() == "ok"
   expect on_air(room) == []
   expect room.begin("close") == "off_air"
 }
 
 test "an ADVANCE with nothing on air and nothing to start is accepted, and changes nothing" {
-  var room = with_stories()
+  var room = with_clips_in_every_block()
   expect room.begin("top") == "ok"
   expect room.advance("national", "budget") == "ok"
   record = room.as_run()
@@ -71,8 +71,8 @@ test "an ADVANCE with nothing on air and nothing to start is accepted, and chang
 }
 
 test "a region that has run out can air a story that's added later" {
-  var room = with_stories()
-  for segment in ["top", "states"] { expect room.begin(segment) == "ok" }
+  var room = with_clips_in_every_block()
+  room.begin_split()
   expect room.advance("vic", "tram") == "ok"
   expect on_air(room) == ["nsw: ferry"]
 
@@ -82,7 +82,7 @@ test "a region that has run out can air a story that's added later" {
 }
 
 test "a prompter scrolls both ways, within the story that its feed has on air" {
-  var room = with_stories()
+  var room = with_clips_in_every_block()
   expect room.write("budget", ["one", "two", "three"]) == "ok"
   expect room.scroll("national", "budget", 1) == "stale"
   expect room.begin("top") == "ok"
@@ -112,16 +112,16 @@ test "each command is open to just one job" {
     "prompter.nsw",
     "monitor",
   )
-  var room = with_stories()
+  var room = with_clips_in_every_block()
   expect (room.send(job, verb, body) == "forbidden") == (job != owner)
 }
 
 test "a bulletin can be deleted before or after it airs, but not while it does" {
-  var room = with_stories()
+  var room = with_clips_in_every_block()
   if each(false, true) {
     expect room.begin("top") == "ok"
     expect room.produce("DELETE", "\{}") == "on_air"
-    expect room.send("director.national", "FINISH", "\{}") == "ok"
+    expect room.finish() == "ok"
   }
 
   expect room.produce("DELETE", `{"story":"ferry"}`) == "malformed"

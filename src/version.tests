@@ -1,7 +1,7 @@
-import ./newsroom { Newsroom, seven, seven_schedule }
+import ./newsroom { Newsroom, schedule_with, seven }
 
 // The storm has 60 words, on two lines. Ann reads it in NSW, and Bo in Victoria.
-fn with_stories() -> Newsroom {
+fn with_two_presenters() -> Newsroom {
   var room = Newsroom()
   room.add_clip("national", "top", "budget", 120)
   expect room.write("storm", ["word ".repeat(20), "word ".repeat(40)], clip: 30) == "ok"
@@ -21,7 +21,7 @@ fn overs(room: Newsroom, feed: Name) -> List<Int?> {
 fn after_seven(seconds: Int) -> Moment? { moment(seven + seconds) }
 
 test "each region is timed backward from the same join" {
-  room = with_stories()
+  room = with_two_presenters()
   expect overs(room, "nsw") == [0, 10, 0]
   expect overs(room, "vic") == [0, -10, 0]
   expect overs(room, "national") == [0, 10, -10, 0]
@@ -33,7 +33,7 @@ test "each region is timed backward from the same join" {
 }
 
 test "a region is sent its own stories and the national ones, and a shared one is the same" {
-  var room = with_stories()
+  var room = with_two_presenters()
   expect room.write("unplaced") == "ok"
   expect room.write("storm", ["rewritten"]) == "ok"
   expect room.version("vic").stories.keys() == ["budget", "storm", "tram", "goodnight"]
@@ -46,13 +46,13 @@ test "a region is sent its own stories and the national ones, and a shared one i
 }
 
 test "a presenter's new speed retimes what they read" {
-  var room = with_stories()
+  var room = with_two_presenters()
   expect room.produce("PRESENTER", `{"name":"ann","words_per_minute":90}`) == "ok"
   expect overs(room, "national") == [0, -10, -10, 0]
 }
 
 test "a late start or an overrun counts up, but doesn't move the next join" {
-  var room = with_stories()
+  var room = with_two_presenters()
   room.wait(3)
   expect overs(room, "nsw") == [3, 10, 0]
   expect room.begin("top") == "ok"
@@ -63,10 +63,8 @@ test "a late start or an overrun counts up, but doesn't move the next join" {
 }
 
 test "the forecast follows the prompter" {
-  var room = with_stories()
-  expect room.begin("top") == "ok"
-  room.wait(120)
-  expect room.begin("states") == "ok"
+  var room = with_two_presenters()
+  room.begin_split(after: 120)
 
   room.wait(14)  // Ann was expected to take 20 seconds over the first line.
   expect room.scroll("nsw", "storm", 1) == "ok"
@@ -77,8 +75,8 @@ test "the forecast follows the prompter" {
 }
 
 test "a region that has run out counts down to the join, and then shows how it ended" {
-  var room = with_stories()
-  for segment in ["top", "states"] { expect room.begin(segment) == "ok" }
+  var room = with_two_presenters()
+  room.begin_split()
   room.wait(280)
   for story in ["tram", "storm"] { expect room.advance("vic", story) == "ok" }
   room.wait(15)
@@ -95,8 +93,8 @@ test "a region that has run out counts down to the join, and then shows how it e
 // ## Nudging the prompter
 
 // A block of 42 seconds has just begun. Each of the storm's lines takes a second, before its clip.
-fn with_storm_on_air(lines: Size) -> Newsroom {
-  var room = Newsroom(seven_schedule.replace("19:02:00", "19:00:42"))
+fn with_storm_and_clip_on_air(lines: Size) -> Newsroom {
+  var room = Newsroom(schedule_with(top: 42))
   expect room.write("storm", List.filled(lines, "word"), clip: 20) == "ok"
   expect room.place("national", "top", "storm") == "ok"
   room.add_clip("national", "top", "koala", 20, "optional")
@@ -111,7 +109,7 @@ fn Newsroom.scroll_at(edit self, second: Int, line: Int) {
 
 test "a prompter that's back on its furthest line within 5 seconds doesn't restart the clip" {
   (back, over) = each((17, 0), (21, 0), (22, 21), (24, 23))
-  var room = with_storm_on_air(lines: 2)
+  var room = with_storm_and_clip_on_air(lines: 2)
   for (second, line) in [(1, 1), (16, 0)] { room.scroll_at(second, line) }
   expect room.block("national", "top").over == 16
 
@@ -138,7 +136,7 @@ fn reached_at(moves: [Move]) -> Int {
 test "however a prompter moves, the forecast is from when it reached its line, nudges aside" (
   scrolls: List<(Pause, ShortScriptLine)>,
 ) {
-  var room = with_storm_on_air(lines: 4), second = 0
+  var room = with_storm_and_clip_on_air(lines: 4), second = 0
   var moves: List<Move> = [Move { second: 0, line: 0 }]
   for (pause, line) in scrolls {
     second += pause
