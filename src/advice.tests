@@ -1,5 +1,5 @@
 import json
-import ./newsroom { Newsroom, Place, broken_promises, schedule_with, started_in }
+import ./newsroom { Clip, Newsroom, Place, broken_promises, schedule_with, started_in }
 import ./plan { Priority, Role }
 import ./schedule { Slack }
 import ./version { Block, Version, Waiting }
@@ -119,10 +119,10 @@ test "an introduction to an introduction isn't stranded either" {
 
 test "a tease that names the report is dropped with it and its introduction" {
   room = with_block(60, [
-    ("tease", 5, "optional"),
-    ("budget", 55, "required"),
-    ("intro", 10, "optional"),
-    ("flood", 40, "optional"),
+    Clip("tease", 5, "optional", introduces: "flood"),
+    Clip("budget", 55, "required"),
+    Clip("intro", 10, "optional", introduces: "flood"),
+    Clip("flood", 40, "optional"),
   ])
   expect advice_in(room) == "drop [tease intro flood] add [] leaves -5"
 }
@@ -211,30 +211,15 @@ test "advice is refused if it breaks a rule, or has come to since it was given" 
 
 // ## Making the join
 
-// The three segments are this many seconds long.
-fn with_segments(top: Int = 120, states: Int = 180, close: Int = 60) -> Newsroom {
-  var room = Newsroom(schedule_with(top, states, close))
-  expect room.write("flood") == "ok"
-  room
-}
-
-// Each clip has its seconds and its role. Those named intro and tease introduce flood.
-fn Newsroom.add_clips(edit self, feed: Str, segment: Str, clips: [(Str, Int, Str)]) {
-  for (story, seconds, role) in clips {
-    report: Str? = if story is "intro" | "tease" { "flood" } else { none }
-    @add_clip(feed, segment, story, seconds, role, report)
-  }
-}
-
 // NSW's part of the split is this long, and has these clips.
-fn with_block(length: Int, clips: [(Str, Int, Str)]) -> Newsroom {
-  var room = with_segments(states: length)
+fn with_block(length: Int, clips: [Clip]) -> Newsroom {
+  var room = Newsroom(schedule_with(states: length))
   room.add_clips("nsw", "states", clips)
   room
 }
 
 test "advice doesn't push a required story past the join, though ACCEPT may" {
-  var room = with_block(120, [("koala", 150, "standby"), ("budget", 20, "required")])
+  var room = with_block(120, [Clip("koala", 150, "standby"), Clip("budget", 20, "required")])
   expect room.block("nsw", "states").over == -100 and advice_in(room) == "none"
   expect room.accept("nsw", "states", [], ["koala"]) == "ok"
 }
@@ -243,28 +228,28 @@ test "advice runs well under, sooner than a second over" {
   (koala, expected) =
     each((101, "drop [] add [fete] leaves -30"), (100, "drop [] add [koala] leaves 0"))
   room = with_block(120, [
-    ("koala", koala, "standby"),
-    ("fete", 70, "standby"),
-    ("budget", 20, "required"),
+    Clip("koala", koala, "standby"),
+    Clip("fete", 70, "standby"),
+    Clip("budget", 20, "required"),
   ])
   expect advice_in(room) == expected
 }
 
 test "a block that's over is cut to make the join, or else to miss it by the least" {
   (budget, over, leaves) = each((43, 3, -17), (70, 30, 10))
-  room = with_block(60, [("fete", 20, "optional"), ("budget", budget, "required")])
+  room = with_block(60, [Clip("fete", 20, "optional"), Clip("budget", budget, "required")])
   expect room.block("nsw", "states").over == over
   expect advice_in(room) == "drop [fete] add [] leaves {leaves}"
 }
 
 test "a block that's over is cut to make the join, even if it began hours early" {
   var room = with_block(120, [
-    ("lead", 0, "required"),
-    ("budget", 3_600, "optional"),
-    ("storm", 3_599, "optional"),
-    ("sport", 3_599, "optional"),
-    ("fete", 20, "optional"),
-    ("koala", 3, "standby"),
+    Clip("lead", 0, "required"),
+    Clip("budget", 3_600, "optional"),
+    Clip("storm", 3_599, "optional"),
+    Clip("sport", 3_599, "optional"),
+    Clip("fete", 20, "optional"),
+    Clip("koala", 3, "standby"),
   ])
   room.wait(240 - 10_801)
   room.begin_split()
@@ -276,11 +261,11 @@ test "a block that's over is cut to make the join, even if it began hours early"
 
 test "advice puts nothing between an introduction and its report, though a producer may" {
   var room = with_block(60, [
-    ("intro", 10, "required"),
-    ("koala", 10, "standby"),
-    ("flood", 30, "required"),
-    ("fete", 8, "standby"),
-    ("sport", 10, "required"),
+    Clip("intro", 10, "required", introduces: "flood"),
+    Clip("koala", 10, "standby"),
+    Clip("flood", 30, "required"),
+    Clip("fete", 8, "standby"),
+    Clip("sport", 10, "required"),
   ])
   expect advice_in(room) == "drop [] add [fete] leaves -2"
   expect room.accept("nsw", "states", [], ["koala"]) == "unsafe"
@@ -288,8 +273,11 @@ test "advice puts nothing between an introduction and its report, though a produ
 }
 
 test "a story that was passed over isn't added while an introduction is on air" {
-  var room =
-    with_block(80, [("koala", 30, "standby"), ("intro", 10, "required"), ("flood", 40, "required")])
+  var room = with_block(80, [
+    Clip("koala", 30, "standby"),
+    Clip("intro", 10, "required", introduces: "flood"),
+    Clip("flood", 40, "required"),
+  ])
   room.begin_split(after: 120)
   expect room.block("nsw", "states").on_air?.story == "intro" and advice_in(room) == "none"
   expect room.accept("nsw", "states", [], ["koala"]) == "unsafe"
@@ -299,38 +287,41 @@ test "a story that was passed over isn't added while an introduction is on air" 
 }
 
 test "a standby introduction and its report are added without the story between them" {
-  room =
-    with_block(60, [("intro", 10, "standby"), ("koala", 10, "standby"), ("flood", 40, "standby")])
+  room = with_block(60, [
+    Clip("intro", 10, "standby", introduces: "flood"),
+    Clip("koala", 10, "standby"),
+    Clip("flood", 40, "standby"),
+  ])
   expect advice_in(room) == "drop [] add [intro flood] leaves -10"
 }
 
 test "a tease bars nothing" {
   room = with_block(80, [
-    ("tease", 10, "required"),
-    ("sport", 20, each("required", "optional")),
-    ("koala", 10, "standby"),
-    ("flood", 40, "required"),
+    Clip("tease", 10, "required", introduces: "flood"),
+    Clip("sport", 20, each("required", "optional")),
+    Clip("koala", 10, "standby"),
+    Clip("flood", 40, "required"),
   ])
   expect advice_in(room) == "drop [] add [koala] leaves 0"
 }
 
 test "another introduction to the same report may go between them" {
   room = with_block(70, [
-    ("tease", 10, "required"),
-    ("koala", 10, "standby"),
-    ("intro", 10, "standby"),
-    ("flood", 40, "required"),
+    Clip("tease", 10, "required", introduces: "flood"),
+    Clip("koala", 10, "standby"),
+    Clip("intro", 10, "standby", introduces: "flood"),
+    Clip("flood", 40, "required"),
   ])
   expect advice_in(room) == "drop [] add [intro] leaves -10"
 }
 
 test "an introduction isn't added if its report would part another from its own" {
   var room = with_block(180, [
-    ("lead", 10, "required"),
-    ("tease", 10, "standby"),
-    ("promo", 10, "required"),
-    ("flood", 40, "standby"),
-    ("sport", 10, "required"),
+    Clip("lead", 10, "required"),
+    Clip("tease", 10, "standby", introduces: "flood"),
+    Clip("promo", 10, "required"),
+    Clip("flood", 40, "standby"),
+    Clip("sport", 10, "required"),
   ])
   expect advice_in(room) == "drop [] add [tease flood] leaves -100"
   expect room.write("promo", clip: 10, introduces: "sport") == "ok"
@@ -341,13 +332,13 @@ test "an introduction isn't added if its report would part another from its own"
 
 test "a national introduction keeps its report next in each region, unless it's on standby" {
   (role, segments_begun) = each(("required", 0), ("required", 1), ("optional", 0), ("standby", 0))
-  var room = with_segments(top: 20, states: 60)
-  room.add_clips("national", "top", [("intro", 20, role)])
-  room.add_clips("nsw", "states", [("koala", 20, "standby"), ("flood", 40, "required")])
+  var room = Newsroom(schedule_with(top: 20, states: 60))
+  room.add_clips("national", "top", [Clip("intro", 20, role, introduces: "flood")])
+  room.add_clips("nsw", "states", [Clip("koala", 20, "standby"), Clip("flood", 40, "required")])
   room.add_clips("vic", "states", [
-    ("sport", 10, "required"),
-    ("fete", 10, "standby"),
-    ("flood", 40, "required"),
+    Clip("sport", 10, "required"),
+    Clip("fete", 10, "standby"),
+    Clip("flood", 40, "required"),
   ])
   if segments_begun == 1 { expect room.begin("top") == "ok" }
 
@@ -361,10 +352,13 @@ test "a national introduction keeps its report next in each region, unless it's 
 }
 
 test "one region's introduction keeps a national report next, on both sides of the rejoin" {
-  var room = with_segments(states: 30, close: 50)
-  room.add_clips("nsw", "states", [("intro", 10, "required"), ("koala", 20, "standby")])
-  room.add_clips("vic", "states", [("sport", 10, "required"), ("koala", 20, "standby")])
-  room.add_clips("national", "close", [("fete", 10, "standby"), ("flood", 40, "required")])
+  var room = Newsroom(schedule_with(states: 30, close: 50))
+  room.add_clips("nsw", "states", [
+    Clip("intro", 10, "required", introduces: "flood"),
+    Clip("koala", 20, "standby"),
+  ])
+  room.add_clips("vic", "states", [Clip("sport", 10, "required"), Clip("koala", 20, "standby")])
+  room.add_clips("national", "close", [Clip("fete", 10, "standby"), Clip("flood", 40, "required")])
   expect advice_in(room) == "none" and advice_in(room, "national", "close") == "none"
   expect room.accept("nsw", "states", [], ["koala"]) == "unsafe"
   expect room.accept("national", "close", [], ["fete"]) == "unsafe"
@@ -372,8 +366,11 @@ test "one region's introduction keeps a national report next, on both sides of t
 }
 
 test "an introduction that has ended keeps its report next" {
-  var room =
-    with_block(60, [("intro", 5, "required"), ("koala", 20, "standby"), ("flood", 30, "standby")])
+  var room = with_block(60, [
+    Clip("intro", 5, "required", introduces: "flood"),
+    Clip("koala", 20, "standby"),
+    Clip("flood", 30, "standby"),
+  ])
   room.begin_split(after: 120)
   room.wait(5)
   expect room.advance("nsw", "intro") == "ok"
@@ -394,9 +391,9 @@ test "an important story is dropped only if the join needs it" {
     (130, 65, "drop [quake fete] add [] leaves 10"),
   )
   var room = with_block(120, [
-    ("budget", budget, "required"),
-    ("quake", 20, "optional"),
-    ("fete", 35, "optional"),
+    Clip("budget", budget, "required"),
+    Clip("quake", 20, "optional"),
+    Clip("fete", 35, "optional"),
   ])
   room.prioritize([("quake", 4), ("fete", 2)])
   expect over_in(room) == over and advice_in(room) == expected
@@ -404,10 +401,10 @@ test "an important story is dropped only if the join needs it" {
 
 test "two lesser stories are dropped before one that matters more, though ACCEPT may drop that" {
   var room = with_block(100, [
-    ("budget", 65, "required"),
-    ("quake", 30, "optional"),
-    ("fete", 15, "optional"),
-    ("dog", 20, "optional"),
+    Clip("budget", 65, "required"),
+    Clip("quake", 30, "optional"),
+    Clip("fete", 15, "optional"),
+    Clip("dog", 20, "optional"),
   ])
   room.prioritize([("quake", 3), ("fete", 2), ("dog", 2)])
   expect advice_in(room) == "drop [fete dog] add [] leaves -5"
@@ -418,9 +415,9 @@ test "two lesser stories are dropped before one that matters more, though ACCEPT
 
 test "a block within its slack is left alone, and only priority 1 is swapped for a closer fit" {
   var room = with_block(120, [
-    ("budget", 90, "required"),
-    ("fete", 20, "optional"),
-    ("koala", 30, "standby"),
+    Clip("budget", 90, "required"),
+    Clip("fete", 20, "optional"),
+    Clip("koala", 30, "standby"),
   ])
   expect room.set_slack("nsw", "states", 10) == "ok"
   expect over_in(room) == -10 and advice_in(room) == "none"
@@ -438,10 +435,10 @@ test "slack doesn't excuse being over, but lets advice make fewer changes" {
   (slack, expected) =
     each((10, "drop [fete] add [] leaves -7"), (0, "drop [dog] add [koala] leaves 0"))
   var room = with_block(120, [
-    ("budget", 76, "required"),
-    ("fete", 8, "optional"),
-    ("dog", 37, "optional"),
-    ("koala", 36, "standby"),
+    Clip("budget", 76, "required"),
+    Clip("fete", 8, "optional"),
+    Clip("dog", 37, "optional"),
+    Clip("koala", 36, "standby"),
   ])
   expect room.set_slack("nsw", "states", slack) == "ok"
   expect over_in(room) == 1 and advice_in(room) == expected
@@ -454,9 +451,9 @@ test "within the slack, advice adds the more important story, and then the close
     (5, 5, "drop [] add [koala] leaves 0"),
   )
   var room = with_block(60, [
-    ("budget", 30, "required"),
-    ("koala", 30, "standby"),
-    ("rescue", 25, "standby"),
+    Clip("budget", 30, "required"),
+    Clip("koala", 30, "standby"),
+    Clip("rescue", 25, "standby"),
   ])
   room.prioritize([("koala", koala), ("rescue", 5)])
   expect room.set_slack("nsw", "states", slack) == "ok"
@@ -470,10 +467,10 @@ test "a report and its introduction count as one story, at the higher of their p
     (3, 3, "drop [intro flood] add [] leaves 0"),
   )
   var room = with_block(60, [
-    ("budget", 25, "required"),
-    ("intro", 5, "optional"),
-    ("flood", 15, "optional"),
-    ("fete", 35, "optional"),
+    Clip("budget", 25, "required"),
+    Clip("intro", 5, "optional", introduces: "flood"),
+    Clip("flood", 15, "optional"),
+    Clip("fete", 35, "optional"),
   ])
   room.prioritize([("intro", intro), ("flood", flood), ("fete", 3)])
   expect advice_in(room) == expected
@@ -481,10 +478,10 @@ test "a report and its introduction count as one story, at the higher of their p
 
 test "a report that stays on standby doesn't lend its priority to its introduction" {
   var room = with_block(60, [
-    ("budget", 45, "required"),
-    ("intro", 10, "optional"),
-    ("flood", 15, "standby"),
-    ("fete", 15, "optional"),
+    Clip("budget", 45, "required"),
+    Clip("intro", 10, "optional", introduces: "flood"),
+    Clip("flood", 15, "standby"),
+    Clip("fete", 15, "optional"),
   ])
   room.prioritize([("flood", 5), ("fete", 2)])
   expect advice_in(room) == "drop [intro] add [] leaves 0"
@@ -510,9 +507,9 @@ test "a segment that began days early drops no more important stories than it mu
 
 fn with_promise(flood: Int = 45, koala: Int = 50, koala_role: Str = "standby") -> Newsroom {
   with_block(60, [
-    ("intro", 10, "required"),
-    ("flood", flood, "standby"),
-    ("koala", koala, koala_role),
+    Clip("intro", 10, "required", introduces: "flood"),
+    Clip("flood", flood, "standby"),
+    Clip("koala", koala, koala_role),
   ])
 }
 
@@ -539,7 +536,10 @@ test "a promised report takes the place of a story of priority 1, but not of 2" 
 test "an optional introduction gets its report, or is dropped, but not both" {
   (flood, expected) =
     each((50, "drop [] add [flood] leaves 0"), (51, "drop [intro] add [] leaves -60"))
-  var room = with_block(60, [("intro", 10, "optional"), ("flood", flood, "standby")])
+  var room = with_block(60, [
+    Clip("intro", 10, "optional", introduces: "flood"),
+    Clip("flood", flood, "standby"),
+  ])
   expect advice_in(room) == expected
   expect room.accept("nsw", "states", ["intro"], ["flood"]) == "unsafe"
   expect room.accept("nsw", "states", [], ["flood"]) == "ok"
@@ -801,8 +801,8 @@ type FewCues = List<Cue> where it.size <= 8
 
 // A placement that would repeat a story is refused, which leaves some stories out.
 fn with_placements(placements: Placements) -> Newsroom {
-  var room = with_segments()
-  expect room.write("sport") == "ok"
+  var room = Newsroom()
+  for report in ["flood", "sport"] { expect room.write(report) == "ok" }
   for slug in Slug.all {
     expect room.write(slug.name, clip: 10, introduces: slug.report) == "ok"
   }

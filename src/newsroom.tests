@@ -140,6 +140,23 @@ pub fn Newsroom.add_clip(
   expect @place(feed, segment, story, role) == "ok"
 }
 
+pub data Clip { story: Str, seconds: Int, role: Str, introduces: Str? }
+
+pub fn Clip.new(story: Str, seconds: Int, role: Str, introduces: Str? = none) -> Clip {
+  Clip { story, seconds, role, introduces }
+}
+
+// A report has to exist before its introduction, so one that doesn't yet is first written empty.
+pub fn Newsroom.add_clips(edit self, feed: Str, segment: Str, clips: [Clip]) {
+  for clip in clips {
+    if clip.introduces is some(report) and not @plan().stories.has(report) {
+      expect @write(report) == "ok"
+    }
+
+    @add_clip(feed, segment, clip.story, clip.seconds, clip.role, clip.introduces)
+  }
+}
+
 pub fn Newsroom.set_priority(edit self, feed: Str, story: Str, priority: Int) -> Text {
   body = json.object().put("feed", feed).put("story", story).put("priority", priority)
   @produce("SET", body.finish())
