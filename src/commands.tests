@@ -1,7 +1,8 @@
 // Runs random commands on a small bulletin, and checks the rules in NOTES.md after each one. The
 // checks look only at the versions that clients are sent.
 import json
-import ./newsroom { Newsroom, Place, broken_promises, started_in }
+import ./advice_model { broken_promises }
+import ./newsroom { Newsroom, Place, started_in }
 import ./plan { Priority, Role }
 import ./schedule { Slack }
 import ./version { Block, Version }

@@ -162,6 +162,11 @@ pub fn Newsroom.set_priority(edit self, feed: Str, story: Str, priority: Int) ->
   @produce("SET", body.finish())
 }
 
+// Sets the priorities of these stories in NSW.
+pub fn Newsroom.prioritize(edit self, priorities: [(Str, Int)]) {
+  for (story, priority) in priorities { expect @set_priority("nsw", story, priority) == "ok" }
+}
+
 pub fn Newsroom.set_slack(edit self, feed: Str, segment: Str, seconds: Int) -> Text {
   body = json.object().put("feed", feed).put("segment", segment).put("seconds", seconds)
   @produce("SLACK", body.finish())
@@ -221,26 +226,4 @@ pub fn started_in(block: Block) -> List<Name> {
   var names = block.aired.map(row => row.story)
   if block.on_air is some(live) { names.push(live.story) }
   names
-}
-
-// The block's standby reports that some of its viewers will have seen introduced by their turn.
-pub fn broken_promises(room: Newsroom, place: Place = :nsw) -> Set<Name> {
-  stories = room.plan().stories
-  var broken = Set<Name>()
-  for region in ["nsw", "vic"] {
-    var introduced = Set<Name>()
-    for block in room.version(Name(region)).order.blocks {
-      is_named = block.feed == place.feed and block.segment == place.segment
-      introduced.extend(started_in(block).filter_map(story => stories[story].introduces))
-      for row in block.waiting {
-        if stories[row.story].introduces is some(report) {
-          if row.starts is not none { introduced.add(report) }
-        } else if is_named and row.role is :standby and introduced.has(row.story) {
-          broken.add(row.story)
-        }
-      }
-    }
-  }
-
-  broken
 }
