@@ -1,5 +1,5 @@
 import ./advice_setup { advice_in, over_in, with_block, with_lead }
-import ./newsroom { Clip, Newsroom }
+import ./newsroom { Clip, Newsroom, schedule_with }
 
 test "a lane that's over drops the optional stories that leave it least under" {
   var room = with_lead(150)
@@ -130,6 +130,19 @@ test "a standby introduction isn't added once its report has been moved ahead of
   expect room.produce("MOVE", move) == "ok"
   expect advice_in(room) == "none"
   expect room.accept("nsw", "states", [], ["intro"]) == "unsafe"
+}
+
+test "an introduction whose report is across a join can be dropped, but not added back" {
+  var room = Newsroom(schedule_with(top: 60))
+  room.add_clip("nsw", "states", "flood", 40)
+  room.add_clip("national", "top", "budget", 55)
+  room.add_clip("national", "top", "intro", 10, "optional", introduces: "flood")
+  expect advice_in(room, "national", "top") == "drop [intro] add [] leaves -5"
+  expect room.accept("national", "top", ["intro"], []) == "ok"
+
+  expect room.write("budget", clip: 50) == "ok"
+  expect over_in(room, :top) == -10 and advice_in(room, "national", "top") == "none"
+  expect room.accept("national", "top", [], ["intro"]) == "unsafe"
 }
 
 test "the advice changes as a story overruns, and stops when the segment is over" {
@@ -396,4 +409,19 @@ test "an optional introduction gets its report, or is dropped, but not both" {
   expect advice_in(room) == expected
   expect room.accept("nsw", "states", ["intro"], ["flood"]) == "unsafe"
   expect room.accept("nsw", "states", [], ["flood"]) == "ok"
+}
+
+test "with room for one of two promised reports, priority counts only within the slack" {
+  (slack, expected) =
+    each((0, "drop [] add [sport] leaves -5"), (10, "drop [] add [flood] leaves -10"))
+  var room = with_block(60, [
+    Clip("intro", 5, "required", introduces: "flood"),
+    Clip("promo", 5, "required", introduces: "sport"),
+    Clip("budget", 10, "required"),
+    Clip("flood", 30, "standby"),
+    Clip("sport", 35, "standby"),
+  ])
+  room.prioritize([("flood", 2)])
+  expect room.set_slack("nsw", "states", slack) == "ok"
+  expect advice_in(room) == expected
 }

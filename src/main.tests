@@ -143,6 +143,18 @@ test "a line that isn't a request is refused, and the connection stays open" {
   })
 }
 
+test "lines may end with CR and LF, and times come back in UTC and whole seconds" {
+  with_server(() => {
+    schedule = `{"regions":["nsw"],"starts":"2035-03-01T19:00:00.900+11:00","segments":[`
+      + `{"name":"top","join":"2035-03-01T19:01:00.100+11:00"}]}`
+    expect send("desk", "AUTH {token_of("producer")}\r") == "OK"
+    expect send("desk", "CREATE seven {schedule}\r") == "OK"
+    reply = send("desk", `SHOW seven {"feed":"national"}` + "\r")
+    expect reply.contains(`"starts":"2035-03-01T08:00:00.000Z"`)
+    expect reply.contains(`"join":"2035-03-01T08:01:00.000Z"`) and reply.contains(`"over":-60,`)
+  })
+}
+
 // ## Mirrors
 
 fn must(connection: Str, verb: Str, body: Str) {
@@ -166,6 +178,11 @@ fn watch(connection: Str, feed: Str) -> Update {
   parse_updates(reply.strip_prefix("OK\n") else panic("got {reply}"))[0]
 }
 
+fn place_in_split(feed: Str, story: Str) {
+  body = json.object().put("feed", feed).put("segment", "states").put("story", story)
+  must("desk", "PLACE", body.put("presenter", "ann").finish())
+}
+
 // Writes these stories, and has both states carry the storm. The producer's connection is "desk".
 fn with_bulletin(schedule: Str, drafts: [Text], scenario: fn()) {
   with_server(() => {
@@ -173,8 +190,8 @@ fn with_bulletin(schedule: Str, drafts: [Text], scenario: fn()) {
     must("desk", "CREATE", schedule)
     must("desk", "PRESENTER", `{"name":"ann","words_per_minute":60}`)
     for draft in drafts { must("desk", "WRITE", draft) }
-    must("desk", "PLACE", `{"feed":"nsw","segment":"states","story":"storm","presenter":"ann"}`)
-    must("desk", "PLACE", `{"feed":"vic","segment":"states","story":"storm","presenter":"ann"}`)
+    place_in_split("nsw", "storm")
+    place_in_split("vic", "storm")
     scenario()
   })
 }
@@ -229,7 +246,7 @@ test "each region's own priority and slack are mirrored, and survive edits and a
     for (feed, settings) in expected { expect updates(feed).map(storm_settings).last() == settings }
 
     must("desk", "WRITE", `{"story":"ferry","title":"Ferry"}`)
-    must("desk", "PLACE", `{"feed":"nsw","segment":"states","story":"ferry","presenter":"ann"}`)
+    place_in_split("nsw", "ferry")
     must("desk", "MOVE", `{"feed":"nsw","segment":"states","story":"storm"}`)
     expect send("desk", rewrite_line("new")) == "OK"
     for (feed, settings) in expected { expect updates(feed).map(storm_settings).last() == settings }
@@ -275,6 +292,26 @@ test "a second WATCH replaces the first, and starts again with every story" {
 
     must("desk", "REMOVE", `{"feed":"nsw","story":"storm"}`)
     expect updates("studio") == []
+  })
+}
+
+test "a SHOW of another feed leaves a connection's mirror as it was" {
+  with_storm(() => {
+    must("desk", "REMOVE", `{"feed":"vic","story":"storm"}`)
+    for (feed, story) in [("nsw", "koala"), ("vic", "sport")] {
+      must("desk", "WRITE", json.object().put("story", story).put("title", story).finish())
+      place_in_split(feed, story)
+    }
+
+    _ = watch("wall", "nsw")
+    shown = json.decode<Version>(send("wall", `SHOW seven {"feed":"vic"}`).trim_prefix("OK "))
+    expect shown.stories.keys() == ["sport"]
+    expect send("wall", `SHOW seven {"feed":"wa"}`).starts_with("ERR no_feed ")
+
+    must("desk", "WRITE", `{"story":"sport","replaces":1,"title":"Cricket"}`)
+    expect updates("wall") == []
+    must("desk", "WRITE", `{"story":"storm","replaces":1,"title":"Gale"}`)
+    expect updates("wall").map(update => update.stories.keys()) == [["storm"]]
   })
 }
 
@@ -517,7 +554,7 @@ test "when a rewrite races the prompter to a line, it lands first or is refused"
 test "when a region advances as the national director makes the join, it isn't left behind" {
   with_storm(() => {
     must("desk", "WRITE", `{"story":"ferry","title":"Ferry"}`)
-    must("desk", "PLACE", `{"feed":"nsw","segment":"states","story":"ferry","presenter":"ann"}`)
+    place_in_split("nsw", "ferry")
     split_on_time()
     sign_in("sydney", "director.nsw")
     (advanced, _) = simulate(
@@ -566,7 +603,7 @@ test "when everyone acts at once, each mirror ends with the version that a resta
     script = `"script":["one","two","three"],"clip_seconds":600}`
     must("desk", "WRITE", `{"story":"storm","replaces":1,"title":"Storm",` + script)
     must("desk", "WRITE", `{"story":"tram","title":"Tram",` + script)
-    must("desk", "PLACE", `{"feed":"vic","segment":"states","story":"tram","presenter":"ann"}`)
+    place_in_split("vic", "tram")
     split_on_time()
     for job in ["director.vic", "prompter.nsw"] { sign_in(job, job) }
     feeds: List<Text> = ["nsw", "vic", "national"]
@@ -577,11 +614,7 @@ test "when everyone acts at once, each mirror ends with the version that a resta
       () => tasks.all(
         () => {
           must("desk", "WRITE", `{"story":"ferry","title":"Ferry"}`)
-          must(
-            "desk",
-            "PLACE",
-            `{"feed":"nsw","segment":"states","story":"ferry","presenter":"ann"}`,
-          )
+          place_in_split("nsw", "ferry")
           must("desk", "PRESENTER", `{"name":"ann","words_per_minute":180}`)
           must("desk", "REMOVE", `{"feed":"nsw","story":"ferry"}`)
         },

@@ -11,6 +11,15 @@ test "a rewrite has to start from the latest revision" {
   expect room.plan().stories["storm"].title == "Two"
 }
 
+test "a discarded story's revisions start again" {
+  var room = Newsroom()
+  for _ in 0..2 { expect room.write("storm") == "ok" }
+  expect room.produce("DISCARD", `{"story":"storm"}`) == "ok"
+  expect room.produce("WRITE", `{"story":"storm","replaces":2,"title":"Storm"}`) == "stale"
+  expect room.produce("WRITE", `{"story":"storm","title":"Storm"}`) == "ok"
+  expect room.plan().story("storm").revision == 1
+}
+
 test "an introduction has to name another story that exists" {
   var room = Newsroom()
   expect room.write("intro", introduces: "storm") == "no_report"
@@ -241,6 +250,17 @@ test "a correction doesn't match across two lines" {
   expect room.write("storm", ["Jane", "Smyth"]) == "ok"
   expect room.correct("Jane Smyth", "Jane Smith") == "[]"
   expect room.plan().story("storm").script == ["Jane", "Smyth"]
+}
+
+test "a no-break space parts words but doesn't match a space, and a right name can be doubled" {
+  var room = Newsroom()
+  expect room.write("storm", ["Wagga Wagga or Wagga", "Smyth\u{a0}Jr paid $1,234,567"]) == "ok"
+  expect room.plan().story("storm").words == 8
+  expect room.correct("Smyth Jr", "Smith Jr") == "[]"
+
+  expect room.correct("Wagga", "Wagga Wagga") == "[storm]"
+  expect room.plan().story("storm").script[0] == "Wagga Wagga Wagga Wagga or Wagga Wagga"
+  expect room.plan().story("storm").words == 11
 }
 
 test "words, back times and over follow a correction" {

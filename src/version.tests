@@ -90,6 +90,21 @@ test "a region that has run out counts down to the join, and then shows how it e
     == Waiting { story: "ferry", presenter: "ann", role: :required, priority: 1, seconds: 100 }
 }
 
+test "a story that the join cut off counts as aired, and a block that aired nothing has no over" {
+  var room = Newsroom(
+    `{"regions":["nsw","vic"],"starts":"2030-03-01T19:00:00+11:00","segments":[`
+      + `{"name":"states","split":true,"join":"2030-03-01T19:00:10+11:00"},`
+      + `{"name":"weather","split":true,"join":"2030-03-01T19:01:00+11:00"}]}`
+  )
+  room.add_clip("nsw", "states", "storm", 40)
+  expect room.begin("states") == "ok" and room.block("nsw", "states").over == 30
+
+  room.wait(10)
+  expect room.begin("weather") == "ok"
+  expect room.block("nsw", "states").over == 0 and room.block("vic", "states").over is none
+  expect room.place("nsw", "weather", "storm") == "repeated"
+}
+
 // ## Nudging the prompter
 
 // A block of 42 seconds has just begun. Each of the storm's lines takes a second, before its clip.
@@ -116,6 +131,17 @@ test "a prompter that's back on its furthest line within 5 seconds doesn't resta
   room.scroll_at(back, 1)
   block = room.block("national", "top")
   expect block.over == over and (block.advice is none) == (over == 0)
+}
+
+test "an overshoot isn't a nudge, but a quick return to the line that it reached is" {
+  var room = Newsroom(schedule_with(top: 50))
+  expect room.write("storm", List.filled(3, "word ".repeat(10)), clip: 20) == "ok"
+  expect room.place("national", "top", "storm") == "ok"
+  expect room.begin("top") == "ok"
+  for (second, line, over) in [(10, 1, 0), (15, 2, -5), (16, 1, 6), (18, 2, -5)] {
+    room.scroll_at(second, line)
+    expect room.block("national", "top").over == over
+  }
 }
 
 type Pause = Int where 0 <= it <= 6
