@@ -9,7 +9,7 @@ import server/config
 import server/listener
 import server/saved_state
 import server/slots
-import ./jobs
+import ./auth
 import ./protocol
 import ./state { database }
 import ./talk
@@ -22,7 +22,7 @@ claim never uses saved_state.Database.write
 // A version is the costliest thing that a client can ask for, so each has to wait its turn.
 claim before version.version_of(_, _, _, _) inside slots.run_when_free { true }
 
-// No request is served unless its connection holds one of a limited number of places.
+// No request is served unless its connection is counted against a limit.
 claim before protocol.parse(_) inside slots.try_run { true }
 
 data Options is cli.Cli {
@@ -30,26 +30,14 @@ data Options is cli.Cli {
   data: cli.File?,      // the folder that holds the bulletins (data by default)
 }
 
-fn read_tokens() -> config.Tokens {
-  tokens = config.tokens_from_env("TOKENS")
-  if tokens.names().any(name => jobs.job_named(name) is none) {
-    fail config.exit_error(
-      2,
-      "each name in TOKENS must be producer, director.FEED, prompter.FEED or monitor",
-    )
-  }
-
-  tokens
-}
-
 fn serve(address: net.Address, tokens: config.Tokens, limits: listener.Options) {
-  room = limits.effective_max_connections()
+  max_connections = limits.effective_max_connections()
   has_listened = listener.serve(
     address.host,
     address.port,
     limits,
     port => Console.line("listening on {address.line_with_port(port)}"),
-    connection => talk.handle_connection(edit connection, tokens, room),
+    connection => talk.handle_connection(edit connection, tokens, max_connections),
     talk.send_goodbye,
   )
   if not has_listened { tasks.quit(1) }
@@ -62,7 +50,7 @@ fn main() { run(talk.options) }
 fn run(limits: listener.Options) {
   system.private_file_modes()  // so that this machine's other users can't read the scripts
   options = cli.read<Options>("running-order")
-  tokens = read_tokens()
+  tokens = auth.read_tokens()
   data: Path = options.data?.path() else "data"
   with saved_state.Store = database.open_in(data, saved_state.Options {}) {
     database.upkeep().run(() => serve(options.listen, tokens, limits))

@@ -3,12 +3,12 @@ import error
 import json
 import net
 import tasks
-import server/auth_throttle
 import server/config
 import server/listener
 import server/rules
 import server/saved_state
 import server/slots
+import ./auth
 import ./commands { Command }
 import ./jobs { Job }
 import ./mirror { Sent }
@@ -16,15 +16,11 @@ import ./names { Name, clock_second }
 import ./plan { Corrected }
 import ./protocol { Malformed, View }
 import ./refusal { Refusal }
+import ./sending { Sender, send_now }
 import ./state { database }
 import ./version { Version }
 
-const max_sign_in_size = 512
 const max_line_size = 128 << 10
-
-// A version that's being sent can hold about 7 MiB, counting its stories. One for this many
-// connections comes to under a quarter of the server's memory.
-const connections_per_send = 64
 
 pub const options: listener.Options = listener.Options {
   request_read_timeout: 30s,
@@ -37,30 +33,29 @@ pub const options: listener.Options = listener.Options {
 // What a client is watching, and what it has been sent of it.
 data Mirror { view: View, sent: Sent? = none }
 
-// Each job has one place to send a version from, and `spare_places` are shared by them all.
-data Sender { job: Job, spare_places: slots.Limit }
+data Client { job: Job, sender: Sender, mirror: Mirror? = none }
 
-data Client { sender: Sender, mirror: Mirror? = none }
-
-// `room` is how many connections the server can hold.
-pub fn handle_connection(edit connection: listener.Connection, tokens: config.Tokens, room: Int) {
+pub fn handle_connection(
+  edit connection: listener.Connection,
+  tokens: config.Tokens,
+  max_connections: Int,
+) {
   // A command runs as the job that this connection signed in as.
-  claim before run_and_save(job, _, _) { last sign_in returned signed_in and signed_in == job }
+  claim before run_and_save(job, _, _) { last auth.sign_in returned signed_in and signed_in == job }
 
-  job = sign_in(edit connection, tokens) else return
+  job = auth.sign_in(edit connection, tokens) else return
 
   // No job can take the room that the others need to sign in.
-  share = slots.Limit { name: "connections", max_per_key: room / 2 }
-  if slots.try_run(share, "{job}", () => serve_job(edit connection, job, room)) is none {
+  share = slots.Limit { name: "connections", max_per_key: max_connections / 2 }
+  if slots.try_run(share, "{job}", () => serve_job(edit connection, job, max_connections)) is none {
     connection.send("ERR busy your job has all the connections that it may\n")
   }
 }
 
-fn serve_job(edit connection: listener.Connection, job: Job, room: Int) {
+fn serve_job(edit connection: listener.Connection, job: Job, max_connections: Int) {
   connection.send("OK\n")
-  spare_places = slots.Limit { name: "sends", max_per_key: room / connections_per_send }
-  sender = Sender { job, spare_places }
-  var client = Client { sender }
+  sender = Sender(job, max_connections)
+  var client = Client { job, sender }
 
   // A studio may say nothing all day. TCP keepalive drops one that has gone.
   connection.idle_timeout = forever
@@ -131,78 +126,15 @@ fn while_mirror_waits<E>(edit mirror: Mirror?, wait: fn() fails E) fails E {
   })
 }
 
-fn Sender.show(self, edit connection: listener.Connection, view: View) {
-  if not @send_version(edit connection, view, forever, latest => "OK {json.encode(latest)}\n") {
+fn show(edit connection: listener.Connection, sender: Sender, view: View) {
+  if not sender.send_version(
+    edit connection,
+    view,
+    forever,
+    latest => "OK {json.encode(latest)}\n",
+  ) {
     fail listener.EndReason.draining
   }
-}
-
-// A line stays in memory until its client has read it, so it's only made once it has a place.
-// Returns false if no place came free in time.
-fn Sender.send_version(
-  self,
-  edit connection: listener.Connection,
-  view: View,
-  timeout: Duration,
-  line_for: fn(take Version) -> Text,
-) -> Bool {
-  // A spare place isn't taken until the version is built, so clients that read don't use them up.
-  if @send_from_spare_place(edit connection, view, line_for) { return true }
-
-  slots.run_when_free("send as {@job}", () => 1, timeout, () => {
-    latest = build_in_turn(edit connection, @job, view)
-    send_now(edit connection, line_for(latest))
-  }) is not none
-}
-
-fn Sender.send_from_spare_place(
-  self,
-  edit connection: listener.Connection,
-  view: View,
-  line_for: fn(take Version) -> Text,
-) -> Bool {
-  latest = build_in_turn(edit connection, @job, view)
-  slots.try_run(@spare_places, "", () => send_now(edit connection, line_for(latest))) is not none
-}
-
-fn send_now(edit connection: listener.Connection, line: Str) {
-  connection.send(line)
-  connection.flush()
-}
-
-// A job's connections build their versions one at a time. So however many it has, another job waits
-// for only a few of them.
-fn build_in_turn(edit connection: listener.Connection, job: Job, view: View) -> Version {
-  connection.flush()
-  slots.run_when_free("{job}", () => 1, forever, () => {
-    // The job's other connections now join the queue, and other jobs get ahead of them.
-    _ = tasks.sleep(0s)
-    database.state().version(view.bulletin, view.feed, clock_second(Clock.now()))
-  }) else fail listener.EndReason.draining
-}
-
-// Any first line but a valid AUTH ends the connection, since it may be some other protocol's.
-fn sign_in(edit connection: listener.Connection, tokens: config.Tokens) -> Job? {
-  claim if succeeds and result is some(job) {
-    any auth_throttle.verify_token_text(_, _, _) returned :valid(name) {
-      jobs.job_named(name) == job
-    }
-  }
-
-  connection.mark_idle()
-  line = connection.read_line(max_sign_in_size).utf8_lossy()
-  token = line.strip_prefix("AUTH ") else {
-    connection.send("ERR sign_in the first line must be AUTH and a token\n")
-    return none
-  }
-
-  match auth_throttle.verify_token_text(connection.socket, token, tokens) {
-    :valid(name) => return jobs.job_named(name) else panic("main checked the tokens' names")
-    :invalid => connection.send("ERR sign_in that token isn't known\n")
-    :try_later => connection.send("ERR busy try again later\n")
-  }
-
-  none
 }
 
 // Returns none if the reply is a version, which has already been sent.
@@ -231,7 +163,7 @@ fn carry_out(edit connection: listener.Connection, edit client: Client, line: [u
     :list => "OK {json.encode(database.state().bulletin_names())}"
     :show(view) => {
       sender = client.sender
-      while_mirror_waits(edit client.mirror, () => sender.show(edit connection, view))
+      while_mirror_waits(edit client.mirror, () => show(edit connection, sender, view))
       none
     }
     :watch(view) => {
@@ -243,7 +175,7 @@ fn carry_out(edit connection: listener.Connection, edit client: Client, line: [u
       "OK"
     }
     :change(bulletin, command) => {
-      corrected = run_and_save(client.sender.job, bulletin, command) else return "OK"
+      corrected = run_and_save(client.job, bulletin, command) else return "OK"
       "OK {json.encode(corrected)}"
     }
   }
