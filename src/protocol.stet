@@ -3,6 +3,8 @@ import json { Json }
 import ./commands { Command }
 import ./names { Name }
 
+pub const max_line_size = 128 << 10
+
 pub type Request = list | show(View) | watch(View) | change(bulletin: Name, command: Command)
 
 pub data View { bulletin: Name, feed: Name }

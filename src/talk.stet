@@ -1,8 +1,7 @@
-// Handles one connection. A change gets its reply only once it's on disk.
+// Answers one connection's requests. A change gets its reply only once it's on disk.
 import error
 import json
 import net
-import tasks
 import server/config
 import server/listener
 import server/rules
@@ -11,16 +10,14 @@ import server/slots
 import ./auth
 import ./commands { Command }
 import ./jobs { Job }
-import ./mirror { Sent }
+import ./mirror { Mirror }
 import ./names { Name, clock_second }
 import ./plan { Corrected }
-import ./protocol { Malformed, View }
+import ./protocol { Malformed, View, max_line_size }
 import ./refusal { Refusal }
 import ./sending { Sender, send_now }
 import ./state { database }
-import ./version { Version }
-
-const max_line_size = 128 << 10
+import ./watching { follow, while_mirror_waits }
 
 pub const options: listener.Options = listener.Options {
   request_read_timeout: 30s,
@@ -30,10 +27,10 @@ pub const options: listener.Options = listener.Options {
   memory_per_connection: 256 << 10,
 }
 
-// What a client is watching, and what it has been sent of it.
-data Mirror { view: View, sent: Sent? = none }
-
 data Client { job: Job, sender: Sender, mirror: Mirror? = none }
+
+// A version isn't built until it's time to send it.
+type Reply = line(Text) | version(View)
 
 pub fn handle_connection(
   edit connection: listener.Connection,
@@ -69,116 +66,75 @@ fn serve_job(edit connection: listener.Connection, job: Job, max_connections: In
 
     connection.mark_idle()
     line = connection.read_line(max_line_size)
-    reply = reply_to(edit connection, edit client, line) else continue
-    if client.mirror is none {
-      connection.send("{reply}\n")
-    } else {
-      while_mirror_waits(edit client.mirror, () => send_now(edit connection, "{reply}\n"))
-    }
+    answer(edit connection, edit client, line)
   }
 }
 
-// Sends updates until a request has arrived. It fails with a Refusal if the bulletin is deleted.
-// Each update is worked out from the latest state, so a slow client skips ahead and needs no queue.
-fn follow(edit connection: listener.Connection, sender: Sender, edit watched: Mirror) {
-  view = watched.view
-  loop {
-    // The watch comes first, so that no change can fall between the read and the wait.
-    news = database.watch(state => state.is_missing(view.bulletin)) catch _ {
-      fail listener.EndReason.aborted
+// Sends one reply. A SHOW isn't refused until its version is built, so the catch covers that too.
+fn answer(edit connection: listener.Connection, edit client: Client, line: [u8]) {
+  {
+    match carry_out(edit client, line) {
+      :line(text) => reply_with_line(edit connection, edit client, text)
+      :version(view) => reply_with_version(edit connection, edit client, view)
     }
-
-    // The timings can change with each second, even if nothing else does.
-    next_second = Moment.from_seconds(clock_second(Clock.now()) + 1)
-    if not sender.send_version(edit connection, view, 1s, latest => watched.catch_up(latest)) {
-      watched.forget_outdated()
-    }
-
-    loop {
-      connection.mark_idle()
-      if connection.buffered().has('\n') or connection.buffered_size() > max_line_size { return }
-      if listener.is_draining() { fail listener.EndReason.draining }
-      timeout = min(next_second - Clock.now(), 1s)
-      if connection.wait_for_more_input_or(news.key, timeout, () => news.is_due()) is not :input {
-        break
-      }
-    }
-  }
-}
-
-// Returns the line that brings the client up to date, which is empty if it already is.
-fn Mirror.catch_up(edit self, take latest: Version) -> Text {
-  update = mirror.update_from(@sent, latest) else return ""
-  @sent = Sent { version: latest }
-  "MIRROR {json.encode(update)}\n"
-}
-
-// Otherwise each mirror that has fallen behind could keep a different copy of every script alive.
-fn Mirror.forget_outdated(edit self) {
-  edit sent = @sent else return
-  sent.forget_outdated(database.state().plan(@view.bulletin).stories catch _ { Map() })
-}
-
-fn while_mirror_waits<E>(edit mirror: Mirror?, wait: fn() fails E) fails E {
-  edit watched = mirror else return wait()
-  tasks.cancel_when_with(edit watched, wait, behind => {
-    while tasks.sleep(1s) is :woke { behind.forget_outdated() }
-  })
-}
-
-fn show(edit connection: listener.Connection, sender: Sender, view: View) {
-  if not sender.send_version(
-    edit connection,
-    view,
-    forever,
-    latest => "OK {json.encode(latest)}\n",
-  ) {
-    fail listener.EndReason.draining
-  }
-}
-
-// Returns none if the reply is a version, which has already been sent.
-fn reply_to(edit connection: listener.Connection, edit client: Client, line: [u8]) -> Text? {
-  carry_out(edit connection, edit client, line) catch e {
-    match e {
+  } catch e {
+    why: Text = match e {
       listener.EndReason(reason) => fail reason
-      Malformed(malformed) => "ERR malformed {malformed.why}"
-      Refusal(refusal) => "ERR {refusal.name} {refusal.message}"
+      Malformed(malformed) => "malformed {malformed.why}"
+      Refusal(refusal) => "{refusal.name} {refusal.message}"
       error.Error(failure) => {
         Log.line("can't save a change: {failure}")
-        if failure.had_no_effect() { return "ERR not_saved the change wasn't saved" }
-        "ERR unsure the change may or may not have been saved"
+        if failure.had_no_effect() {
+          "not_saved the change wasn't saved"
+        } else {
+          "unsure the change may or may not have been saved"
+        }
       }
     }
+
+    reply_with_line(edit connection, edit client, "ERR {why}")
   }
 }
 
-fn carry_out(edit connection: listener.Connection, edit client: Client, line: [u8]) -> Text? {
+fn carry_out(edit client: Client, line: [u8]) -> Reply {
   // A change is confirmed only once the store has saved it.
   claim if succeeds {
     after protocol.parse(_) returned :change(_, _) { saved_state.Database.change returned _ }
   }
 
   match protocol.parse(line) {
-    :list => "OK {json.encode(database.state().bulletin_names())}"
-    :show(view) => {
-      sender = client.sender
-      while_mirror_waits(edit client.mirror, () => show(edit connection, sender, view))
-      none
-    }
+    :list => :line("OK {json.encode(database.state().bulletin_names())}")
+    :show(view) => :version(view)
     :watch(view) => {
       if not database.state().plan(view.bulletin).schedule.has_feed(view.feed) {
         fail Refusal.no_feed
       }
 
-      client.mirror = Mirror { view }
-      "OK"
+      client.mirror = Mirror(view)
+      :line("OK")
     }
     :change(bulletin, command) => {
-      corrected = run_and_save(client.job, bulletin, command) else return "OK"
-      "OK {json.encode(corrected)}"
+      corrected = run_and_save(client.job, bulletin, command) else return :line("OK")
+      :line("OK {json.encode(corrected)}")
     }
   }
+}
+
+fn reply_with_line(edit connection: listener.Connection, edit client: Client, text: Str) {
+  if client.mirror is none {
+    connection.send("{text}\n")
+  } else {
+    while_mirror_waits(edit client.mirror, () => send_now(edit connection, "{text}\n"))
+  }
+}
+
+fn reply_with_version(edit connection: listener.Connection, edit client: Client, view: View) {
+  sender = client.sender
+  while_mirror_waits(edit client.mirror, () => {
+    was_sent =
+      sender.send_version(edit connection, view, forever, latest => "OK {json.encode(latest)}\n")
+    if not was_sent { fail listener.EndReason.draining }
+  })
 }
 
 // This is the only way to change the store, and it does nothing but run the command.
