@@ -4,9 +4,10 @@ import json { Json }
 import server/store
 import ./advice
 import ./aired
-import ./as_run { Airing, AsRun }
+import ./as_run { AsRun }
 import ./consistency
 import ./correction { Correction }
+import ./fixed { fixed_in }
 import ./lead_in
 import ./names { Name, share_viewers }
 import ./refusal { Refusal }
@@ -179,24 +180,13 @@ fn Plan.write(edit self, draft: Draft, as_run: AsRun) {
     words: count_words(draft.script),
   }
 
-  for airing in as_run.airings {
-    if airing.story == draft.story and not may_rewrite(airing, @story(draft.story), rewritten) {
-      fail Refusal.aired
-    }
+  if @stories.get(draft.story) is some(current)
+      and not fixed_in(as_run, draft.story).allows_rewrite(current, rewritten) {
+    fail Refusal.aired
   }
 
   if not @has_room_for(draft.story, rewritten) { fail Refusal.full }
   @stories[draft.story] = Frozen.of(rewritten)
-}
-
-// Once a story is on air, only the lines below its prompter can change.
-fn may_rewrite(airing: Airing, current: Story, rewritten: Story) -> Bool {
-  reached = airing.furthest_line + 1
-  airing.is_on_air()
-    and rewritten.title == current.title
-    and rewritten.clip_seconds == current.clip_seconds
-    and rewritten.introduces == current.introduces
-    and rewritten.script.first_items(reached) == current.script.first_items(reached)
 }
 
 fn Plan.has_room_for(self, name: Name, rewritten: Story) -> Bool {
@@ -275,22 +265,21 @@ fn Plan.correct(edit self, correction: Correction, as_run: AsRun) -> Corrected {
   Corrected { stories: changed, skipped: if skipped.is_empty() { none } else { skipped } }
 }
 
-// What has aired stays as it is, and so does a story on air, down to its prompters' furthest line.
 fn corrected_draft(name: Name, current: Story, correction: Correction, as_run: AsRun) -> Draft {
   claim if succeeds {
     has_corrected_text(name, current, result.title, result.script, correction, as_run)
   }
 
-  airings = as_run.airings.filter(airing => airing.story == name)
+  fixed = fixed_in(as_run, name)
   var script = current.script
   for at, line in current.script {
-    if may_change_line(airings, at) { script[at] = correction.apply_to(line) }
+    if not fixed.has_line(at) { script[at] = correction.apply_to(line) }
   }
 
   Draft {
     story: name,
     replaces: current.revision,
-    title: if airings.is_empty() { correction.apply_to(current.title) } else { current.title },
+    title: if fixed.has_title() { current.title } else { correction.apply_to(current.title) },
     script,
     clip_seconds: current.clip_seconds,
     introduces: current.introduces,
@@ -321,15 +310,9 @@ fn Plan.skipped_by(self, correction: Correction, as_run: AsRun) -> List<Name> {
 fn skips_a_match(name: Name, current: Story, correction: Correction, as_run: AsRun) -> Bool {
   claim result == has_fixed_match(name, current, correction, as_run)
 
-  airings = as_run.airings.filter(airing => airing.story == name)
-  (not airings.is_empty() and correction.matches_in(current.title))
-    or any at, line in current.script {
-      not may_change_line(airings, at) and correction.matches_in(line)
-    }
-}
-
-fn may_change_line(airings: [Airing], line: Size) -> Bool {
-  airings.all(airing => airing.is_on_air() and airing.furthest_line < line)
+  fixed = fixed_in(as_run, name)
+  (fixed.has_title() and correction.matches_in(current.title))
+    or any at, line in current.script { fixed.has_line(at) and correction.matches_in(line) }
 }
 
 spec fn is_corrected(
