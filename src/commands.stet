@@ -1,12 +1,13 @@
 // The requests that change a bulletin, and who may make each one.
+import ./correction { Corrected }
 import ./duties
 import ./jobs { Job }
 import ./names { Name, Second, national }
-import ./plan { Corrected }
 import ./refusal { Refusal }
 import ./schedule { NewSchedule, Schedule }
 import ./state { State }
 import ./studio
+import ./plan
 
 pub type Command =
   | create(NewSchedule)

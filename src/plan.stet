@@ -6,7 +6,7 @@ import ./advice
 import ./aired
 import ./as_run { AsRun }
 import ./consistency
-import ./correction { Correction }
+import ./correction { Corrected, Correction, correct }
 import ./fixed { fixed_in }
 import ./lead_in
 import ./names { Name, share_viewers }
@@ -65,12 +65,6 @@ pub data Draft is Json {
   introduces: Name?,
 }
 
-// The reply to a correction. No other edit has anything to report.
-pub data Corrected is Json {
-  stories: List<Name>,
-  skipped: List<Name>?,  // those with a match in fixed text, left out if there aren't any
-}
-
 pub data Discard is Json { story: Name }
 
 pub data Placement is Json {
@@ -113,7 +107,7 @@ pub fn Plan.apply(edit self, change: Edit, as_run: AsRun) -> Corrected? {
   match change {
     :presenter(presenter) => @set_presenter(presenter)
     :write(draft) => @write(draft, as_run)
-    :correct(correction) => return @correct(correction, as_run)
+    :correct(correction) => return correct(edit self, correction, as_run)
     :discard(discard) => @discard(discard.story, as_run)
     :place(placement) => @place(placement, as_run)
     :move(move) => @move(move, as_run)
@@ -148,7 +142,7 @@ fn Plan.set_presenter(edit self, presenter: Presenter) {
   @presenters[presenter.name] = presenter.words_per_minute
 }
 
-fn Plan.write(edit self, draft: Draft, as_run: AsRun) {
+pub fn Plan.write(edit self, draft: Draft, as_run: AsRun) {
   // The story is as it was sent, and replaces the revision that the producer saw.
   claim if succeeds {
     draft.replaces == ((old @stories).get(draft.story)?.revision else 0)
@@ -160,7 +154,7 @@ fn Plan.write(edit self, draft: Draft, as_run: AsRun) {
       and written.introduces == draft.introduces
   }
 
-  claim identical(self, Plan { ..old self, stories: @stories })
+  claim @differs_only_in_stories(old self)
   claim every other: Name {
     other == draft.story or @stories.get(other) == (old @stories).get(other)
   }
@@ -200,173 +194,10 @@ fn Plan.has_room_for(self, name: Name, rewritten: Story) -> Bool {
   count <= max_stories and script_size <= max_total_script_size
 }
 
-fn Plan.correct(edit self, correction: Correction, as_run: AsRun) -> Corrected {
-  // No story is added, lost or moved. Each is corrected, and the reply names those that changed.
-  claim identical(self, Plan { ..old self, stories: @stories })
-  claim every name: Name { @stories.has(name) == (old @stories).has(name) }
-  claim if succeeds {
-    every name: Name {
-      if (old @stories).get(name) is some(was) and @stories.get(name) is some(now) {
-        is_corrected(name, was, now, correction, as_run)
-      }
-    }
-  }
-
-  claim if succeeds {
-    every name: Name {
-      result.stories.has(name) == (@stories.get(name) != (old @stories).get(name))
-    }
-  }
-
-  // It also names just those in which a match was passed over.
-  claim if succeeds {
-    every name: Name {
-      (result.skipped is some(skipped) and skipped.has(name))
-        == ((old @stories).get(name) is some(was)
-          and has_fixed_match(name, was, correction, as_run))
-    }
-  }
-
-  claim if succeeds and result.skipped is some(skipped) { not skipped.is_empty() }
-
-  // The proofs about every edit and every command rely on these.
-  claim aired.is_kept(as_run, old self, self)
-  claim if succeeds and consistency.holds(old self, as_run) { consistency.holds(self, as_run) }
-  claim never (fails :forbidden)
-
-  skipped = @skipped_by(correction, as_run)
-  names = @stories.keys().sorted()
-  prove every name: Name { names.has(name) == @stories.has(name) }
-  prove every i, a in names { not names[..i].has(a) }
-  var changed = List<Name>()
-  for at, name in names {
-    invariant every other: Name { @stories.has(other) == (old @stories).has(other) }
-    invariant every other: Name {
-      if (old @stories).get(other) is some(was) and @stories.get(other) is some(now) {
-        if names[..at].has(other) {
-          is_corrected(other, was, now, correction, as_run)
-        } else {
-          now == was
-        }
-      }
-    }
-
-    invariant if consistency.holds(old self, as_run) { consistency.holds(self, as_run) }
-
-    current = @story(name)
-    draft = corrected_draft(name, current, correction, as_run)
-    if draft.title == current.title and draft.script == current.script { continue }
-
-    // Every match adds the same number of bytes, so if the whole correction fits, each step does.
-    @write(draft, as_run)
-    changed.push(name)
-  }
-
-  Corrected { stories: changed, skipped: if skipped.is_empty() { none } else { skipped } }
-}
-
-fn corrected_draft(name: Name, current: Story, correction: Correction, as_run: AsRun) -> Draft {
-  claim if succeeds {
-    has_corrected_text(name, current, result.title, result.script, correction, as_run)
-  }
-
-  fixed = fixed_in(as_run, name)
-  var script = current.script
-  for at, line in current.script {
-    if not fixed.has_line(at) { script[at] = correction.apply_to(line) }
-  }
-
-  Draft {
-    story: name,
-    replaces: current.revision,
-    title: if fixed.has_title() { current.title } else { correction.apply_to(current.title) },
-    script,
-    clip_seconds: current.clip_seconds,
-    introduces: current.introduces,
-  }
-}
-
-fn Plan.skipped_by(self, correction: Correction, as_run: AsRun) -> List<Name> {
-  claim every name: Name {
-    result.has(name)
-      == (@stories.get(name) is some(was) and has_fixed_match(name, was, correction, as_run))
-  }
-
-  var skipped = List<Name>()
-  for name, current in @stories {
-    invariant every other: Name {
-      skipped.has(other)
-        == (not _rest.has(other)
-          and @stories.get(other) is some(was)
-          and has_fixed_match(other, was, correction, as_run))
-    }
-
-    if skips_a_match(name, current, correction, as_run) { skipped.push(name) }
-  }
-
-  skipped.sorted()
-}
-
-fn skips_a_match(name: Name, current: Story, correction: Correction, as_run: AsRun) -> Bool {
-  claim result == has_fixed_match(name, current, correction, as_run)
-
-  fixed = fixed_in(as_run, name)
-  (fixed.has_title() and correction.matches_in(current.title))
-    or any at, line in current.script { fixed.has_line(at) and correction.matches_in(line) }
-}
-
-spec fn is_corrected(
-  name: Name,
-  was: Story,
-  now: Story,
-  correction: Correction,
-  as_run: AsRun,
-) -> Bool {
-  is_same_text = now.title == was.title and now.script == was.script
-  has_corrected_text(name, was, now.title, now.script, correction, as_run)
-    and now.clip_seconds == was.clip_seconds
-    and now.introduces == was.introduces
-    and if is_same_text { now == was } else { now.revision == was.revision + 1 }
-}
-
-spec fn has_corrected_text(
-  name: Name,
-  was: Story,
-  title: Line,
-  script: [Line],
-  correction: Correction,
-  as_run: AsRun,
-) -> Bool {
-  (if has_started(as_run, name) { title == was.title } else { correction.turns(was.title, title) })
-    and script.size == was.script.size
-    and every at, line in was.script {
-      if is_fixed(as_run, name, at) {
-        script[at] == line
-      } else {
-        correction.turns(line, script[at])
-      }
-    }
-}
-
-spec fn has_fixed_match(name: Name, was: Story, correction: Correction, as_run: AsRun) -> Bool {
-  (has_started(as_run, name) and correction.has_match(was.title))
-    or any at, line in was.script { is_fixed(as_run, name, at) and correction.has_match(line) }
-}
-
-spec fn has_started(as_run: AsRun, name: Name) -> Bool {
-  any airing in as_run.airings { airing.story == name }
-}
-
-spec fn is_fixed(as_run: AsRun, name: Name, line: Int) -> Bool {
-  any airing in as_run.airings {
-    airing.story == name and (airing.ended is not none or line <= airing.furthest_line)
-  }
-}
-
 fn Plan.discard(edit self, name: Name, as_run: AsRun) {
   // It deletes that story, and nothing else.
   claim if succeeds { not @stories.has(name) }
-  claim identical(self, Plan { ..old self, stories: @stories })
+  claim @differs_only_in_stories(old self)
   claim every other: Name {
     other == name or @stories.get(other) == (old @stories).get(other)
   }
@@ -376,6 +207,10 @@ fn Plan.discard(edit self, name: Name, as_run: AsRun) {
   is_placed = @slots.any(slot => slot.story == name)
   if is_placed or @stories.any((_, other) => other.introduces == name) { fail Refusal.in_use }
   @stories.swap_remove(name)
+}
+
+pub spec fn Plan.differs_only_in_stories(self, other: Plan) -> Bool {
+  identical(self, Plan { ..other, stories: @stories })
 }
 
 // ## The running order

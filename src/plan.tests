@@ -226,113 +226,3 @@ test "only a producer changes a slack, of a block that exists and isn't over" {
   expect room.set_slack("national", "close", 6) == "past"
   expect slacks_in(room) == [0, 5, 0, 0]
 }
-
-// ## Corrections
-
-test "a correction raises each story that it changes by one revision, and changes nothing else" {
-  var room = Newsroom()
-  expect room.write("storm", ["li and li", "", "Ask  li."], clip: 20) == "ok"
-  expect room.place("nsw", "states", "storm", "standby") == "ok"
-  room.add_clip("national", "top", "li", 10, introduces: "storm")
-  expect room.write("fete", ["No names."], introduces: "li") == "ok"
-  before = room.plan()
-
-  expect room.correct("li", "lee") == "[li storm]"
-  after = room.plan()
-  expect after.story("li") == Story { ..before.story("li"), title: "lee", revision: 2 }
-  expect after.story("storm")
-    == Story { ..before.story("storm"), script: ["lee and lee", "", "Ask  lee."], revision: 2 }
-  expect after.story("fete") == before.story("fete") and after.slots == before.slots
-}
-
-test "a correction doesn't match across two lines" {
-  var room = Newsroom()
-  expect room.write("storm", ["Jane", "Smyth"]) == "ok"
-  expect room.correct("Jane Smyth", "Jane Smith") == "[]"
-  expect room.plan().story("storm").script == ["Jane", "Smyth"]
-}
-
-test "a no-break space parts words but doesn't match a space, and a right name can be doubled" {
-  var room = Newsroom()
-  expect room.write("storm", ["Wagga Wagga or Wagga", "Smyth\u{a0}Jr paid $1,234,567"]) == "ok"
-  expect room.plan().story("storm").words == 8
-  expect room.correct("Smyth Jr", "Smith Jr") == "[]"
-
-  expect room.correct("Wagga", "Wagga Wagga") == "[storm]"
-  expect room.plan().story("storm").script[0] == "Wagga Wagga Wagga Wagga or Wagga Wagga"
-  expect room.plan().story("storm").words == 11
-}
-
-test "words, back times and over follow a correction" {
-  var room = Newsroom()
-  expect room.write("speech", ["Mr Vanderberg spoke."], clip: 57) == "ok"
-  expect room.place("national", "close", "speech") == "ok"
-  before = room.block("nsw", "close")
-
-  expect room.correct("Vanderberg", "van der Berg") == "[speech]"
-  after = room.block("nsw", "close")
-  expect room.plan().story("speech").words == 5 and before.over == 0 and after.over == 2
-  expect after.waiting[0].back_time == (before.waiting[0].back_time else panic("it's timed")) - 2s
-}
-
-test "advice follows a correction" {
-  var room = Newsroom()
-  expect room.write("speech", ["Mr Vanderberg spoke."], clip: 52) == "ok"
-  expect room.place("national", "close", "speech") == "ok"
-  room.add_clip("national", "close", "koala", 5, "optional")
-  expect room.block("nsw", "close").advice is none
-  expect room.correct("Vanderberg", "van der Berg") == "[speech]"
-  expect room.block("nsw", "close").advice?.drop == ["koala"]
-}
-
-test "a correction that would overfill a line or a title changes no story" {
-  var room = Newsroom()
-  size = each(499, 500)
-  long = "a".repeat(size - 3) + " Li"
-  (title, line) = each(("Storm", long[..]), (long[..], "Rain."))
-  expect room.write("koala", ["Li spoke."]) == "ok"
-  storm = json.object().put("story", "storm").put("title", title).put("script", [Text(line)])
-  expect room.produce("WRITE", storm.finish()) == "ok"
-  before = room.version("national")
-
-  if size == 500 {
-    expect room.correct("Li", "Lee") == "full" and room.version("national") == before
-  } else {
-    expect room.correct("Li", "Lee") == "[koala storm]"
-  }
-}
-
-test "a correction can fill the bulletin's megabyte of scripts, but not go over it" {
-  var room = Newsroom()
-  for name in ["koala", "storm"] { expect room.write(name, ["Li"]) == "ok" }
-  for i in 0..10 {
-    expect room.write("long-{i}", List.filled(200, "a".repeat(500))) == "ok"
-  }
-
-  spare = each(1, 2)
-  expect room.write("rest", List.filled(97, "a".repeat(500)) + ["a".repeat(72 - spare)]) == "ok"
-  expect room.plan().stories.values().sum(story => story.script_size()) == (1 << 20) - spare
-
-  expect room.correct("Li", "Lee") == if spare == 1 { "full" } else { "[koala storm]" }
-  expect room.plan().story("koala").script[0] == if spare == 1 { "Li" } else { "Lee" }
-}
-
-test "a correction's from and to are different, not empty, and within a title's limits" {
-  var room = Newsroom()
-  for bad in ["", "Smyth", "two\nlines", "a".repeat(501)[..]] {
-    expect room.correct(bad, "Smyth") == "malformed" and room.correct("Smyth", bad) == "malformed"
-  }
-
-  expect room.produce("CORRECT", `{"from":"Smyth"}`) == "malformed"
-  expect room.correct("a".repeat(500), "b".repeat(500)) == "[]"
-}
-
-test "only a producer corrects, in a bulletin that exists" {
-  var room = Newsroom()
-  for job in ["director.national", "director.nsw", "prompter.nsw", "monitor"] {
-    expect room.send(job, "CORRECT", `{"from":"Smyth","to":"Smith"}`) == "forbidden"
-  }
-
-  expect room.produce("DELETE", "\{}") == "ok"
-  expect room.correct("Smyth", "Smith") == "no_bulletin"
-}

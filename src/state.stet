@@ -4,8 +4,9 @@ import server/store
 import ./aired
 import ./as_run { AsRun, keeps_history }
 import ./consistency
+import ./correction { Corrected }
 import ./names { Name, Second }
-import ./plan { Corrected, Plan }
+import ./plan { Plan }
 import ./refusal { Refusal }
 import ./schedule { Schedule }
 import ./studio

@@ -9,10 +9,10 @@ import server/saved_state
 import server/slots
 import ./auth
 import ./commands { Command }
+import ./correction { Corrected }
 import ./jobs { Job }
 import ./mirror { Mirror }
 import ./names { Name, clock_second }
-import ./plan { Corrected }
 import ./protocol { Malformed, View, max_line_size }
 import ./refusal { Refusal }
 import ./sending { Sender, send_now }
