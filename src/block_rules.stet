@@ -1,6 +1,6 @@
 // What a block has to say about its lane. Every block that a client is sent is proved to keep to
 // this.
-import ./advice
+import ./advice_rules
 import ./as_run { Airing, AsRun }
 import ./names { Second }
 import ./plan { Plan }
@@ -112,6 +112,6 @@ spec fn is_within_slack(block: Block) -> Bool {
 spec fn has_safe_advice(block: Block, plan: Plan, as_run: AsRun, lane: Lane) -> Bool {
   given = block.advice else return true
   block.stage is not :past
-    and advice.is_safe(plan, as_run, lane, given.drop, given.add)
+    and advice_rules.is_safe(plan, as_run, lane, given.drop, given.add)
     and every row in block.waiting { row.role is not :required or not given.drop.has(row.story) }
 }

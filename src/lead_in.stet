@@ -1,11 +1,10 @@
 // Follows each region's viewers through their blocks, to find where an introduction leads straight
 // into its report.
 import ./as_run { AsRun }
+import ./introductions { report_of }
 import ./names { Name, share_viewers }
 import ./plan { Plan, Slot }
 import ./schedule { Lane }
-
-pub fn report_of(plan: Plan, story: Str) -> Name? { plan.stories.get(story)?.introduces }
 
 // The standby stories that would come between an introduction and a report that's next after it.
 pub fn interruptions(plan: Plan, as_run: AsRun, lane: Lane) -> Set<Name> {

@@ -2,7 +2,7 @@
 // it.
 import json { Json }
 import server/store
-import ./advice
+import ./advice_rules { is_ahead_of, will_air }
 import ./aired
 import ./as_run { AsRun }
 import ./consistency
@@ -11,6 +11,7 @@ import ./fixed { fixed_in }
 import ./lead_in
 import ./names { Name, share_viewers }
 import ./refusal { Refusal }
+import ./safe_changes
 import ./schedule { Lane, Schedule, Slack }
 import ./story { ClipSeconds, Line, Script, Story, WordsPerMinute, count_words }
 
@@ -327,7 +328,7 @@ fn Plan.remove(edit self, removal: Removal) {
 // A dropped story goes on standby and an added one becomes optional, so either can be undone.
 fn Plan.accept(edit self, acceptance: Acceptance, as_run: AsRun) {
   claim if succeeds {
-    advice.allows(drop: acceptance.drop, add: acceptance.add) returned true
+    safe_changes.allows(drop: acceptance.drop, add: acceptance.add) returned true
   }
 
   // Only the named stories in that one lane change, and only in their roles.
@@ -346,12 +347,12 @@ fn Plan.accept(edit self, acceptance: Acceptance, as_run: AsRun) {
   // No introduction is left without its report, whether the one was added or the other dropped.
   claim every i, slot in old @slots {
     if slot.role is not :standby and @slots[i].role is :standby {
-      not advice.is_introduced(self, as_run, slot)
+      not is_introduced(self, as_run, slot)
     }
   }
 
   claim every i, slot in old @slots {
-    if slot.role is :standby and @slots[i].role is not :standby { advice.has_report(self, slot) }
+    if slot.role is :standby and @slots[i].role is not :standby { has_report(self, slot) }
   }
 
   // Where a report was next after its introduction, viewers get nothing unrelated between the two.
@@ -372,7 +373,7 @@ fn Plan.accept(edit self, acceptance: Acceptance, as_run: AsRun) {
   Acceptance { feed, segment, drop, add } = acceptance
   lane = @schedule.lane(segment, feed)
   if as_run.is_past(lane.segment) { fail Refusal.past }
-  if not advice.allows(self, as_run, lane, drop, add) { fail Refusal.unsafe }
+  if not safe_changes.allows(self, as_run, lane, drop, add) { fail Refusal.unsafe }
 
   for edit slot in @slots {
     if slot.lane != lane { continue }
@@ -391,6 +392,29 @@ spec fn role_after(schedule: Schedule, acceptance: Acceptance, slot: Slot) -> Ro
   if is_in_lane and slot.role is :optional and acceptance.drop.has(slot.story) { return :standby }
   if is_in_lane and slot.role is :standby and acceptance.add.has(slot.story) { return :optional }
   slot.role
+}
+
+// Whether any of this slot's viewers has seen an introduction to its story, or is due to.
+spec fn is_introduced(plan: Plan, as_run: AsRun, report: Slot) -> Bool {
+  (any airing in as_run.airings {
+    share_viewers(airing.lane.feed, report.lane.feed)
+      and plan.stories.get(airing.story)?.introduces == report.story
+  })
+    or any slot in plan.slots {
+      will_air(as_run, slot)
+        and share_viewers(slot.lane.feed, report.lane.feed)
+        and plan.stories.get(slot.story)?.introduces == report.story
+    }
+}
+
+// If this slot's story is an introduction, its report is later in the same lane, and isn't on
+// standby.
+spec fn has_report(plan: Plan, introduction: Slot) -> Bool {
+  report = plan.stories.get(introduction.story)?.introduces else return true
+  is_ahead_of(plan.slots, introduction.lane, introduction.story, report)
+    and any slot in plan.slots {
+      slot.lane == introduction.lane and slot.story == report and slot.role is not :standby
+    }
 }
 
 // ## Slack
