@@ -70,7 +70,7 @@ spec fn adds_no_lone_introduction(plan: Plan, lane: Lane, drop: [Name], add: [Na
   }
 }
 
-// A report isn't added as its introduction is dropped.
+// A report isn't added as its introduction is dropped. `is_in_chain` explains the exception.
 spec fn keeps_introductions_of_added(plan: Plan, drop: [Name], add: [Name]) -> Bool {
   every story in drop {
     is_in_chain(plan, story) or not introduces_one_of(plan, story, add)

@@ -3,43 +3,73 @@
 import ./advice_rules { is_ahead_of, will_air }
 import ./as_run { AsRun }
 import ./names { Name, share_viewers }
-import ./plan { Plan }
+import ./plan { Plan, Slot }
 import ./schedule { Lane }
 
 pub fn report_of(plan: Plan, story: Str) -> Name? { plan.stories.get(story)?.introduces }
 
+// A report and its introductions make a bundle, which is named after the report. Any other story is
+// a bundle by itself. Advice drops or adds a bundle's stories in one lane together.
 pub fn bundle_of(plan: Plan, story: Name) -> Name { report_of(plan, story) else story }
 
-// Whether this story introduces another introduction, which puts the two in different bundles.
+// Whether this story introduces another introduction. That puts it in a different bundle from its
+// own report, so advice can't change the two together. The rule for such a story is:
+// - It's never added, since its report might not be.
+// - While viewers will get it, its report isn't dropped, even from the same lane.
+// - It can be dropped without its report, even by advice that adds the report.
+// - It doesn't promise its report.
 pub fn is_in_chain(plan: Plan, story: Name) -> Bool {
   report_of(plan, story) is some(report) and report_of(plan, report) is not none
+}
+
+// ## The introductions that viewers get
+
+data Introduction { story: Name, report: Name }
+
+// Those that any of this feed's viewers has seen, and those that they will see in a slot that
+// `counts`.
+inline fn introductions_for(
+  plan: Plan,
+  as_run: AsRun,
+  feed: Name,
+  counts: fn(Slot) -> Bool,
+) -> List<Introduction> {
+  seen = as_run.airings.filter_map(airing => {
+    if share_viewers(airing.lane.feed, feed) { introduction_by(plan, airing.story) } else { none }
+  })
+
+  to_come = plan.slots.filter_map(slot => {
+    will_be_seen = slot.role is not :standby
+      and not as_run.is_past(slot.lane.segment)
+      and share_viewers(slot.lane.feed, feed)
+    if will_be_seen and counts(slot) { introduction_by(plan, slot.story) } else { none }
+  })
+
+  seen + to_come
+}
+
+fn introduction_by(plan: Plan, story: Name) -> Introduction? {
+  report = try report_of(plan, story)
+  Introduction { story, report }
 }
 
 // A lane's promised reports that are on standby, each with the introductions that promise it.
 pub type Promises = Map<Name, List<Name>>
 
+// Only an introduction that's ahead of its report promises it. So this starts with those before the
+// lane's waiting stories, and takes in the lane's own as it passes them.
 pub fn promises_in(plan: Plan, as_run: AsRun, lane: Lane) -> Promises {
+  earlier = introductions_for(plan, as_run, lane.feed, slot => slot.lane.segment < lane.segment)
   var introduced = Promises(), promises = Promises()
-  for airing in as_run.airings {
-    if share_viewers(airing.lane.feed, lane.feed) {
-      note_introduction(edit introduced, plan, airing.story)
-    }
-  }
-
-  for slot in plan.slots {
-    is_seen_earlier = slot.role is not :standby
-      and slot.lane.segment < lane.segment
-      and not as_run.is_past(slot.lane.segment)
-      and share_viewers(slot.lane.feed, lane.feed)
-    if is_seen_earlier { note_introduction(edit introduced, plan, slot.story) }
-  }
+  for introduction in take earlier { note_introduction(edit introduced, introduction) }
 
   for slot in plan.slots {
     if slot.lane != lane { continue }
     if slot.role is not :standby {
-      note_introduction(edit introduced, plan, slot.story)
+      introduction = introduction_by(plan, slot.story) else continue
+      note_introduction(edit introduced, introduction)
     } else if introduced.get(slot.story) is some(introductions)
-        and report_of(plan, slot.story) is none {
+        and not introductions.any(story => is_in_chain(plan, story)) {
       promises[slot.story] = introductions
     }
   }
@@ -47,12 +77,14 @@ pub fn promises_in(plan: Plan, as_run: AsRun, lane: Lane) -> Promises {
   promises
 }
 
-fn note_introduction(edit introduced: Promises, plan: Plan, story: Name) {
-  if report_of(plan, story) is some(report) { introduced.get_or_insert(report, []).push(story) }
+fn note_introduction(edit introduced: Promises, take introduction: Introduction) {
+  Introduction { story, report } = take introduction
+  introduced.get_or_insert(report, []).push(story)
 }
 
-// The reports whose introductions this lane's viewers will have seen, even if the report's own
-// bundle is dropped.
+// The reports that this lane can't drop, because its viewers would still get an introduction.
+// Unlike a promise, that may come after the report. The lane's own waiting introductions don't
+// count, since they'd be dropped in the report's bundle, unless they're in a chain.
 pub fn introduced_reports(plan: Plan, as_run: AsRun, lane: Lane) -> Set<Name> {
   claim every airing in as_run.airings {
     if share_viewers(airing.lane.feed, lane.feed)
@@ -69,19 +101,14 @@ pub fn introduced_reports(plan: Plan, as_run: AsRun, lane: Lane) -> Set<Name> {
     }
   }
 
-  aired = as_run.airings.filter(airing => share_viewers(airing.lane.feed, lane.feed))
-  staying = plan.slots.filter(slot => {
-    slot.role is not :standby
-      and not as_run.is_past(slot.lane.segment)
-      and share_viewers(slot.lane.feed, lane.feed)
-      and (slot.lane != lane or is_in_chain(plan, slot.story))
+  staying = introductions_for(plan, as_run, lane.feed, slot => {
+    slot.lane != lane or is_in_chain(plan, slot.story)
   })
 
-  Set.of(
-    aired.filter_map(airing => report_of(plan, airing.story))
-      + staying.filter_map(slot => report_of(plan, slot.story))
-  )
+  Set.of(staying.map(introduction => introduction.report))
 }
+
+// ## Introductions that can't be added
 
 // The lane's introductions whose reports aren't later in it.
 pub fn misplaced_introductions(plan: Plan, lane: Lane) -> Set<Name> {

@@ -12,35 +12,12 @@ pub fn interruptions(plan: Plan, as_run: AsRun, lane: Lane) -> Set<Name> {
     if slot.lane == lane and would_interrupt(plan, as_run, at) { result.has(slot.story) }
   }
 
-  order = positions_to_come(plan, as_run, lane.feed)
-  var found = Set<Name>()
-  for done, region in plan.schedule.regions {
-    invariant every i, other in plan.schedule.regions {
-      if i < done and share_viewers(other, lane.feed) {
-        has_followed(found, plan, as_run, lane, other)
-      }
-    }
+  // Following the viewers finds only the introductions that air. One on standby needs a second
+  // pass, because the same advice could add it along with the story that would interrupt it.
+  var found = after_airing_introductions(plan, as_run, lane)
+  add_after_standby_introductions(edit found, plan, lane)
 
-    if share_viewers(region, lane.feed) {
-      follow_viewers(edit found, plan, as_run, lane, region, order)
-    }
-  }
-
-  spec after_regions = found
-  for at, slot in plan.slots {
-    invariant found.has_all(after_regions)
-    invariant every i, other in plan.slots {
-      if i < at and other.role is :standby and other.lane == lane {
-        has_interruptions(found, plan, lane, other.story, i + 1)
-      }
-    }
-
-    if slot.role is :standby and slot.lane == lane {
-      add_interruptions(edit found, plan, lane, slot.story, at + 1)
-    }
-  }
-
-  // The last loop covered the introductions that are on standby.
+  // A standby introduction only leads into its own lane, which is all that the second pass reads.
   prove every region in plan.schedule.regions {
     every to, report in plan.slots {
       every from, introduction in plan.slots {
@@ -57,6 +34,51 @@ pub fn interruptions(plan: Plan, as_run: AsRun, lane: Lane) -> Set<Name> {
   }
 
   found
+}
+
+// Finds those for each introduction that some of the lane's viewers saw last, or will see.
+fn after_airing_introductions(plan: Plan, as_run: AsRun, lane: Lane) -> Set<Name> {
+  claim every region in plan.schedule.regions {
+    if share_viewers(region, lane.feed) { has_followed(result, plan, as_run, lane, region) }
+  }
+
+  order = positions_to_come(plan, as_run, lane.feed)
+  var found = Set<Name>()
+  for done, region in plan.schedule.regions {
+    invariant every i, other in plan.schedule.regions {
+      if i < done and share_viewers(other, lane.feed) {
+        has_followed(found, plan, as_run, lane, other)
+      }
+    }
+
+    if share_viewers(region, lane.feed) {
+      follow_viewers(edit found, plan, as_run, lane, region, order)
+    }
+  }
+
+  found
+}
+
+fn add_after_standby_introductions(edit found: Set<Name>, plan: Plan, lane: Lane) {
+  claim found.has_all(old found)
+  claim every at, slot in plan.slots {
+    if slot.role is :standby and slot.lane == lane {
+      has_interruptions(found, plan, lane, slot.story, at + 1)
+    }
+  }
+
+  for at, slot in plan.slots {
+    invariant found.has_all(old found)
+    invariant every i, other in plan.slots {
+      if i < at and other.role is :standby and other.lane == lane {
+        has_interruptions(found, plan, lane, other.story, i + 1)
+      }
+    }
+
+    if slot.role is :standby and slot.lane == lane {
+      add_interruptions(edit found, plan, lane, slot.story, at + 1)
+    }
+  }
 }
 
 // The slots that any of this feed's viewers may yet see, in the order that they would air.

@@ -63,7 +63,7 @@ pub fn Changes.only(self, plan: Plan, bundles: Bundles) -> Changes {
 }
 
 // The cuts are safe by themselves, and so are the additions. None relies on a change to another
-// bundle.
+// bundle, as one in a chain would (see `is_in_chain`).
 spec fn is_safe_by_bundle(plan: Plan, as_run: AsRun, lane: Lane, changes: Changes) -> Bool {
   is_safe(plan, as_run, lane, changes.drop, [])
     and is_safe(plan, as_run, lane, [], changes.add)
