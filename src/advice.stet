@@ -5,7 +5,7 @@
 import json { Json }
 import ./advice_rules { is_safe }
 import ./as_run { AsRun }
-import ./fit { Piece, best_fit }
+import ./fit { Piece, best_fit, push_bundle }
 import ./introductions { Promises, bundle_of, promises_in }
 import ./names { Name }
 import ./plan { Plan, Role }
@@ -55,17 +55,16 @@ fn best_bundles(
   var bundles = Bundles {}
   if slots.is_empty() or (gap > max_gap and forecast.over <= 0) { return bundles }
 
-  // A bundle has a piece for what it may drop, and then one for what it may add.
+  // `names` has the bundle that each piece is from.
   var names = List<Name>(), pieces = List<Piece>()
   for bundle, members in slots.group_by(timed => bundle_of(plan, timed.slot.story)) {
-    for role in [Role.optional, Role.standby] {
-      var piece = piece_of(members, role) else continue
-      piece.mends_promise = promises.get(bundle) is some(introductions)
-        and (role is :standby or introductions.all(story => flexible.has(story)))
-      piece.needs_previous = names.last() == bundle
-      names.push(bundle)
-      pieces.push(piece)
-    }
+    // A promise is mended by adding its report, or by dropping every introduction that makes it.
+    can_withdraw = promises.get(bundle) is some(introductions)
+      and introductions.all(story => flexible.has(story))
+    to_drop = piece_of(members, :optional, mends_promise: can_withdraw)
+    to_add = piece_of(members, :standby, mends_promise: promises.has(bundle))
+    push_bundle(edit pieces, to_drop, to_add)
+    names.grow_to(pieces.size, bundle)
   }
 
   for at, is_in in best_fit(pieces, gap, plan.slack_in(lane)) {
@@ -76,11 +75,12 @@ fn best_bundles(
   bundles
 }
 
-fn piece_of(members: [TimedSlot], role: Role) -> Piece? {
+fn piece_of(members: [TimedSlot], role: Role, mends_promise: Bool) -> Piece? {
   chosen = members.filter(timed => timed.slot.role == role)
   Piece {
     seconds: chosen.sum(timed => timed.seconds),
     is_in: role is :optional,
     priority: try chosen.map(timed => timed.slot.priority).max(),
+    mends_promise,
   }
 }

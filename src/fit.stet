@@ -5,6 +5,8 @@ import ./plan { Priority }
 // bulletin's 500 stories over two hours, by the second.
 const max_work = 4_000_000
 
+const above_every_priority = 6
+
 pub type Work = Int where it >= 1
 
 pub data Piece {
@@ -14,6 +16,16 @@ pub data Piece {
   mends_promise: Bool = false,   // Changing it leaves one fewer report promised and on standby.
   needs_previous: Bool = false,  // It may be added only if the piece before it stays in.
 } where not needs_previous or (mends_promise and not is_in)
+
+// Appends what may be dropped of a bundle, and what may be added. It can't have both done to it, so
+// the second needs the first to stay. The search can only see to that if they're in this order,
+// with nothing between.
+pub fn push_bundle(edit pieces: List<Piece>, to_drop: Piece?, to_add: Piece?) {
+  if to_drop is some(piece) { pieces.push(piece) }
+  if to_add is some(piece) {
+    pieces.push(Piece { ..piece, needs_previous: to_drop is not none })
+  }
+}
 
 // Returns whether each piece should be in, by the rules in NOTES.md. If that would take more than
 // `work`, the choice still fits and drops the fewest important pieces, but may be looser.
@@ -51,10 +63,12 @@ fn keep_important(pieces: [Piece], room: Int, is_rough: Bool) -> (List<Bool>, In
     }
   }
 
-  // Every piece stays, from the top priority down, for as long as a whole priority fits.
-  lowest = [2, 3, 4, 5].first_where(priority => seconds_from(pieces, priority) <= room) else 6
-  var kept = pieces.map(piece => piece.is_in and piece.priority >= lowest)
-  var left = room - seconds_from(pieces, lowest)
+  // Every piece stays, from the top priority down, for as long as a whole priority fits. If not
+  // even the top one does, none stays.
+  min_priority = [2, 3, 4, 5].first_where(priority => seconds_from(pieces, priority) <= room)
+    else above_every_priority
+  var kept = pieces.map(piece => piece.is_in and piece.priority >= min_priority)
+  var left = room - seconds_from(pieces, min_priority)
   if not is_rough { return (kept, left) }
 
   // A rough search could drop more of the others than it has to. Keeping the shortest of each
@@ -72,8 +86,10 @@ fn keep_important(pieces: [Piece], room: Int, is_rough: Bool) -> (List<Bool>, In
 }
 
 // The time taken by the pieces that are in, and have at least this priority.
-fn seconds_from(pieces: [Piece], lowest: Int) -> Int {
-  pieces.sum(piece => if piece.is_in and piece.priority >= lowest { piece.seconds } else { 0 })
+fn seconds_from(pieces: [Piece], min_priority: Int) -> Int {
+  pieces.sum(piece => {
+    if piece.is_in and piece.priority >= min_priority { piece.seconds } else { 0 }
+  })
 }
 
 // How many seconds the search has to count at a time, to stay within `work`.
@@ -96,8 +112,8 @@ fn stepped_fit(pieces: [Piece], room: Int, slack: Size, step: Int) -> List<Bool>
 // drops at each priority, the promises that it doesn't mend, its other changes, and the pieces that
 // it doesn't add at each priority. So comparing two costs compares those counts in turn.
 //
-// With 500 stories, that only just fits in an Int. It relies on each promise taking up two stories,
-// whose changes needn't be counted again.
+// With `plan.max_stories`, that only just fits in an Int. It relies on each promise taking up two
+// stories, whose changes needn't be counted again.
 data Prices {
   not_added: Map<Priority, Int>,
   change: Int,
@@ -126,8 +142,8 @@ fn count_promises(pieces: [Piece]) -> Int {
 
 // Prices each priority above 1 at more than all the pieces below it. Also returns the next digit's
 // price.
-fn digits_by_priority(pieces: [Piece], lowest: Int) -> (Map<Priority, Int>, Int) {
-  var prices = Map<Priority, Int>(), price = lowest
+fn digits_by_priority(pieces: [Piece], first_price: Int) -> (Map<Priority, Int>, Int) {
+  var prices = Map<Priority, Int>(), price = first_price
   prices[1] = 0
   for priority in 2..=5 {
     prices[priority] = price
@@ -171,19 +187,13 @@ fn exact_fit(pieces: [Piece], room: Int, slack: Size) -> List<Bool> {
   var uses_piece = List<List<Bool>>(), earlier = List<Int>()
   for at, piece in pieces {
     if is_needed_by_next(pieces, at) { earlier = costs }
-    uses_piece.push(
-      if piece.needs_previous {
-        previous = pieces[at - 1]
-        try_pair(
-          edit costs,
-          earlier,
-          previous.seconds + piece.seconds,
-          prices.saving(previous) + prices.saving(piece),
-        )
-      } else {
-        try_piece(edit costs, piece.seconds, prices.saving(piece))
-      }
-    )
+    if piece.needs_previous {
+      previous = pieces[at - 1]
+      saving = prices.saving(previous) + prices.saving(piece)
+      uses_piece.push(try_pair(edit costs, earlier, previous.seconds + piece.seconds, saving))
+    } else {
+      uses_piece.push(try_piece(edit costs, piece.seconds, prices.saving(piece)))
+    }
   }
 
   var total = best_total(costs, prices, room - slack)
@@ -198,32 +208,40 @@ fn exact_fit(pieces: [Piece], room: Int, slack: Size) -> List<Bool> {
   chosen
 }
 
-// Lowers each total's cost where this piece would, and says where it did.
+// Lowers each total's cost where this piece would, and says where it did. It goes from the top
+// down, so that no cost that it reads has the piece already. `try_pair` could do this job from a
+// copy of the costs, but the copying makes a long search a third slower.
 fn try_piece(edit costs: [Int], seconds: Size, saving: Int) -> List<Bool> {
   var uses = List.filled(costs.size, false)
   for total in reverse seconds..costs.size {
-    with_piece = costs[total - seconds] - saving
-    uses[total] = with_piece < costs[total]
-    costs[total] = min(with_piece, costs[total])
+    uses[total] = lower(edit costs[total], to: costs[total - seconds] - saving)
   }
 
   uses
 }
 
-// The same for a piece together with the one that it needs, from the costs before either was tried.
+// Tries a piece together with the one that it needs. The current costs may have that one already,
+// so this builds on the `earlier` costs, from before either was tried.
 fn try_pair(edit costs: [Int], earlier: [Int], seconds: Size, saving: Int) -> List<Bool> {
   var uses = List.filled(costs.size, false)
   for total in seconds..costs.size {
-    with_pair = earlier[total - seconds] - saving
-    uses[total] = with_pair < costs[total]
-    costs[total] = min(with_pair, costs[total])
+    uses[total] = lower(edit costs[total], to: earlier[total - seconds] - saving)
   }
 
   uses
 }
 
-// Ranks the totals by what they drop, then by how far they're short of `on_time`, and then by the
-// rest of their cost. The longest wins a tie. One that can't be made loses on the first count.
+// Returns false if the cost was already that low.
+inline fn lower(edit cost: Int, to: Int) -> Bool {
+  is_lower = to < cost
+  cost = min(to, cost)
+  is_lower
+}
+
+// Ranks the totals by the digits from `promise` up, which are the important pieces that they drop
+// and then the promises that they don't mend. Next comes how far they're short of `on_time`, and
+// then the rest of their cost. The longest wins a tie. One that can't be made loses on the first
+// count.
 fn best_total(costs: [Int], prices: Prices, on_time: Int) -> Size {
   require not costs.is_empty()
   claim result < costs.size

@@ -125,6 +125,7 @@ test "one piece outranks any number that are less important" {
 }
 
 test "the costliest 500 pieces don't overflow" {
+  expect plan.max_stories <= 500  // If it's raised, this test and the next need that many pieces.
   pieces = List.filled_by(500, at => {
     Piece { seconds: 10, is_in: at % 8 < 4, priority: Priority(2 + at % 4) }
   })

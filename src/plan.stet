@@ -16,9 +16,11 @@ import ./schedule { Lane, Schedule, Slack }
 import ./story { ClipSeconds, Line, Script, Story, WordsPerMinute, count_words }
 
 const max_presenters = 100
-const max_stories = 500
 const max_slots = 1_000  // counting those that have aired
 const max_total_script_size = 1 << 20
+
+// Take care in raising this: with this many, the costs in fit.stet's `Prices` only just fit an Int.
+pub const max_stories = 500
 
 // A standby story keeps its place in the order, but isn't timed and doesn't air.
 pub type Role = required | optional | standby
