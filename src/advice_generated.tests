@@ -6,7 +6,7 @@ import ./advice_model {
 }
 import ./advice_setup { advice_in, over_in, with_lead }
 import ./names { Name }
-import ./newsroom { Newsroom, Place }
+import ./newsroom { Newsroom, TestBlockId }
 import ./plan { Priority, Role }
 import ./schedule { Slack }
 
@@ -150,8 +150,8 @@ table Slug | report: Str? {
   fete     | none
 }
 
-type Placements = [(Place, Slug, Role); 10]
-type Cue = begin | advance(Place)
+type Placements = [(TestBlockId, Slug, Role); 10]
+type Cue = begin | advance(TestBlockId)
 type FewCues = List<Cue> where it.size <= 8
 
 // A placement that would repeat a story is refused, which leaves some stories out.
@@ -162,8 +162,8 @@ fn with_placements(placements: Placements) -> Newsroom {
     expect room.write(slug.name, clip: 10, introduces: slug.report) == "ok"
   }
 
-  for (place, slug, role) in placements {
-    expect room.place(place.feed, place.segment, slug.name, role.name) is "ok" | "repeated"
+  for (id, slug, role) in placements {
+    expect room.place(id.feed, id.segment, slug.name, role.name) is "ok" | "repeated"
   }
 
   room
@@ -172,22 +172,22 @@ fn with_placements(placements: Placements) -> Newsroom {
 fn Newsroom.give(edit self, cue: Cue) {
   match cue {
     :begin => @begin_next()
-    :advance(place) => @advance_in(place)
+    :advance(id) => @advance_in(id)
   }
 }
 
 // Tries a spare story on standby at each position in the block.
-fn check_spare_story(room: Newsroom, place: Place) {
-  block = room.block_at(place)
+fn check_spare_story(room: Newsroom, id: TestBlockId) {
+  block = room.block_at(id)
   if block.stage is :past { return }
   for at in 0..=block.waiting.size {
-    var body = json.object().put("feed", place.feed).put("segment", place.segment)
+    var body = json.object().put("feed", id.feed).put("segment", id.segment)
     body = body.put("story", "spare").put("presenter", "ann").put("role", "standby")
     if block.waiting.get(at) is some(next) { body = body.put("before", next.story) }
     var changed = copy room
     expect changed.produce("PLACE", body.finish()) == "ok"
     parts = ["nsw", "vic"].any(feed => parts_an_introduction(changed.version(Name(feed)), "spare"))
-    reply = changed.accept(place.feed, place.segment, [], ["spare"])
+    reply = changed.accept(id.feed, id.segment, [], ["spare"])
     expect reply == if parts { "unsafe" } else { "ok" }
   }
 }
@@ -199,7 +199,7 @@ test "a plain story can be added anywhere, unless it would part an introduction 
   var room = with_placements(placements)
   expect room.write("spare") == "ok"
   for cue in cues { room.give(cue) }
-  for place in Place.all { check_spare_story(room, place) }
+  for id in TestBlockId.all { check_spare_story(room, id) }
 }
 
 test "advice follows the seven steps, wherever its reports were introduced" (
@@ -213,5 +213,5 @@ test "advice follows the seven steps, wherever its reports were introduced" (
   }
 
   for cue in cues { room.give(cue) }
-  for place in Place.all { check_advice_is_best(room, place) }
+  for id in TestBlockId.all { check_advice_is_best(room, id) }
 }

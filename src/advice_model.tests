@@ -1,15 +1,15 @@
 // Slow, plain models of advice, written from NOTES.md. They share no code with what they check.
 import ./names { Name }
 import ./advice_setup { over_in }
-import ./newsroom { Newsroom, Place, started_in }
+import ./newsroom { Newsroom, TestBlockId, started_in }
 import ./plan { Role }
 import ./version { Version, Waiting }
 
 // ## The choices
 
 // The block after each choice that ACCEPT takes, including no change.
-pub fn allowed_outcomes(room: Newsroom, place: Place = :nsw) -> List<Newsroom> {
-  rows = room.block_at(place).waiting.filter(row => row.role is not :required)
+pub fn allowed_outcomes(room: Newsroom, id: TestBlockId = :nsw) -> List<Newsroom> {
+  rows = room.block_at(id).waiting.filter(row => row.role is not :required)
   var outcomes = List<Newsroom>()
   for bits in 0..(1 << rows.size) {
     var drop = List<Text>(), add = List<Text>()
@@ -19,18 +19,18 @@ pub fn allowed_outcomes(room: Newsroom, place: Place = :nsw) -> List<Newsroom> {
     }
 
     var changed = copy room
-    if changed.accept(place.feed, place.segment, drop, add) == "ok" { outcomes.push(changed) }
+    if changed.accept(id.feed, id.segment, drop, add) == "ok" { outcomes.push(changed) }
   }
 
   outcomes
 }
 
-pub fn after_advice(room: Newsroom, place: Place = :nsw) -> Newsroom {
+pub fn after_advice(room: Newsroom, id: TestBlockId = :nsw) -> Newsroom {
   var changed = copy room
-  advice = room.block_at(place).advice else return changed
+  advice = room.block_at(id).advice else return changed
   (drop, add) = (advice.drop.map(name => Text(name)), advice.add.map(name => Text(name)))
-  expect changed.accept(place.feed, place.segment, drop, add) == "ok"
-    and over_in(changed, place) == advice.leaves
+  expect changed.accept(id.feed, id.segment, drop, add) == "ok"
+    and over_in(changed, id) == advice.leaves
   changed
 }
 
@@ -39,10 +39,10 @@ pub fn changed_rows(
   before: Newsroom,
   after: Newsroom,
   from: Role,
-  place: Place = :nsw,
+  id: TestBlockId = :nsw,
 ) -> List<Waiting> {
-  later = after.block_at(place).waiting
-  before.block_at(place).waiting.filter(row => {
+  later = after.block_at(id).waiting
+  before.block_at(id).waiting.filter(row => {
     row.role == from and later.any(other => other.story == row.story and other.role != from)
   })
 }
@@ -50,13 +50,13 @@ pub fn changed_rows(
 // ## How good a choice is
 
 // The block's standby reports that some of its viewers will have seen introduced by their turn.
-pub fn broken_promises(room: Newsroom, place: Place = :nsw) -> Set<Name> {
+pub fn broken_promises(room: Newsroom, id: TestBlockId = :nsw) -> Set<Name> {
   stories = room.plan().stories
   var broken = Set<Name>()
   for region in ["nsw", "vic"] {
     var introduced = Set<Name>()
     for block in room.version(Name(region)).order.blocks {
-      is_named = block.feed == place.feed and block.segment == place.segment
+      is_named = block.feed == id.feed and block.segment == id.segment
       introduced.extend(started_in(block).filter_map(story => stories[story].introduces))
       for row in block.waiting {
         if stories[row.story].introduces is some(report) {
@@ -91,26 +91,26 @@ fn priorities_of(room: Newsroom, rows: [Waiting]) -> List<Int> {
 }
 
 // A choice's marks at each step of advice, in order. Lower is better.
-fn marks(before: Newsroom, after: Newsroom, place: Place) -> List<Int> {
-  over = over_in(after, place)
-  slack = after.block_at(place).slack
-  dropped = priorities_of(before, changed_rows(before, after, :optional, place))
-  added = priorities_of(before, changed_rows(before, after, :standby, place))
+fn marks(before: Newsroom, after: Newsroom, id: TestBlockId) -> List<Int> {
+  over = over_in(after, id)
+  slack = after.block_at(id).slack
+  dropped = priorities_of(before, changed_rows(before, after, :optional, id))
+  added = priorities_of(before, changed_rows(before, after, :standby, id))
   [max(over, 0)]
     + [5, 4, 3, 2].map(priority => dropped.count(other => other == priority))
-    + [broken_promises(after, place).size]
+    + [broken_promises(after, id).size]
     + [if over < -slack { -over } else { 0 }, dropped.size + added.size]
     + [5, 4, 3, 2].map(priority => -added.count(other => other == priority))
     + [-over]
 }
 
-pub fn check_advice_is_best(room: Newsroom, place: Place) {
-  block = room.block_at(place)
-  if block.stage is :past or -block.slack <= over_in(room, place) <= 0 {
+pub fn check_advice_is_best(room: Newsroom, id: TestBlockId) {
+  block = room.block_at(id)
+  if block.stage is :past or -block.slack <= over_in(room, id) <= 0 {
     expect block.advice is none
   } else {
-    best = allowed_outcomes(room, place).map(outcome => marks(room, outcome, place)).min()
-    expect marks(room, after_advice(room, place), place) == best
+    best = allowed_outcomes(room, id).map(outcome => marks(room, outcome, id)).min()
+    expect marks(room, after_advice(room, id), id) == best
   }
 }
 

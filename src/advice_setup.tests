@@ -1,6 +1,6 @@
 // What the tests of advice share. Unless they say otherwise, they use NSW's part of the split.
 import ./names { Name }
-import ./newsroom { Clip, Newsroom, Place, schedule_with }
+import ./newsroom { Clip, Newsroom, TestBlockId, schedule_with }
 
 // The three-minute split, with a required story of this length in NSW.
 pub fn with_lead(seconds: Int) -> Newsroom {
@@ -21,6 +21,6 @@ pub fn advice_in(room: Newsroom, feed: Name = "nsw", segment: Str = "states") ->
   "drop [{advice.drop.join(" ")}] add [{advice.add.join(" ")}] leaves {advice.leaves}"
 }
 
-pub fn over_in(room: Newsroom, place: Place = :nsw) -> Int {
-  room.block_at(place).over else panic("it's timed")
+pub fn over_in(room: Newsroom, id: TestBlockId = :nsw) -> Int {
+  room.block_at(id).over else panic("it's timed")
 }

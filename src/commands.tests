@@ -2,7 +2,7 @@
 // checks look only at the versions that clients are sent.
 import json
 import ./advice_model { broken_promises }
-import ./newsroom { Newsroom, Place, started_in }
+import ./newsroom { Newsroom, TestBlockId, started_in }
 import ./plan { Priority, Role }
 import ./schedule { Slack }
 import ./version { Block, Version }
@@ -16,15 +16,21 @@ type ProducerStep =
   | link(Slug, report: Slug?, clip: Few)
   | correct(from: Word, to: Word)
   | discard(Slug)
-  | place(Place, Slug, Role)
-  | move(Place, Slug, before: Slug?)
-  | set(Place, Slug, Role)
-  | prioritize(Place, Slug, Priority)
-  | slack(Place, Slack)
-  | remove(Place, Slug)
-  | accept_advice(Place)
+  | place(TestBlockId, Slug, Role)
+  | move(TestBlockId, Slug, before: Slug?)
+  | set(TestBlockId, Slug, Role)
+  | prioritize(TestBlockId, Slug, Priority)
+  | slack(TestBlockId, Slack)
+  | remove(TestBlockId, Slug)
+  | accept_advice(TestBlockId)
 
-type Step = produce(ProducerStep) | begin | advance(Place) | scroll(Place, Few) | wait(u8) | finish
+type Step =
+  | produce(ProducerStep)
+  | begin
+  | advance(TestBlockId)
+  | scroll(TestBlockId, Few)
+  | wait(u8)
+  | finish
 
 fn small_bulletin() -> Newsroom {
   var room = Newsroom()
@@ -52,15 +58,15 @@ fn Newsroom.take_step(edit self, step: Step) {
   match step {
     :produce(change) => _ = @make_edit(change)
     :begin => @begin_next()
-    :advance(place) => @advance_in(place)
-    :scroll(place, line) => _ = @scroll(place.feed, @block_at(place).on_air?.story else "a", line)
+    :advance(id) => @advance_in(id)
+    :scroll(id, line) => _ = @scroll(id.feed, @block_at(id).on_air?.story else "a", line)
     :wait(seconds) => @wait(seconds)
     :finish => _ = @finish()
   }
 }
 
-fn fields(place: Place, slug: Slug) -> json.Writer {
-  json.object().put("feed", place.feed).put("story", slug.name)
+fn fields(id: TestBlockId, slug: Slug) -> json.Writer {
+  json.object().put("feed", id.feed).put("story", slug.name)
 }
 
 fn Newsroom.make_edit(edit self, change: ProducerStep) -> Text {
@@ -81,36 +87,36 @@ fn Newsroom.make_edit(edit self, change: ProducerStep) -> Text {
       reply
     }
     :discard(slug) => @produce("DISCARD", json.object().put("story", slug.name).finish())
-    :place(place, slug, role) => @place(place.feed, place.segment, slug.name, role.name)
-    :move(place, slug, before) => {
-      var body = fields(place, slug).put("segment", place.segment)
+    :place(id, slug, role) => @place(id.feed, id.segment, slug.name, role.name)
+    :move(id, slug, before) => {
+      var body = fields(id, slug).put("segment", id.segment)
       if before is some(next) { body = body.put("before", next.name) }
       @produce("MOVE", body.finish())
     }
-    :set(place, slug, role) => @produce("SET", fields(place, slug).put("role", role.name).finish())
-    :prioritize(place, slug, priority) => @set_priority(place.feed, slug.name, priority)
-    :slack(place, seconds) => @set_slack(place.feed, place.segment, seconds)
-    :remove(place, slug) => @produce("REMOVE", fields(place, slug).finish())
-    :accept_advice(place) => @accept_advice(place)
+    :set(id, slug, role) => @produce("SET", fields(id, slug).put("role", role.name).finish())
+    :prioritize(id, slug, priority) => @set_priority(id.feed, slug.name, priority)
+    :slack(id, seconds) => @set_slack(id.feed, id.segment, seconds)
+    :remove(id, slug) => @produce("REMOVE", fields(id, slug).finish())
+    :accept_advice(id) => @accept_advice(id)
   }
 }
 
-fn Newsroom.accept_advice(edit self, place: Place) -> Text {
-  block = @block_at(place)
+fn Newsroom.accept_advice(edit self, id: TestBlockId) -> Text {
+  block = @block_at(id)
   advice = block.advice else return "none"
   stranded = ["nsw", "vic"].map(feed => stranded_in(@version(Name(feed))))
-  broken = broken_promises(self, place)
+  broken = broken_promises(self, id)
   expect block.waiting.all(row => row.role is :optional or not advice.drop.has(row.story))
 
   expect @accept(
-    place.feed,
-    place.segment,
+    id.feed,
+    id.segment,
     advice.drop.map(name => Text(name)),
     advice.add.map(name => Text(name)),
   ) == "ok"
-  expect @block_at(place).over == advice.leaves
+  expect @block_at(id).over == advice.leaves
   over = block.over else panic("it's timed")
-  still_broken = broken_promises(self, place)
+  still_broken = broken_promises(self, id)
   expect broken.has_all(still_broken)
   if over > 0 {
     expect advice.leaves < over or (advice.leaves == over and still_broken != broken)

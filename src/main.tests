@@ -413,7 +413,7 @@ test "a job can sign in until it holds half of the connections, however they com
   })
 }
 
-test "when monitors race for their last places, the director still gets in" {
+test "when monitors race for their last connections, the director still gets in" {
   with_room_for(7, () => {
     jobs: List<Text> = ["monitor", "monitor", "monitor", "monitor", "monitor", "director.national"]
     replies = simulate(
@@ -429,7 +429,7 @@ test "when monitors race for their last places, the director still gets in" {
 
 const watch_national: Text = `WATCH seven {"feed":"national"}`
 
-// The server is too small to have spare places, and one version is more than a connection buffers.
+// The server is too small to have spare turns, and one version is more than a connection buffers.
 fn with_long_story(scenario: fn()) {
   with_room_for(12, () => {
     sign_in("desk", "producer")

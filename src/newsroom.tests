@@ -203,23 +203,24 @@ pub fn Newsroom.scroll(edit self, feed: Str, story: Str, line: Int) -> Text {
 
 // ## For generated tests
 
-pub table Place | feed: Str  | segment: Str {
-  top           | "national" | "top"
-  nsw           | "nsw"      | "states"
-  vic           | "vic"      | "states"
-  close         | "national" | "close"
+// Names each of the four blocks in the tests' bulletin.
+pub table TestBlockId | feed: Str  | segment: Str {
+  top                 | "national" | "top"
+  nsw                 | "nsw"      | "states"
+  vic                 | "vic"      | "states"
+  close               | "national" | "close"
 }
 
-pub fn Newsroom.block_at(self, place: Place) -> Block { @block(Name(place.feed), place.segment) }
+pub fn Newsroom.block_at(self, id: TestBlockId) -> Block { @block(Name(id.feed), id.segment) }
 
 // These two cues may be out of turn, and then they're refused and change nothing.
 pub fn Newsroom.begin_next(edit self) {
   _ = @begin(["top", "states", "close"].get(@as_run().segments_begun) else "top")
 }
 
-pub fn Newsroom.advance_in(edit self, place: Place) {
-  block = @block_at(place)
-  _ = @advance(place.feed, if block.on_air is some(live) { live.story } else { none })
+pub fn Newsroom.advance_in(edit self, id: TestBlockId) {
+  block = @block_at(id)
+  _ = @advance(id.feed, if block.on_air is some(live) { live.story } else { none })
 }
 
 pub fn started_in(block: Block) -> List<Name> {
