@@ -1,14 +1,14 @@
 import ./advice_setup { advice_in, over_in, with_block, with_lead }
 import ./newsroom { Clip, Newsroom, schedule_with }
 
-test "a lane that's over drops the optional stories that leave it least under" {
+test "a block that's over drops the optional stories that leave it least under" {
   var room = with_lead(150)
   room.add_clip("nsw", "states", "ferry", 40, "optional")
   room.add_clip("nsw", "states", "koala", 29, "optional")
   expect advice_in(room) == "drop [ferry] add [] leaves -1"
 }
 
-test "a lane that's under adds standby stories, or swaps one in" {
+test "a block that's under adds standby stories, or swaps one in" {
   var room = with_lead(120)
   room.add_clip("nsw", "states", "ferry", 20, "optional")
   room.add_clip("nsw", "states", "koala", 35, "standby")
@@ -17,7 +17,7 @@ test "a lane that's under adds standby stories, or swaps one in" {
   expect advice_in(room) == "drop [ferry] add [surf] leaves 0"
 }
 
-test "nothing is suggested for a lane that's on time, or has only required stories" {
+test "nothing is suggested for a block that's on time, or has only required stories" {
   var room = with_lead(180)
   room.add_clip("nsw", "states", "koala", 35, "standby")
   expect advice_in(room) == "none"
@@ -180,7 +180,7 @@ fn with_bundle_to_drop() -> Newsroom {
   room
 }
 
-test "accepting advice brings that one lane to time" {
+test "accepting advice brings that one block to time" {
   var room = with_bundle_to_drop()
   expect advice_in(room) == "drop [intro report] add [koala] leaves 0"
   expect room.accept("nsw", "states", ["report", "intro"], ["koala"]) == "ok"

@@ -1,7 +1,7 @@
 // The record of a bulletin's broadcast: what has aired, what's on air, and where each prompter is.
 import server/store
 import ./names { Name, Second }
-import ./schedule { Lane }
+import ./schedule { BlockId }
 
 // A prompter that's back on its furthest line this soon was only nudged, and the story ran on.
 const max_nudge_seconds = 5
@@ -11,7 +11,7 @@ pub data Stay { started: Second, ended: Second }
 
 // One feed's broadcast of one story. Lines count from 0.
 pub data Airing {
-  lane: Lane,
+  block: BlockId,
   story: Name,
   presenter: Name,
   started: Second,
@@ -21,6 +21,8 @@ pub data Airing {
   furthest_line: Size,          // Scrolling back doesn't unsay a line.
   furthest_stay: Stay? = none,  // none while the prompter is still there
 } where line <= furthest_line
+
+pub Airing is store.Row { block as "lane" }
 
 pub fn Airing.is_on_air(self) -> Bool { @ended is none }
 
@@ -49,7 +51,7 @@ fn stays_finished(before: AsRun, after: AsRun) -> Bool {
 
 fn continues(before: Airing, after: Airing) -> Bool {
   if before.ended is not none { return after == before }
-  after.lane == before.lane
+  after.block == before.block
     and after.story == before.story
     and after.presenter == before.presenter
     and after.started == before.started
@@ -66,7 +68,7 @@ pub fn AsRun.segment(self) -> Size? {
 pub fn AsRun.is_past(self, segment: Size) -> Bool { @is_finished or segment < @segments_begun - 1 }
 
 pub fn AsRun.on_air(self, feed: Name) -> read Airing? {
-  @airings.first_where(airing => airing.is_on_air() and airing.lane.feed == feed)
+  @airings.first_where(airing => airing.is_on_air() and airing.block.feed == feed)
 }
 
 // ## Changes
@@ -89,11 +91,11 @@ fn ended_by(airing: Airing, now: Second) -> Airing {
   Airing { ..airing, ended: airing.ended else now }
 }
 
-pub fn AsRun.start_story(edit self, lane: Lane, story: Name, presenter: Name, now: Second) {
+pub fn AsRun.start_story(edit self, block: BlockId, story: Name, presenter: Name, now: Second) {
   proved require not @is_finished
 
   @airings.push(Airing {
-    lane,
+    block,
     story,
     presenter,
     started: now,
@@ -133,5 +135,5 @@ pub fn AsRun.scroll(edit self, feed: Name, line: Size, now: Second) {
 }
 
 fn AsRun.find_on_air(self, feed: Name) -> Size? {
-  @airings.find_where(airing => airing.is_on_air() and airing.lane.feed == feed)
+  @airings.find_where(airing => airing.is_on_air() and airing.block.feed == feed)
 }

@@ -4,7 +4,7 @@
 import ./as_run { AsRun }
 import ./names { Name, share_viewers }
 import ./plan { Plan }
-import ./schedule { Lane, Schedule }
+import ./schedule { BlockId, Schedule }
 import ./story { count_words }
 
 pub spec fn holds(plan: Plan, as_run: AsRun) -> Bool {
@@ -26,33 +26,33 @@ spec fn stories_are_whole(plan: Plan) -> Bool {
   }
 }
 
-// Whatever is placed or has aired has a story, a presenter and a lane.
+// Whatever is placed or has aired has a story, a presenter and a block.
 spec fn places_exist(plan: Plan, as_run: AsRun) -> Bool {
-  (every slot in plan.slots { can_air(plan, slot.lane, slot.story, slot.presenter) })
+  (every place in plan.places { can_air(plan, place.block, place.story, place.presenter) })
     and every airing in as_run.airings {
-      can_air(plan, airing.lane, airing.story, airing.presenter)
+      can_air(plan, airing.block, airing.story, airing.presenter)
     }
 }
 
-spec fn can_air(plan: Plan, lane: Lane, story: Name, presenter: Name) -> Bool {
-  plan.schedule.has_lane(lane) and plan.stories.has(story) and plan.presenters.has(presenter)
+spec fn can_air(plan: Plan, block: BlockId, story: Name, presenter: Name) -> Bool {
+  plan.schedule.has_block(block) and plan.stories.has(story) and plan.presenters.has(presenter)
 }
 
 // No viewer gets a story twice.
 spec fn has_no_repeats(plan: Plan, as_run: AsRun) -> Bool {
-  (every i, a in plan.slots {
-    every j, b in plan.slots {
-      if a.story == b.story and share_viewers(a.lane.feed, b.lane.feed) { i == j }
+  (every i, a in plan.places {
+    every j, b in plan.places {
+      if a.story == b.story and share_viewers(a.block.feed, b.block.feed) { i == j }
     }
   })
     and (every i, a in as_run.airings {
       every j, b in as_run.airings {
-        if a.story == b.story and share_viewers(a.lane.feed, b.lane.feed) { i == j }
+        if a.story == b.story and share_viewers(a.block.feed, b.block.feed) { i == j }
       }
     })
-    and every slot in plan.slots {
+    and every place in plan.places {
       every airing in as_run.airings {
-        slot.story != airing.story or not share_viewers(slot.lane.feed, airing.lane.feed)
+        place.story != airing.story or not share_viewers(place.block.feed, airing.block.feed)
       }
     }
 }
@@ -62,12 +62,12 @@ spec fn airs_one_at_a_time(schedule: Schedule, as_run: AsRun) -> Bool {
   as_run.segments_begun <= schedule.segments.size
     and (every airing in as_run.airings {
       if airing.ended is none {
-        not as_run.is_finished and airing.lane.segment + 1 == as_run.segments_begun
+        not as_run.is_finished and airing.block.segment + 1 == as_run.segments_begun
       }
     })
     and every i, a in as_run.airings {
       every j, b in as_run.airings {
-        if a.ended is none and b.ended is none and a.lane.feed == b.lane.feed { i == j }
+        if a.ended is none and b.ended is none and a.block.feed == b.block.feed { i == j }
       }
     }
 }
@@ -76,7 +76,7 @@ spec fn airs_one_at_a_time(schedule: Schedule, as_run: AsRun) -> Bool {
 spec fn nothing_follows_what_is_on_air(as_run: AsRun) -> Bool {
   every i, a in as_run.airings {
     every j, b in as_run.airings {
-      if a.ended is none and share_viewers(a.lane.feed, b.lane.feed) { j <= i }
+      if a.ended is none and share_viewers(a.block.feed, b.block.feed) { j <= i }
     }
   }
 }

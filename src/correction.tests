@@ -13,7 +13,7 @@ test "a correction raises each story that it changes by one revision, and change
   expect after.story("li") == Story { ..before.story("li"), title: "lee", revision: 2 }
   expect after.story("storm")
     == Story { ..before.story("storm"), script: ["lee and lee", "", "Ask  lee."], revision: 2 }
-  expect after.story("fete") == before.story("fete") and after.slots == before.slots
+  expect after.story("fete") == before.story("fete") and after.places == before.places
 }
 
 test "a correction doesn't match across two lines" {

@@ -3,8 +3,8 @@
 import ./as_run { Airing, AsRun }
 import ./jobs { Job }
 import ./names { Name, national }
-import ./plan { Plan, Slot }
-import ./schedule { Lane }
+import ./plan { Plan, Place }
+import ./schedule { BlockId }
 
 // Only the national director changes the segment, and that takes every feed along.
 pub spec fn may_change_record(job: Job, before: AsRun, after: AsRun) -> Bool {
@@ -26,7 +26,7 @@ pub spec fn may_change_record(job: Job, before: AsRun, after: AsRun) -> Bool {
 
 spec fn only_scrolls(before: [Airing], after: [Airing]) -> Bool {
   after.size == before.size and every i, was in before {
-    after[i].lane == was.lane
+    after[i].block == was.block
       and after[i].story == was.story
       and after[i].presenter == was.presenter
       and after[i].started == was.started
@@ -41,7 +41,7 @@ spec fn only_ends_and_starts(before: [Airing], after: [Airing]) -> Bool {
 }
 
 spec fn is_only_in(feed: Name, before: [Airing], after: [Airing]) -> Bool {
-  every i, airing in after { airing.lane.feed == feed or before.get(i) == airing }
+  every i, airing in after { airing.block.feed == feed or before.get(i) == airing }
 }
 
 // A director only takes stories out of the running order, and a region's only out of its own.
@@ -53,25 +53,26 @@ pub spec fn may_change_plan(job: Job, before: Plan, after: Plan) -> Bool {
     :director(feed) => identical(after.stories, before.stories)
       and identical(after.presenters, before.presenters)
       and identical(after.slacks, before.slacks)
-      and (every slot in after.slots { before.slots.has(slot) })
-      and keeps_order(before.slots, after.slots)
+      and (every place in after.places { before.places.has(place) })
+      and keeps_order(before.places, after.places)
       and (feed == national
-        or every lane: Lane { lane.feed == feed or has_same_order(lane, before, after) })
+        or every block: BlockId { block.feed == feed or has_same_order(block, before, after) })
   }
 }
 
-spec fn keeps_order(before: [Slot], after: [Slot]) -> Bool {
+spec fn keeps_order(before: [Place], after: [Place]) -> Bool {
   every j, later in after {
     every i in 0..j { is_ahead_in(before, after[i], later) }
   }
 }
 
-spec fn is_ahead_in(slots: [Slot], first: Slot, second: Slot) -> Bool {
-  any j, later in slots {
-    later == second and any i in 0..j { slots[i] == first }
+spec fn is_ahead_in(places: [Place], first: Place, second: Place) -> Bool {
+  any j, later in places {
+    later == second and any i in 0..j { places[i] == first }
   }
 }
 
-spec fn has_same_order(lane: Lane, before: Plan, after: Plan) -> Bool {
-  after.slots.filter(slot => slot.lane == lane) == before.slots.filter(slot => slot.lane == lane)
+spec fn has_same_order(block: BlockId, before: Plan, after: Plan) -> Bool {
+  after.places.filter(place => place.block == block)
+    == before.places.filter(place => place.block == block)
 }

@@ -12,11 +12,11 @@ import ./lead_in
 import ./names { Name, share_viewers }
 import ./refusal { Refusal }
 import ./safe_changes
-import ./schedule { Lane, Schedule, Slack }
+import ./schedule { BlockId, Schedule, Slack }
 import ./story { ClipSeconds, Line, Script, Story, WordsPerMinute, count_words }
 
 const max_presenters = 100
-const max_slots = 1_000  // counting those that have aired
+const max_places = 1_000  // counting those that have aired
 const max_total_script_size = 1 << 20
 
 // Take care in raising this: with this many, the costs in fit.stet's `Prices` only just fit an Int.
@@ -29,19 +29,21 @@ pub type Role = required | optional | standby
 pub type Priority = Int where 1 <= it <= 5
 
 // A story's place in one feed's running order.
-pub data Slot { lane: Lane, story: Name, presenter: Name, role: Role, priority: Priority = 1 }
+pub data Place { block: BlockId, story: Name, presenter: Name, role: Role, priority: Priority = 1 }
+
+pub Place is store.Row { block as "lane" }
 
 pub type Plan {
   pub readonly schedule: Schedule,
   pub readonly presenters: Map<Name, WordsPerMinute> = Map(),
   pub readonly stories: Map<Name, Frozen<Story>> = Map(),  // shared with the mirrors
-  // Each lane's slots are in order. A slot leaves this list when its story goes on air.
-  pub readonly slots: List<Slot> = [],
-  // A lane that isn't here still has its segment's starting slack.
-  pub readonly slacks: Map<Lane, Slack> = Map(),
+  // Each block's places are in order. A place leaves this list when its story goes on air.
+  pub readonly places: List<Place> = [],
+  // A block that isn't here still has its segment's starting slack.
+  pub readonly slacks: Map<BlockId, Slack> = Map(),
 }
 
-pub Plan is store.Row
+pub Plan is store.Row { places as "slots" }
 
 pub fn Plan.new(schedule: Schedule) -> Plan { Plan { schedule } }
 
@@ -80,7 +82,7 @@ pub data Placement is Json {
   priority: Priority = 1,
 }
 
-// A story is in a feed at most once, so these find its slot by those two names.
+// A story is in a feed at most once, so these find its place by those two names.
 pub data Move is Json { feed: Name, story: Name, segment: Name, before: Name? }
 pub data Removal is Json { feed: Name, story: Name }
 
@@ -207,7 +209,7 @@ fn Plan.discard(edit self, name: Name, as_run: AsRun) {
 
   if not @stories.has(name) { fail Refusal.no_story }
   if as_run.airings.any(airing => airing.story == name) { fail Refusal.aired }
-  is_placed = @slots.any(slot => slot.story == name)
+  is_placed = @places.any(place => place.story == name)
   if is_placed or @stories.any((_, other) => other.introduces == name) { fail Refusal.in_use }
   @stories.swap_remove(name)
 }
@@ -218,113 +220,117 @@ pub spec fn Plan.differs_only_in_stories(self, other: Plan) -> Bool {
 
 // ## The running order
 
-pub fn Plan.slots_in(self, lane: Lane) -> List<Slot> { @slots.filter(slot => slot.lane == lane) }
-
-// Removes the lane's next story, so that it can go on air.
-pub fn Plan.remove_next(edit self, lane: Lane) -> Slot? {
-  @slots.remove(try @slots.find_where(slot => slot.lane == lane and slot.role is not :standby))
+pub fn Plan.places_in(self, block: BlockId) -> List<Place> {
+  @places.filter(place => place.block == block)
 }
 
-fn Plan.find_slot(self, feed: Name, name: Name) -> Size {
-  @slots.find_where(slot => slot.lane.feed == feed and slot.story == name)
+// Removes the block's next story, so that it can go on air.
+pub fn Plan.remove_next(edit self, block: BlockId) -> Place? {
+  @places.remove(
+    try @places.find_where(place => place.block == block and place.role is not :standby)
+  )
+}
+
+fn Plan.find_place(self, feed: Name, name: Name) -> Size {
+  @places.find_where(place => place.block.feed == feed and place.story == name)
     else fail Refusal.not_placed
 }
 
 fn Plan.place(edit self, placement: Placement, as_run: AsRun) {
   // The story goes where it was asked to, and the others keep their order.
   claim if succeeds {
-    any at, slot in @slots {
-      @slots.without(at) == old @slots
-        and slot.story == placement.story
-        and slot.presenter == placement.presenter
-        and slot.role == placement.role
-        and slot.priority == placement.priority
+    any at, place in @places {
+      @places.without(at) == old @places
+        and place.story == placement.story
+        and place.presenter == placement.presenter
+        and place.role == placement.role
+        and place.priority == placement.priority
         and is_at(self, at, placement.feed, placement.segment, placement.before)
     }
   }
 
   Placement { feed, story: name, segment, before, presenter, role, priority } = placement
-  lane = @schedule.lane(segment, feed)
+  block = @schedule.find_block(segment, feed)
   if not @stories.has(name) { fail Refusal.no_story }
   if not @presenters.has(presenter) { fail Refusal.no_presenter }
-  is_repeat = @slots.any(slot => slot.story == name and share_viewers(slot.lane.feed, feed))
-    or as_run.airings.any(airing => airing.story == name and share_viewers(airing.lane.feed, feed))
+  is_repeat = @places.any(place => place.story == name and share_viewers(place.block.feed, feed))
+    or as_run.airings.any(airing => airing.story == name and share_viewers(airing.block.feed, feed))
   if is_repeat { fail Refusal.repeated }
 
-  if @slots.size + as_run.airings.size >= max_slots { fail Refusal.full }
-  @insert(Slot { lane, story: name, presenter, role, priority }, before, as_run)
+  if @places.size + as_run.airings.size >= max_places { fail Refusal.full }
+  @insert(Place { block, story: name, presenter, role, priority }, before, as_run)
 }
 
 fn Plan.move(edit self, move: Move, as_run: AsRun) {
   // The story keeps its presenter, role and priority, and the others keep their order.
   claim if succeeds {
-    any from, slot in old @slots {
-      slot.story == move.story and slot.lane.feed == move.feed and any at, moved in @slots {
-        @slots.without(at) == (old @slots).without(from)
-          and moved == Slot { ..slot, lane: moved.lane }
+    any from, place in old @places {
+      place.story == move.story and place.block.feed == move.feed and any at, moved in @places {
+        @places.without(at) == (old @places).without(from)
+          and moved == Place { ..place, block: moved.block }
           and is_at(self, at, move.feed, move.segment, move.before)
       }
     }
   }
 
-  lane = @schedule.lane(move.segment, move.feed)
-  slot = @slots.remove(@find_slot(move.feed, move.story))
-  @insert(Slot { ..slot, lane }, move.before, as_run)
+  block = @schedule.find_block(move.segment, move.feed)
+  place = @places.remove(@find_place(move.feed, move.story))
+  @insert(Place { ..place, block }, move.before, as_run)
 }
 
-// The slot at this position is in that lane, and is either just ahead of `before` or last.
+// The place at this position is in that block, and is either just ahead of `before` or last.
 spec fn is_at(plan: Plan, at: Int, feed: Name, segment: Name, before: Name?) -> Bool {
-  slot = plan.slots.get(at) else return false
-  slot.lane.feed == feed
-    and plan.schedule.segments.get(slot.lane.segment)?.name == segment
-    and match plan.slots.get(at + 1) {
-      some(next) => next.lane == slot.lane and before == next.story
+  place = plan.places.get(at) else return false
+  place.block.feed == feed
+    and plan.schedule.segments.get(place.block.segment)?.name == segment
+    and match plan.places.get(at + 1) {
+      some(next) => next.block == place.block and before == next.story
       none => before is none
     }
 }
 
-fn Plan.insert(edit self, slot: Slot, before: Name?, as_run: AsRun) {
-  if as_run.is_past(slot.lane.segment) { fail Refusal.past }
-  next = before else return @slots.push(slot)
-  at = @slots.find_where(other => other.lane == slot.lane and other.story == next)
+fn Plan.insert(edit self, place: Place, before: Name?, as_run: AsRun) {
+  if as_run.is_past(place.block.segment) { fail Refusal.past }
+  next = before else return @places.push(place)
+  at = @places.find_where(other => other.block == place.block and other.story == next)
     else fail Refusal.not_placed
-  @slots.insert(at, slot)
+  @places.insert(at, place)
 }
 
 fn Plan.set(edit self, setting: Setting) {
   claim if succeeds {
-    any at, slot in old @slots {
-      slot.story == setting.story
-        and slot.lane.feed == setting.feed
-        and @slots == (old @slots).with_item_at(at, Slot {
-          ..slot,
-          presenter: setting.presenter else slot.presenter,
-          role: setting.role else slot.role,
-          priority: if setting.priority is some(some(given)) { given } else { slot.priority },
+    any at, place in old @places {
+      place.story == setting.story
+        and place.block.feed == setting.feed
+        and @places == (old @places).with_item_at(at, Place {
+          ..place,
+          presenter: setting.presenter else place.presenter,
+          role: setting.role else place.role,
+          priority: if setting.priority is some(some(given)) { given } else { place.priority },
         })
     }
   }
 
-  at = @find_slot(setting.feed, setting.story)
+  at = @find_place(setting.feed, setting.story)
   if setting.presenter is some(presenter) {
     if not @presenters.has(presenter) { fail Refusal.no_presenter }
-    @slots[at].presenter = presenter
+    @places[at].presenter = presenter
   }
 
-  if setting.role is some(role) { @slots[at].role = role }
-  if setting.priority is some(some(priority)) { @slots[at].priority = priority }
+  if setting.role is some(role) { @places[at].role = role }
+  if setting.priority is some(some(priority)) { @places[at].priority = priority }
 }
 
 fn Plan.remove(edit self, removal: Removal) {
   claim if succeeds {
-    any at, slot in old @slots {
-      slot.story == removal.story
-        and slot.lane.feed == removal.feed
-        and @slots == (old @slots).without(at)
+    any at, place in old @places {
+      place.story == removal.story
+        and place.block.feed == removal.feed
+        and @places == (old @places).without(at)
     }
   }
 
-  _ = @slots.remove(@find_slot(removal.feed, removal.story))
+  _ = @places.remove(@find_place(removal.feed, removal.story))
 }
 
 // A dropped story goes on standby and an added one becomes optional, so either can be undone.
@@ -333,38 +339,38 @@ fn Plan.accept(edit self, acceptance: Acceptance, as_run: AsRun) {
     safe_changes.allows(drop: acceptance.drop, add: acceptance.add) returned true
   }
 
-  // Only the named stories in that one lane change, and only in their roles.
-  claim identical(self, Plan { ..old self, slots: @slots }) and @slots.size == old @slots.size
+  // Only the named stories in that one block change, and only in their roles.
+  claim identical(self, Plan { ..old self, places: @places }) and @places.size == old @places.size
   claim if succeeds {
-    every i, slot in old @slots {
-      @slots[i] == Slot { ..slot, role: role_after(@schedule, acceptance, slot) }
+    every i, place in old @places {
+      @places[i] == Place { ..place, role: role_after(@schedule, acceptance, place) }
     }
   }
 
-  // Every required story, in every lane, is still required.
-  claim every i, slot in old @slots {
-    if slot.role is :required { @slots[i] == slot }
+  // Every required story, in every block, is still required.
+  claim every i, place in old @places {
+    if place.role is :required { @places[i] == place }
   }
 
   // No introduction is left without its report, whether the one was added or the other dropped.
-  claim every i, slot in old @slots {
-    if slot.role is not :standby and @slots[i].role is :standby {
-      not is_introduced(self, as_run, slot)
+  claim every i, place in old @places {
+    if place.role is not :standby and @places[i].role is :standby {
+      not is_introduced(self, as_run, place)
     }
   }
 
-  claim every i, slot in old @slots {
-    if slot.role is :standby and @slots[i].role is not :standby { has_report(self, slot) }
+  claim every i, place in old @places {
+    if place.role is :standby and @places[i].role is not :standby { has_report(self, place) }
   }
 
   // Where a report was next after its introduction, viewers get nothing unrelated between the two.
   claim every region in @schedule.regions {
-    every to, report in old @slots {
-      every from in -1..@slots.size {
+    every to, report in old @places {
+      every from in -1..@places.size {
         if lead_in.is_lead_in(old self, as_run, region, from, to) {
-          every at, slot in @slots {
+          every at, place in @places {
             if lead_in.is_between(old self, as_run, region, from, at, to) {
-              slot.role is :standby or @stories.get(slot.story)?.introduces == report.story
+              place.role is :standby or @stories.get(place.story)?.introduces == report.story
             }
           }
         }
@@ -373,71 +379,74 @@ fn Plan.accept(edit self, acceptance: Acceptance, as_run: AsRun) {
   }
 
   Acceptance { feed, segment, drop, add } = acceptance
-  lane = @schedule.lane(segment, feed)
-  if as_run.is_past(lane.segment) { fail Refusal.past }
-  if not safe_changes.allows(self, as_run, lane, drop, add) { fail Refusal.unsafe }
+  block = @schedule.find_block(segment, feed)
+  if as_run.is_past(block.segment) { fail Refusal.past }
+  if not safe_changes.allows(self, as_run, block, drop, add) { fail Refusal.unsafe }
 
-  for edit slot in @slots {
-    if slot.lane != lane { continue }
-    match slot.role {
-      :optional => if drop.has(slot.story) { slot.role = :standby }
-      :standby => if add.has(slot.story) { slot.role = :optional }
+  for edit place in @places {
+    if place.block != block { continue }
+    match place.role {
+      :optional => if drop.has(place.story) { place.role = :standby }
+      :standby => if add.has(place.story) { place.role = :optional }
       :required => {}
     }
   }
 }
 
-spec fn role_after(schedule: Schedule, acceptance: Acceptance, slot: Slot) -> Role {
-  is_in_lane = slot.lane.feed == acceptance.feed
+spec fn role_after(schedule: Schedule, acceptance: Acceptance, place: Place) -> Role {
+  is_in_block = place.block.feed == acceptance.feed
     and schedule.segments.find_where(segment => segment.name == acceptance.segment)
-      == slot.lane.segment
-  if is_in_lane and slot.role is :optional and acceptance.drop.has(slot.story) { return :standby }
-  if is_in_lane and slot.role is :standby and acceptance.add.has(slot.story) { return :optional }
-  slot.role
+      == place.block.segment
+  if is_in_block and place.role is :optional and acceptance.drop.has(place.story) {
+    return :standby
+  }
+
+  if is_in_block and place.role is :standby and acceptance.add.has(place.story) { return :optional }
+  place.role
 }
 
-// Whether any of this slot's viewers has seen an introduction to its story, or is due to.
-spec fn is_introduced(plan: Plan, as_run: AsRun, report: Slot) -> Bool {
+// Whether any of this place's viewers has seen an introduction to its story, or is due to.
+spec fn is_introduced(plan: Plan, as_run: AsRun, report: Place) -> Bool {
   (any airing in as_run.airings {
-    share_viewers(airing.lane.feed, report.lane.feed)
+    share_viewers(airing.block.feed, report.block.feed)
       and plan.stories.get(airing.story)?.introduces == report.story
   })
-    or any slot in plan.slots {
-      will_air(as_run, slot)
-        and share_viewers(slot.lane.feed, report.lane.feed)
-        and plan.stories.get(slot.story)?.introduces == report.story
+    or any place in plan.places {
+      will_air(as_run, place)
+        and share_viewers(place.block.feed, report.block.feed)
+        and plan.stories.get(place.story)?.introduces == report.story
     }
 }
 
-// If this slot's story is an introduction, its report is later in the same lane, and isn't on
+// If this place's story is an introduction, its report is later in the same block, and isn't on
 // standby.
-spec fn has_report(plan: Plan, introduction: Slot) -> Bool {
+spec fn has_report(plan: Plan, introduction: Place) -> Bool {
   report = plan.stories.get(introduction.story)?.introduces else return true
-  is_ahead_of(plan.slots, introduction.lane, introduction.story, report)
-    and any slot in plan.slots {
-      slot.lane == introduction.lane and slot.story == report and slot.role is not :standby
+  is_ahead_of(plan.places, introduction.block, introduction.story, report)
+    and any place in plan.places {
+      place.block == introduction.block and place.story == report and place.role is not :standby
     }
 }
 
 // ## Slack
 
-pub fn Plan.slack_in(self, lane: Lane) -> Slack {
-  @slacks.get(lane) else @schedule.segments[lane.segment].starting_slack
+pub fn Plan.slack_in(self, block: BlockId) -> Slack {
+  @slacks.get(block) else @schedule.segments[block.segment].starting_slack
 }
 
 fn Plan.set_slack(edit self, setting: SlackSetting, as_run: AsRun) {
-  // It changes that one lane's slack and nothing else, and only until the segment is over.
+  // It changes that one block's slack and nothing else, and only until the segment is over.
   claim identical(self, Plan { ..old self, slacks: @slacks })
   claim if succeeds {
     any at, segment in @schedule.segments {
-      segment.name == setting.segment and not as_run.is_past(at) and every other: Lane {
+      segment.name == setting.segment and not as_run.is_past(at) and every other: BlockId {
         is_named = other.segment == at and other.feed == setting.feed
         @slacks.get(other) == if is_named { setting.seconds } else { (old @slacks).get(other) }
       }
     }
   }
 
-  lane = @schedule.lane(setting.segment, setting.feed)
-  if as_run.is_past(lane.segment) { fail Refusal.past }
-  @slacks[lane] = setting.seconds
+  block = @schedule.find_block(setting.segment, setting.feed)
+  if as_run.is_past(block.segment) { fail Refusal.past }
+  @slacks[block] = setting.seconds
 }

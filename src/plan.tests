@@ -48,7 +48,7 @@ test "a bulletin holds a megabyte of scripts, which can still be rewritten" {
 }
 
 fn order_of(room: Newsroom, segment: Size, feed: Name) -> Text {
-  room.plan().slots_in(Lane { segment, feed }).map(slot => slot.story).join(" ")
+  room.plan().places_in(BlockId { segment, feed }).map(place => place.story).join(" ")
 }
 
 test "each region orders its own stories, including those that it shares" {
@@ -76,8 +76,8 @@ test "a story moves to another segment with its role and presenter" {
   setting = `{"feed":"national","story":"budget","role":"optional","presenter":"bo"}`
   expect room.produce("SET", setting) == "ok"
   expect room.produce("MOVE", `{"feed":"national","story":"budget","segment":"close"}`) == "ok"
-  lane = Lane { segment: 2, feed: "national" }
-  expect room.plan().slots == [Slot { lane, story: "budget", presenter: "bo", role: :optional }]
+  block = BlockId { segment: 2, feed: "national" }
+  expect room.plan().places == [Place { block, story: "budget", presenter: "bo", role: :optional }]
 }
 
 test "no viewer is given a story twice" {

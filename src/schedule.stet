@@ -9,21 +9,21 @@ const max_regions = 16
 const max_segments = 24
 pub const max_segment_seconds = 3_600
 
-// How many seconds under a lane may be, because its studio can fill them.
+// How many seconds under a block may be, because its studio can fill them.
 pub type Slack = Int where 0 <= it <= 600
 
 // In a split segment each region airs its own stories. In any other, all take the national feed.
 pub data Segment { name: Name, is_split: Bool, join: Second, starting_slack: Slack = 0 }
 
-// One feed's part of one segment, which is given by its position in the schedule.
-pub data Lane { segment: Size, feed: Name }
+// A block is one feed's part of one segment, which is given here by its position in the schedule.
+pub data BlockId { segment: Size, feed: Name }
 
 pub type Schedule {
   pub readonly regions: List<Name>,
   pub readonly starts: Second,
   pub readonly segments: List<Segment>,
 }
-  // Each feed and each segment has a name of its own, so a block's two names say which lane it is.
+  // Each feed and each segment has a name of its own, so a block's two names say which it is.
   claim not @regions.has(national)
   // allow(slow-guard): There are at most 16 regions.
   claim every i in 0..@regions.size {
@@ -93,41 +93,41 @@ pub fn Schedule.feeds_in(self, segment: Size) -> List<Name> {
   if @segments[segment].is_split { @regions } else { [national] }
 }
 
-// Each region has a lane in a split segment, and the national feed has one in any other.
-pub spec fn Schedule.has_lane(self, lane: Lane) -> Bool {
-  @segments.get(lane.segment) is some(segment)
-    and if segment.is_split { @regions.has(lane.feed) } else { lane.feed == national }
+// Each region has a block in a split segment, and the national feed has one in any other.
+pub spec fn Schedule.has_block(self, block: BlockId) -> Bool {
+  @segments.get(block.segment) is some(segment)
+    and if segment.is_split { @regions.has(block.feed) } else { block.feed == national }
 }
 
-pub fn Schedule.lanes_seen_by(self, feed: Name) -> List<Lane> {
-  claim every lane: Lane {
-    result.has(lane) == (@has_lane(lane) and share_viewers(feed, lane.feed))
+pub fn Schedule.blocks_seen_by(self, feed: Name) -> List<BlockId> {
+  claim every block: BlockId {
+    result.has(block) == (@has_block(block) and share_viewers(feed, block.feed))
   }
 
   // Each comes once, in the order of the segments.
-  claim every i, lane in result {
-    every j in 0..i { result[j] != lane and result[j].segment <= lane.segment }
+  claim every i, block in result {
+    every j in 0..i { result[j] != block and result[j].segment <= block.segment }
   }
 
-  var lanes = List<Lane>()
+  var blocks = List<BlockId>()
   for segment in 0..@segments.size {
     feeds = @feeds_in(segment)
     for done, other in feeds {
-      invariant every lane: Lane {
-        lanes.has(lane)
-          == (share_viewers(feed, lane.feed)
-            and if lane.segment == segment {
-              feeds[..done].has(lane.feed)
+      invariant every block: BlockId {
+        blocks.has(block)
+          == (share_viewers(feed, block.feed)
+            and if block.segment == segment {
+              feeds[..done].has(block.feed)
             } else {
-              lane.segment < segment and @has_lane(lane)
+              block.segment < segment and @has_block(block)
             })
       }
 
-      if share_viewers(feed, other) { lanes.push(Lane { segment, feed: other }) }
+      if share_viewers(feed, other) { blocks.push(BlockId { segment, feed: other }) }
     }
   }
 
-  lanes
+  blocks
 }
 
 pub fn Schedule.start_of(self, segment: Size) -> Second {
@@ -138,9 +138,9 @@ pub fn Schedule.find_segment(self, name: Name) -> Size {
   @segments.find_where(segment => segment.name == name) else fail Refusal.no_segment
 }
 
-pub fn Schedule.lane(self, segment_name: Name, feed: Name) -> Lane {
+pub fn Schedule.find_block(self, segment_name: Name, feed: Name) -> BlockId {
   segment = @find_segment(segment_name)
   if not @has_feed(feed) { fail Refusal.no_feed }
   if @segments[segment].is_split == (feed == national) { fail Refusal.wrong_feed }
-  Lane { segment, feed }
+  BlockId { segment, feed }
 }

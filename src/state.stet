@@ -1,4 +1,4 @@
-// The stored data.
+// The stored data. On disk, a block is still called a lane, and a place a slot.
 import server/saved_state
 import server/store
 import ./aired

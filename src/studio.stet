@@ -5,9 +5,9 @@ import ./as_run { Airing, AsRun, keeps_history }
 import ./consistency
 import ./duties
 import ./names { Name, Second, national }
-import ./plan { Plan, Slot }
+import ./plan { Plan, Place }
 import ./refusal { Refusal }
-import ./schedule { Lane }
+import ./schedule { BlockId }
 
 pub type Cue = begin(Begin) | advance(Advance) | finish
 
@@ -27,8 +27,8 @@ pub fn direct(edit plan: Plan, edit as_run: AsRun, cue: Cue, now: Second) {
   claim duties.may_change_plan(:director(feed), old plan, plan)
 
   // A story leaves the running order only by going on air.
-  claim every slot in old plan.slots {
-    plan.slots.has(slot) or any airing in as_run.airings { is_start_of(airing, slot, now) }
+  claim every place in old plan.places {
+    plan.places.has(place) or any airing in as_run.airings { is_start_of(airing, place, now) }
   }
 
   match cue {
@@ -49,7 +49,7 @@ fn begin(edit plan: Plan, edit as_run: AsRun, segment_name: Name, now: Second) {
   claim if succeeds {
     every airing in as_run.airings {
       if airing.ended is none {
-        airing.lane.segment == old as_run.segments_begun and airing.started == now
+        airing.block.segment == old as_run.segments_begun and airing.started == now
       }
     }
   }
@@ -68,8 +68,8 @@ fn begin(edit plan: Plan, edit as_run: AsRun, segment_name: Name, now: Second) {
   // Each feed that has a story ready starts its first, and nothing else is on air.
   claim if succeeds {
     every feed in plan.schedule.feeds_in(next) {
-      if first_ready(old plan, Lane { segment: next, feed }) is some(slot) {
-        any airing in as_run.airings { is_start_of(airing, slot, now) }
+      if first_ready(old plan, BlockId { segment: next, feed }) is some(place) {
+        any airing in as_run.airings { is_start_of(airing, place, now) }
       }
     }
   }
@@ -77,7 +77,7 @@ fn begin(edit plan: Plan, edit as_run: AsRun, segment_name: Name, now: Second) {
   claim if succeeds {
     every airing in as_run.airings {
       if airing.ended is none {
-        first_ready(old plan, airing.lane) is some(slot) and is_start_of(airing, slot, now)
+        first_ready(old plan, airing.block) is some(place) and is_start_of(airing, place, now)
       }
     }
   }
@@ -89,23 +89,25 @@ fn begin(edit plan: Plan, edit as_run: AsRun, segment_name: Name, now: Second) {
   as_run.begin_next_segment(now)
   feeds = plan.schedule.feeds_in(segment)
   for done, feed in feeds {
-    invariant every lane: Lane {
-      if not feeds[..done].has(lane.feed) { first_ready(plan, lane) == first_ready(old plan, lane) }
+    invariant every block: BlockId {
+      if not feeds[..done].has(block.feed) {
+        first_ready(plan, block) == first_ready(old plan, block)
+      }
     }
 
     invariant every i in 0..done {
-      if first_ready(old plan, Lane { segment, feed: feeds[i] }) is some(slot) {
-        any airing in as_run.airings { is_start_of(airing, slot, now) }
+      if first_ready(old plan, BlockId { segment, feed: feeds[i] }) is some(place) {
+        any airing in as_run.airings { is_start_of(airing, place, now) }
       }
     }
 
     invariant every airing in as_run.airings {
       if airing.ended is none {
-        first_ready(old plan, airing.lane) is some(slot) and is_start_of(airing, slot, now)
+        first_ready(old plan, airing.block) is some(place) and is_start_of(airing, place, now)
       }
     }
 
-    start_next_story(edit plan, edit as_run, Lane { segment, feed }, now)
+    start_next_story(edit plan, edit as_run, BlockId { segment, feed }, now)
   }
 }
 
@@ -116,7 +118,7 @@ fn advance(edit plan: Plan, edit as_run: AsRun, request: Advance, now: Second) {
   // It ends the story that the director named, and leaves the other feeds alone.
   claim if succeeds and request.from is some(story) {
     any i, airing in old as_run.airings {
-      airing.lane.feed == request.feed
+      airing.block.feed == request.feed
         and airing.story == story
         and airing.ended is none
         and as_run.airings.get(i)?.ended == now
@@ -125,44 +127,47 @@ fn advance(edit plan: Plan, edit as_run: AsRun, request: Advance, now: Second) {
 
   claim if succeeds {
     every i, airing in old as_run.airings {
-      if airing.lane.feed != request.feed { as_run.airings.get(i) == airing }
+      if airing.block.feed != request.feed { as_run.airings.get(i) == airing }
     }
   }
 
   // It starts the feed's next story, if there is one.
   claim if succeeds {
-    match first_ready(old plan, Lane { segment: as_run.segments_begun - 1, feed: request.feed }) {
-      some(slot) => as_run.airings.size == old as_run.airings.size + 1
+    match first_ready(old plan, BlockId {
+      segment: as_run.segments_begun - 1,
+      feed: request.feed,
+    }) {
+      some(place) => as_run.airings.size == old as_run.airings.size + 1
         and as_run.airings.last() is some(airing)
-        and is_start_of(airing, slot, now)
+        and is_start_of(airing, place, now)
       none => as_run.airings.size == old as_run.airings.size
     }
   }
 
   segment = as_run.segment() else fail Refusal.off_air
-  lane = plan.schedule.lane(plan.schedule.segments[segment].name, request.feed)
-  if as_run.on_air(lane.feed)?.story != request.from { fail Refusal.stale }
+  block = plan.schedule.find_block(plan.schedule.segments[segment].name, request.feed)
+  if as_run.on_air(block.feed)?.story != request.from { fail Refusal.stale }
 
-  as_run.end_story(lane.feed, now)
-  start_next_story(edit plan, edit as_run, lane, now)
+  as_run.end_story(block.feed, now)
+  start_next_story(edit plan, edit as_run, block, now)
 }
 
-fn start_next_story(edit plan: Plan, edit as_run: AsRun, lane: Lane, now: Second) {
+fn start_next_story(edit plan: Plan, edit as_run: AsRun, block: BlockId, now: Second) {
   proved require not as_run.is_finished
-  claim every other: Lane {
-    if other != lane { first_ready(plan, other) == first_ready(old plan, other) }
+  claim every other: BlockId {
+    if other != block { first_ready(plan, other) == first_ready(old plan, other) }
   }
 
-  claim match first_ready(old plan, lane) {
-    some(slot) => slot.lane == lane
+  claim match first_ready(old plan, block) {
+    some(place) => place.block == block
       and as_run.airings.last() is some(airing)
-      and is_start_of(airing, slot, now)
+      and is_start_of(airing, place, now)
       and as_run.airings == old as_run.airings + [airing]
     none => as_run.airings == old as_run.airings
   }
 
-  slot = plan.remove_next(lane) else return
-  as_run.start_story(lane, slot.story, slot.presenter, now)
+  place = plan.remove_next(block) else return
+  as_run.start_story(block, place.story, place.presenter, now)
 }
 
 pub fn scroll(plan: Plan, edit as_run: AsRun, request: Scroll, now: Second) {
@@ -178,16 +183,16 @@ pub fn scroll(plan: Plan, edit as_run: AsRun, request: Scroll, now: Second) {
   as_run.scroll(request.feed, request.line, now)
 }
 
-// The lane's first story that isn't on standby.
-spec fn first_ready(plan: Plan, lane: Lane) -> Slot? {
-  plan.slots.filter(slot => slot.lane == lane and slot.role is not :standby).first()
+// The block's first story that isn't on standby.
+spec fn first_ready(plan: Plan, block: BlockId) -> Place? {
+  plan.places.filter(place => place.block == block and place.role is not :standby).first()
 }
 
-// The slot's story is on air from `now`, with its prompter at the top.
-spec fn is_start_of(airing: Airing, slot: Slot, now: Second) -> Bool {
-  airing.lane == slot.lane
-    and airing.story == slot.story
-    and airing.presenter == slot.presenter
+// The place's story is on air from `now`, with its prompter at the top.
+spec fn is_start_of(airing: Airing, place: Place, now: Second) -> Bool {
+  airing.block == place.block
+    and airing.story == place.story
+    and airing.presenter == place.presenter
     and airing.started == now
     and airing.ended is none
     and airing.line == 0

@@ -13,7 +13,7 @@ fn with_clips_in_every_block() -> Newsroom {
 
 fn on_air(room: Newsroom) -> List<Text> {
   live = room.as_run().airings.filter(airing => airing.is_on_air())
-  live.map(airing => "{airing.lane.feed}: {airing.story}")
+  live.map(airing => "{airing.block.feed}: {airing.story}")
 }
 
 test "the regions split, advance by themselves, and rejoin together" {

@@ -6,9 +6,9 @@ import ./as_run { AsRun }
 import ./block_rules
 import ./consistency
 import ./names { Name, Second, national, share_viewers }
-import ./plan { Plan, Priority, Role, Slot }
+import ./plan { Plan, Priority, Role, Place }
 import ./refusal { Refusal }
-import ./schedule { Lane, Slack }
+import ./schedule { BlockId, Slack }
 import ./story { Story, WordsPerMinute }
 import ./timing
 
@@ -18,7 +18,7 @@ pub data Order { starts: Moment, presenters: Map<Name, WordsPerMinute>, blocks: 
 
 pub type Stage = past | current | future
 
-// One feed's part of one segment.
+// All that a client is told of one block.
 pub data Block {
   segment: Name,
   feed: Name,
@@ -56,16 +56,16 @@ pub fn version_of(plan: Plan, as_run: AsRun, feed: Name, now: Second) -> Version
 
   // It's given every story that its viewers have seen, or may see.
   claim if succeeds {
-    every slot in plan.slots {
-      if share_viewers(feed, slot.lane.feed) {
-        result.stories.get(slot.story) == plan.stories.get(slot.story)
+    every place in plan.places {
+      if share_viewers(feed, place.block.feed) {
+        result.stories.get(place.story) == plan.stories.get(place.story)
       }
     }
   }
 
   claim if succeeds {
     every airing in as_run.airings {
-      if share_viewers(feed, airing.lane.feed) {
+      if share_viewers(feed, airing.block.feed) {
         result.stories.get(airing.story) == plan.stories.get(airing.story)
       }
     }
@@ -76,11 +76,11 @@ pub fn version_of(plan: Plan, as_run: AsRun, feed: Name, now: Second) -> Version
       and result.order.presenters == plan.presenters
   }
 
-  // It has the right block for each lane that its viewers see, and no others.
-  spec lanes = plan.schedule.lanes_seen_by(feed)
+  // It has each block that its viewers see, and no others, and each is right.
+  spec ids = plan.schedule.blocks_seen_by(feed)
   claim if succeeds {
-    result.order.blocks.size == lanes.size and every i, lane in lanes {
-      block_rules.is_right(result.order.blocks[i], plan, as_run, lane, now)
+    result.order.blocks.size == ids.size and every i, id in ids {
+      block_rules.is_right(result.order.blocks[i], plan, as_run, id, now)
     }
   }
 
@@ -100,7 +100,7 @@ pub fn version_of(plan: Plan, as_run: AsRun, feed: Name, now: Second) -> Version
 
   if not plan.schedule.has_feed(feed) { fail Refusal.no_feed }
 
-  blocks = plan.schedule.lanes_seen_by(feed).map(lane => block_of(plan, as_run, lane, now))
+  blocks = plan.schedule.blocks_seen_by(feed).map(id => block_of(plan, as_run, id, now))
   order = Order { starts: moment(plan.schedule.starts), presenters: plan.presenters, blocks }
   Version { order, stories: stories_for(plan, as_run, feed) }
 }
@@ -121,31 +121,32 @@ fn stories_for(plan: Plan, as_run: AsRun, feed: Name) -> Map<Name, Frozen<Story>
   var stories = copy plan.stories
   if feed == national { return stories }
 
-  placed = plan.slots.filter(slot => share_viewers(feed, slot.lane.feed)).map(slot => slot.story)
+  placed =
+    plan.places.filter(place => share_viewers(feed, place.block.feed)).map(place => place.story)
   shown = as_run.airings
-    .filter(airing => share_viewers(feed, airing.lane.feed))
+    .filter(airing => share_viewers(feed, airing.block.feed))
     .map(airing => airing.story)
   carried = Set.of(placed + shown)
   stories.retain((name, _) => carried.has(name))
   stories
 }
 
-fn block_of(plan: Plan, as_run: AsRun, lane: Lane, now: Second) -> Block {
-  claim block_rules.is_right(result, plan, as_run, lane, now)
+fn block_of(plan: Plan, as_run: AsRun, id: BlockId, now: Second) -> Block {
+  claim block_rules.is_right(result, plan, as_run, id, now)
   claim if result.stage is not :past {
     result.over
-      == timing.free_at(plan, as_run, lane, now)
+      == timing.free_at(plan, as_run, id, now)
         + block_rules.air_time(result.waiting)
         - result.join.seconds()
   }
 
-  segment = plan.schedule.segments[lane.segment]
+  segment = plan.schedule.segments[id.segment]
   var block = Block {
     segment: segment.name,
-    feed: lane.feed,
-    stage: stage_of(as_run, lane.segment),
+    feed: id.feed,
+    stage: stage_of(as_run, id.segment),
     join: moment(segment.join),
-    slack: plan.slack_in(lane),
+    slack: plan.slack_in(id),
     over: none,
     advice: none,
     aired: [],
@@ -157,7 +158,7 @@ fn block_of(plan: Plan, as_run: AsRun, lane: Lane, now: Second) -> Block {
     // The prover can find this by itself, but takes most of a minute.
     invariant block_rules.shows_how_it_ended(block)
 
-    if airing.lane != lane { continue }
+    if airing.block != id { continue }
     story = airing.story
     presenter = airing.presenter
     started = moment(airing.started)
@@ -170,36 +171,36 @@ fn block_of(plan: Plan, as_run: AsRun, lane: Lane, now: Second) -> Block {
     }
   }
 
-  forecast = timing.time_lane(plan, as_run, lane, now)
+  forecast = timing.time_block(plan, as_run, id, now)
   is_past = block.stage is :past
   if not is_past {
     block.over = forecast.over
-    block.advice = suggest(plan, as_run, lane, forecast)
+    block.advice = suggest(plan, as_run, id, forecast)
   }
 
-  block.waiting = forecast.slots.map(timed => waiting_row(timed, forecast.over, is_past))
+  block.waiting = forecast.places.map(timed => waiting_row(timed, forecast.over, is_past))
   prove every i in 0..=block.waiting.size {
-    timing.due_at(forecast.slots, i, segment.join) + block_rules.air_time(block.waiting[i..])
+    timing.due_at(forecast.places, i, segment.join) + block_rules.air_time(block.waiting[i..])
       == segment.join
   } by {
-    back_times_add_up(forecast.slots, block.waiting, i, segment.join)
+    back_times_add_up(forecast.places, block.waiting, i, segment.join)
   }
 
   block
 }
 
-proof fn back_times_add_up(slots: [timing.TimedSlot], rows: [Waiting], from: Int, join: Int) {
-  require rows.size == slots.size and 0 <= from <= slots.size
-  require every i, timed in slots {
-    timing.ends_on_time(slots, i, join)
-      and rows[i].role == timed.slot.role
+proof fn back_times_add_up(places: [timing.TimedPlace], rows: [Waiting], from: Int, join: Int) {
+  require rows.size == places.size and 0 <= from <= places.size
+  require every i, timed in places {
+    timing.ends_on_time(places, i, join)
+      and rows[i].role == timed.place.role
       and rows[i].seconds == timed.seconds
   }
 
-  claim timing.due_at(slots, from, join) + block_rules.air_time(rows[from..]) == join
-  decreases slots.size - from
+  claim timing.due_at(places, from, join) + block_rules.air_time(rows[from..]) == join
+  decreases places.size - from
 
-  if from < slots.size { back_times_add_up(slots, rows, from + 1, join) }
+  if from < places.size { back_times_add_up(places, rows, from + 1, join) }
 }
 
 fn stage_of(as_run: AsRun, segment: Size) -> Stage {
@@ -212,17 +213,17 @@ fn stage_of(as_run: AsRun, segment: Size) -> Stage {
   }
 }
 
-fn waiting_row(timed: timing.TimedSlot, over: Int, is_past: Bool) -> Waiting {
-  slot = timed.slot
+fn waiting_row(timed: timing.TimedPlace, over: Int, is_past: Bool) -> Waiting {
+  place = timed.place
   row = Waiting {
-    story: slot.story,
-    presenter: slot.presenter,
-    role: slot.role,
-    priority: slot.priority,
+    story: place.story,
+    presenter: place.presenter,
+    role: place.role,
+    priority: place.priority,
     seconds: timed.seconds,
   }
 
-  if is_past or slot.role is :standby { return row }
+  if is_past or place.role is :standby { return row }
   Waiting { ..row, starts: moment(timed.back_time + over), back_time: moment(timed.back_time) }
 }
 
@@ -231,15 +232,15 @@ fn moment(second: Int) -> Moment { Moment.from_seconds(second) }
 // ## Priority and slack don't move anything
 
 // Two plans that differ only in priorities and slack give a block the same times.
-pub proof fn times_are_the_same(a: Plan, b: Plan, as_run: AsRun, lane: Lane, now: Second) {
+pub proof fn times_are_the_same(a: Plan, b: Plan, as_run: AsRun, id: BlockId, now: Second) {
   require identical(a.stories, b.stories) and identical(a.presenters, b.presenters)
   require a.schedule.starts == b.schedule.starts
   require a.schedule.segments.size == b.schedule.segments.size
   require every i, segment in a.schedule.segments { segment.join == b.schedule.segments[i].join }
-  require differ_only_in_priority(a.slots, b.slots)
+  require differ_only_in_priority(a.places, b.places)
 
-  claim if block_of(a, as_run, lane, now) returns first {
-    if block_of(b, as_run, lane, now) returns second {
+  claim if block_of(a, as_run, id, now) returns first {
+    if block_of(b, as_run, id, now) returns second {
       first.join.seconds() == second.join.seconds()
         and first.over == second.over
         and first.waiting.size == second.waiting.size
@@ -249,9 +250,9 @@ pub proof fn times_are_the_same(a: Plan, b: Plan, as_run: AsRun, lane: Lane, now
     }
   }
 
-  lanes_differ_only_in_priority(a.slots, b.slots, lane)
-  if block_of(a, as_run, lane, now) returns first {
-    if block_of(b, as_run, lane, now) returns second {
+  blocks_differ_only_in_priority(a.places, b.places, id)
+  if block_of(a, as_run, id, now) returns first {
+    if block_of(b, as_run, id, now) returns second {
       prove first.waiting.size == second.waiting.size
       prove every i, row in first.waiting { row.role == second.waiting[i].role }
       prove every i, row in first.waiting { row.seconds == second.waiting[i].seconds }
@@ -262,18 +263,18 @@ pub proof fn times_are_the_same(a: Plan, b: Plan, as_run: AsRun, lane: Lane, now
   }
 }
 
-spec fn differ_only_in_priority(a: [Slot], b: [Slot]) -> Bool {
-  a.size == b.size and every i, slot in a { b[i] == Slot { ..slot, priority: b[i].priority } }
+spec fn differ_only_in_priority(a: [Place], b: [Place]) -> Bool {
+  a.size == b.size and every i, place in a { b[i] == Place { ..place, priority: b[i].priority } }
 }
 
-proof fn lanes_differ_only_in_priority(a: [Slot], b: [Slot], lane: Lane) {
+proof fn blocks_differ_only_in_priority(a: [Place], b: [Place], id: BlockId) {
   require differ_only_in_priority(a, b)
   claim differ_only_in_priority(
-    a.filter(slot => slot.lane == lane),
-    b.filter(slot => slot.lane == lane),
+    a.filter(place => place.block == id),
+    b.filter(place => place.block == id),
   )
 
   if not a.is_empty() {
-    lanes_differ_only_in_priority(a[..a.size - 1], b[..b.size - 1], lane)
+    blocks_differ_only_in_priority(a[..a.size - 1], b[..b.size - 1], id)
   }
 }
