@@ -31,10 +31,9 @@
 - A bulletin's times lose any fraction of a second.
 - A title or a script's line can't have an ASCII control character. Anything else is kept as it is.
 - A story's length is its words at its presenter's speed, rounded up to a second, plus its clip.
-  Every run of characters between spaces counts as a word.
-- A shared story has one title, script and clip. Each region picks its presenter and role, so its
-  estimated length can differ.
-- A standby story keeps its place in the order, but isn't timed, and `ADVANCE` passes over it.
+  So a shared story's length can differ between regions.
+- Every run of characters between spaces, including no-break ones, counts as a word. So `$1,234,567` is
+  one word, and a script with many figures will run longer than its estimate.
 - A story that misses its segment stays there without times, until it's moved or removed. Nothing can
   be placed in a segment that's over.
 - A priority or a slack that isn't a whole number in its range is `malformed`, even if it's `null`.
@@ -45,15 +44,13 @@
 - The national director makes the join, for every region at once, and it cuts off a region that's
   still on air. The server never acts by the clock. That director may `BEGIN` a segment early or late,
   and may `FINISH` in any segment.
-- Once a story has ended in any region, all of it is fixed, even if it was cut short. While it's on
-  air, only the lines below the furthest that any prompter has reached can change.
 - A prompter that overshoots and comes back hasn't been nudged. The overshoot makes a new furthest
-  line, so the line that it comes back to is timed afresh.
+  line, so the line that it comes back to is timed afresh. If it then returns to the furthest line within
+  5 seconds, that ends a nudge, and the forecast is from the overshoot again.
 - A later segment is forecast to start at the join before it, or now if that has passed.
 - `over` doesn't count up while a presenter stays on one line, until the story was due to end.
 - A feed that has run out of stories has nothing on air, and its `over` counts up to the join. An
   `ADVANCE` there is accepted and changes nothing, so a repeat of it starts any story placed since.
-- A slow mirror skips to the latest version, so it may not see each step between.
 - The connections that share a job take turns to be sent their versions. So a crowd of monitors slows
   only the monitors, and a prompter's display should sign in as `prompter.FEED`.
 
@@ -61,7 +58,6 @@
 - A match in fixed text doesn't raise a revision, or count toward `full`.
 - Letters and digits are Unicode's categories L and Nd. A combining mark (M) is part of the letter or
   digit that it follows. One that follows anything else, as in an emoji, bars no match.
-- `CORRECT` compares characters as they were sent, so `ë` doesn't match `e` with a combining accent.
 
 ### Advice
 - Advice chooses among the changes that `ACCEPT` would take, including no change. Each of these steps
@@ -73,8 +69,7 @@
   5. It makes the fewest changes.
   6. It adds the most stories of priority 5, then of 4, then of 3, then of 2.
   7. It's the least under, in true seconds.
-- `ACCEPT` puts dropped stories on standby, and makes added ones optional. It doesn't look at lengths
-  or the clock.
+- `ACCEPT` doesn't look at lengths or the clock.
 - A segment that begins very early can leave over two hours to fill, not counting the stories that
   could be dropped. Its block then gets advice only if it's over. If the seconds to fill times the
   stories to choose from exceed 4 million, that advice keeps to steps 1 and 2, but maybe not the rest.
