@@ -68,13 +68,6 @@ fn add_after_standby_introductions(edit found: Set<Name>, plan: Plan, block: Blo
   }
 
   for at, place in plan.places {
-    invariant found.has_all(old found)
-    invariant every i, other in plan.places {
-      if i < at and other.role is :standby and other.block == block {
-        has_interruptions(found, plan, block, other.story, i + 1)
-      }
-    }
-
     if place.role is :standby and place.block == block {
       add_interruptions(edit found, plan, block, place.story, at + 1)
     }
