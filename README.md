@@ -284,6 +284,9 @@ job's connections queue for its own. So a job is only held up by its own slow or
 take a second longer. At 256M, 256 stalled monitors can hold up the rest of the monitors for about two
 minutes.
 
+**A program that has several connections should read them all at once.** If it waits on just one, then
+another of the same job may be holding the turn, and will be reset for not reading.
+
 A turn can take 7 MiB with the largest bulletin, so allow that much memory for each job in `TOKENS`. At
 256M that bulletin leaves room for about a dozen jobs to stall at once, and more could exhaust it.
 

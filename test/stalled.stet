@@ -57,7 +57,10 @@ fn check_stalled_monitors(port: net.Port) {
   for revision in 2..=11 {
     _ = tasks.sleep(1s)
     correct_to(edit desk, revision)
-    for edit gallery in galleries { expect_revision(edit gallery, revision) }
+
+    // The galleries share their job's turn to send, and either may get it first. So each is read in
+    // a task of its own, or the one that has the turn could go unread until it's reset.
+    tasks.each(edit galleries, (_, gallery) => expect_revision(edit gallery, revision))
     if revision == 6 { galleries.push(watch_as_director(port, revision)) }
   }
 
