@@ -4,6 +4,7 @@ import exec
 import json
 import net
 import settings
+import tasks
 import time
 import ./harness {
   Client, connect, dial, largest_schedule, region_count, start_server, start_small_server,
@@ -125,6 +126,11 @@ fn check_late_correction(port: net.Port) {
   }
 }
 
+// A job's clients may have to take turns to be sent to, in any order, so they're all read at once.
+fn await_updates(edit clients: [Client], text: Str) {
+  tasks.each(edit clients, (_, client) => client.await_update(text))
+}
+
 fn check_mirrors(port: net.Port) {
   var mirrors = List<Client>()
   for i in 0..2 * region_count + 8 {
@@ -138,7 +144,7 @@ fn check_mirrors(port: net.Port) {
   var gallery = connect(port, "director.national")
   started = Clock.monotonic()
   gallery.must(`BEGIN big {"segment":"segment-0"}`)
-  for edit client in mirrors { client.await_update(`"on_air"`) }
+  await_updates(edit mirrors, `"on_air"`)
 
   Log.line("{mirrors.size} mirrors followed the split in {Clock.monotonic() - started}")
 
@@ -185,10 +191,7 @@ fn check_prompter_passes_crowd(port: net.Port, verb: Str, line: Int) {
   started = Clock.monotonic()
   scroll_to(edit prompter, line)
   prompter_wait = Clock.monotonic() - started
-  while crowd.pop() is some(last) {
-    var client = last
-    client.await_update("long-9")
-  }
+  await_updates(edit crowd, "long-9")
 
   crowd_wait = Clock.monotonic() - started
   Log.line("a scroll took {prompter_wait}, and the crowd took {crowd_wait}")
