@@ -35,6 +35,17 @@ fn expect_revision(edit gallery: Client, revision: Int) {
   panic("the director didn't get revision {revision}")
 }
 
+// The galleries share their job's turn to send, and any may get it first. So each is read in a task
+// of its own, or the one that has the turn could go unread until it's reset.
+fn expect_revision_soon(edit galleries: [Client], revision: Int) {
+  started = Clock.monotonic()
+  tasks.each(edit galleries, (_, gallery) => expect_revision(edit gallery, revision))
+
+  // This takes milliseconds, unless it waits out most of a stalled monitor's 5 seconds.
+  elapsed = Clock.monotonic() - started
+  if elapsed > 3s { panic("the director waited {elapsed} for the monitors") }
+}
+
 fn watch_as_director(port: net.Port, revision: Int) -> Client {
   var gallery = connect(port, "director.national")
   gallery.must(watch)
@@ -57,10 +68,7 @@ fn check_stalled_monitors(port: net.Port) {
   for revision in 2..=11 {
     _ = tasks.sleep(1s)
     correct_to(edit desk, revision)
-
-    // The galleries share their job's turn to send, and either may get it first. So each is read in
-    // a task of its own, or the one that has the turn could go unread until it's reset.
-    tasks.each(edit galleries, (_, gallery) => expect_revision(edit gallery, revision))
+    expect_revision_soon(edit galleries, revision)
     if revision == 6 { galleries.push(watch_as_director(port, revision)) }
   }
 
